@@ -1,0 +1,15 @@
+# Notes
+
+## Open questions about the spec
+- **Must a volume be saved?** The spec calls it simulated, so it lives in memory, and there's no image to save or open. Its files have records and attributes, but no contents.
+- **May a file have more than one attribute block?** The spec says "an attribute block", so it has one at most. That limits how many names a file can have, but not how long its values are.
+- **Does "the same block bytes" hold between volumes?** It's taken to, if their blocks and records have the same sizes. So an attribute block holds no block number and no count of its users.
+- **May a removal run out of room?** A file that stops sharing a block needs one of its own, so on a full volume a removal can be refused, and then changes nothing. Deleting a file always works.
+
+## Rules that must always hold
+1. I read back exactly the value that I last set, wherever it's kept.
+2. Changing or deleting one file never changes another file's attributes.
+3. The same attributes give the same block bytes, whatever order I set them in, and whatever the file had before.
+4. A change that's refused changes nothing, so the old value is still readable.
+5. Files with the same labels share their space, so a million of them take no more blocks than one.
+6. No space is lost: a block is freed when its last user goes, and a change is only refused if its result wouldn't fit.
