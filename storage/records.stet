@@ -1,0 +1,78 @@
+// The volume's table of file records. Each record has this layout, with little-endian numbers:
+//
+//   8 bytes   the file's serial number, or 0 if the record is vacant
+//   4 bytes   the number of its attribute block, or 0 if it has none
+//   2 bytes   how many of the spare bytes are in use
+//   the rest  spare bytes, which hold entries and then zeros
+
+const used_offset = 12
+const header_size = 14
+
+pub type RecordSize = Int where 16 <= it <= 65_536
+
+// Serial numbers are never reused, so a deleted file can't be mistaken for the one that takes its
+// record.
+pub type File { position: Size, serial: u64 } where serial > 0
+
+File is Equal
+
+pub type Records {
+  record_size: RecordSize,
+  bytes: List<u8> = [],
+  vacant: List<Size> = [],
+  last_serial: u64 = 0,
+}
+
+pub fn Records.new(record_size: RecordSize) -> Records { Records { record_size } }
+
+pub fn Records.spare_size(self) -> Size { @record_size - header_size }
+
+pub fn Records.file_count(self) -> Size { @bytes.size / @record_size - @vacant.size }
+
+pub fn Records.has(self, file: File) -> Bool {
+  file.position < @bytes.size / @record_size and @bytes.load_le64(@start_of(file)) == file.serial
+}
+
+pub fn Records.create(edit self) -> File {
+  position = @vacant.pop() else { @add_record() }
+  @last_serial += 1
+  file = File { position, serial: @last_serial }
+  @bytes.store_le64(@start_of(file), file.serial)
+  file
+}
+
+// The methods from here on are for a file that exists.
+
+pub fn Records.delete(edit self, file: File) {
+  start = @start_of(file)
+  @bytes[start..start + @record_size].fill(0)
+  @vacant.push(file.position)
+}
+
+// Returns the spare bytes that are in use.
+pub fn Records.entries(self, file: File) -> [u8] {
+  start = @start_of(file)
+  used = @bytes.load_le16(start + used_offset)
+  @bytes[start + header_size..start + header_size + used]
+}
+
+pub fn Records.set_entries(edit self, file: File, entries: [u8]) {
+  require entries.size <= @spare_size()
+
+  start = @start_of(file)
+  edit record = @bytes[start..start + @record_size]
+  used = Int(record.load_le16(used_offset))
+  record.store_le16(used_offset, u16(entries.size))
+  record[header_size..header_size + entries.size].copy_from(entries)
+  if used > entries.size {
+    record[header_size + entries.size..header_size + used].fill(0)
+  }
+}
+
+fn Records.start_of(self, file: File) -> Int { file.position * @record_size }
+
+fn Records.add_record(edit self) -> Size {
+  position = @bytes.size / @record_size
+  @bytes.grow_by(@record_size, 0)
+  position
+}

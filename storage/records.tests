@@ -1,0 +1,33 @@
+test "a deleted file isn't mistaken for the one that takes its record" {
+  var records = Records(32)
+  first = records.create()
+  records.set_entries(first, "secret")
+  records.delete(first)
+  expect not records.has(first) and records.file_count() == 0
+
+  second = records.create()
+  expect second.position == first.position
+  expect records.has(second) and not records.has(first)
+  expect records.entries(second).is_empty()
+}
+
+test "a full record leaves its neighbors alone" {
+  var records = Records(16)
+  files = List.filled_by(3, _ => records.create())
+  records.set_entries(files[1], "ab")
+  expect files.all(file => records.has(file))
+  expect files.map(file => records.entries(file).size) == [0, 2, 0]
+}
+
+test "shorter entries leave nothing of the longer ones" {
+  var records = Records(20)
+  file = records.create()
+  records.set_entries(file, "abcdef")
+  records.set_entries(file, "x")
+  expect records.bytes[used_offset..] == [1, 0, 'x', 0, 0, 0, 0, 0]
+}
+
+test "a file from a larger table isn't found" {
+  var larger = Records(16)
+  expect not Records(16).has(larger.create())
+}
