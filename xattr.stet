@@ -2,37 +2,64 @@
 
 pub module
 
+import ./storage/disk { Disk }
+import ./storage/draft { Draft }
 import ./storage/entries { Entry, Reader }
+import ./storage/layout { Attribute, Room }
+import ./storage/pool { Pool }
 import ./storage/records { Records }
 
 // Refers to a file. Use it only with the volume that created it.
 pub type File = records.File
 
+pub type BlockCount = disk.BlockCount
+pub type BlockSize = disk.BlockSize
 pub type RecordSize = records.RecordSize
 
-pub type Problem = no_such_file | too_many_attributes
+// Where a value is kept.
+pub type Place = record | attribute_block
+
+pub type Problem = no_such_file | no_space | too_many_attributes
 
 Problem is Shown {
   fn text(self) -> Text {
     match self {
       :no_such_file => "the file doesn't exist"
-      :too_many_attributes => "the file's attributes don't fit in its record"
+      :no_space => "the volume has too few free blocks"
+      :too_many_attributes => "the file's attributes don't fit in its record and one block"
     }
   }
 }
 
-pub type Volume { records: Records }
+pub type Volume { records: Records, pool: Pool, draft: Draft }
 
-pub fn Volume.new(record_size: RecordSize = 128) -> Volume {
-  Volume { records: Records(record_size) }
+// Returns an empty volume that has this many blocks for attributes. A block takes no memory until
+// it's used.
+pub fn Volume.new(
+  blocks: BlockCount,
+  block_size: BlockSize = 4096,
+  record_size: RecordSize = 128,
+) -> Volume {
+  require record_size <= block_size
+
+  Volume {
+    records: Records(record_size),
+    pool: Pool(Disk(blocks, block_size)),
+    draft: Draft(block_size),
+  }
 }
+
+pub fn Volume.used_blocks(self) -> Size { @pool.disk.used }
+
+pub fn Volume.free_blocks(self) -> Size { @pool.disk.free() }
 
 // Returns a new file, which has no attributes. Its record takes none of the volume's blocks.
 pub fn Volume.create_file(edit self) -> File { @records.create() }
 
-// Deletes a file and its attributes.
+// Deletes a file and its attributes. It works even if the volume is full.
 pub fn Volume.delete_file(edit self, file: File) fails Problem {
   if not @has_file(file) { fail :no_such_file }
+  if @records.block(file) is some(block) { @pool.release(block) }
   @records.delete(file)
 }
 
@@ -43,15 +70,28 @@ pub fn Volume.file_count(self) -> Size { @records.file_count() }
 // Returns a copy of a value, or none if the file has no attribute of that name.
 pub fn Volume.get(self, file: File, name: Str) -> List<u8>? fails Problem {
   if not @has_file(file) { fail :no_such_file }
-  copy (try entries.find(@records.entries(file), name)).body
+  copy (try @find(file, name)).body
 }
 
 // Returns the names of a file's attributes, in the order of their bytes.
 pub fn Volume.names(self, file: File) -> List<Text> fails Problem {
   if not @has_file(file) { fail :no_such_file }
-  Reader { rest: @records.entries(file) }.map(entry => {
+  entries.merge(@records.entries(file), block_entries(@records, @pool, file)).map(entry => {
     copy (entry.name.utf8() else panic("a name was a Str when it was set"))
   })
+}
+
+// Returns where a value is kept for now. A change to the file's other attributes can move it.
+pub fn Volume.place_of(self, file: File, name: Str) -> Place? fails Problem {
+  if not @has_file(file) { fail :no_such_file }
+  if @find(file, name) is none { return none }
+  if entries.find(@records.entries(file), name) is none { :attribute_block } else { :record }
+}
+
+// Returns all the bytes of a file's attribute block, or none if it doesn't need one.
+pub fn Volume.attribute_block(self, file: File) -> [u8]? fails Problem {
+  if not @has_file(file) { fail :no_such_file }
+  @pool.disk.block(try @records.block(file))
 }
 
 // Adds an attribute or replaces its value. If it fails, nothing has changed.
@@ -60,24 +100,49 @@ pub fn Volume.set(edit self, file: File, name: Str, value: [u8]) fails Problem {
   @change(file, name, value)
 }
 
-// Removes an attribute, and returns whether the file had it.
+// Removes an attribute, and returns whether the file had it. If it fails, nothing has changed.
+// It can fail with :no_space, since a file that stops sharing a block may need one of its own.
 pub fn Volume.remove(edit self, file: File, name: Str) -> ignorable Bool fails Problem {
   if not @has_file(file) { fail :no_such_file }
-  if entries.find(@records.entries(file), name) is none { return false }
+  if @find(file, name) is none { return false }
   @change(file, name, none)
   true
 }
 
+fn Volume.find(self, file: File, name: [u8]) -> Entry? {
+  from self
+
+  entries.find(@records.entries(file), name)
+    else entries.find(block_entries(@records, @pool, file), name)
+}
+
+fn block_entries(table: Records, blocks: Pool, file: File) -> [u8] {
+  block = table.block(file) else return []
+  entries.in_block(blocks.disk.block(block))
+}
+
 // Gives a name a value, or with none, removes it.
 fn Volume.change(edit self, file: File, name: [u8], value: [u8]?) fails Problem {
-  var kept = Reader { rest: @records.entries(file) }.filter(entry => entry.name != name)
-  if value is some(body) {
-    kept.insert(kept.partition_point(entry => entry.name.less(name)), Entry { name, body })
+  old_entries = entries.merge(@records.entries(file), block_entries(@records, @pool, file))
+  var attributes = layout.with_change(old_entries, name, value)
+  room = Room {
+    record: @records.spare_size(),
+    block: @pool.disk.block_size - entries.block_header_size,
   }
 
-  size = kept.sum(entry => entry.size())
-  if size > @records.spare_size() { fail :too_many_attributes }
-  var bytes = List.filled(size, u8(0)), at = 0
-  for entry in kept { at += entry.write(edit bytes[at..]) }
-  @records.set_entries(file, bytes)
+  if not layout.arrange(edit attributes, room) { fail :too_many_attributes }
+  @draft.write(attributes)
+
+  old_block = @records.block(file)
+  new_block = @draft.block_bytes().map(bytes => @pool.look_up(:attribute_block, bytes))
+  needed = Int(new_block is some(lookup) and lookup.found is none)
+  freed = Int(old_block is some(block) and @pool.users(block) == 1)
+  if needed > @pool.disk.free() + freed { fail :no_space }
+
+  // Nothing has changed so far, and nothing fails from here on. What's kept is retained first, so
+  // that it isn't freed, and what's new is added last, so that it can use the freed blocks.
+  if new_block?.found is some(block) { @pool.retain(block) }
+  if old_block is some(block) { @pool.release(block) }
+  @records.set_block(file, new_block.map(lookup => lookup.found else @pool.add(lookup)))
+  @records.set_entries(file, @draft.record_entries())
 }

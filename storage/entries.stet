@@ -4,8 +4,11 @@
 //   2 bytes   the size of the name
 //   2 bytes   the size of the value
 //   then      the name, and the value
+//
+// An attribute block has two bytes for the size of its entries, then the entries, and then zeros.
 
 pub const header_size = 4
+pub const block_header_size = 2
 
 pub data Entry { name: [u8], body: [u8] }
 
@@ -43,4 +46,30 @@ pub fn find(entries: [u8], name: [u8]) -> Entry? {
   }
 
   none
+}
+
+// Returns the entries of an attribute block.
+pub fn in_block(block: [u8]) -> [u8] {
+  block[block_header_size..block_header_size + Int(block.load_le16(0))]
+}
+
+// Goes through a record's entries and a block's together, in the order of their names.
+pub type Merged { left: Reader, right: Reader, next_left: Entry?, next_right: Entry? }
+
+pub fn merge(left_entries: [u8], right_entries: [u8]) -> Merged {
+  var left = Reader { rest: left_entries }, right = Reader { rest: right_entries }
+  next_left = left.next()
+  next_right = right.next()
+  Merged { left, right, next_left, next_right }
+}
+
+pub Merged is Iterator {
+  fn next(edit self) -> Entry? {
+    if @next_left is some(left)
+        and not (@next_right is some(right) and right.name.less(left.name)) {
+      replace(edit @next_left, @left.next())
+    } else {
+      replace(edit @next_right, @right.next())
+    }
+  }
 }

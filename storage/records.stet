@@ -5,6 +5,9 @@
 //   2 bytes   how many of the spare bytes are in use
 //   the rest  spare bytes, which hold entries and then zeros
 
+import ./disk { BlockNumber, no_block }
+
+const block_offset = 8
 const used_offset = 12
 const header_size = 14
 
@@ -67,6 +70,15 @@ pub fn Records.set_entries(edit self, file: File, entries: [u8]) {
   if used > entries.size {
     record[header_size + entries.size..header_size + used].fill(0)
   }
+}
+
+pub fn Records.block(self, file: File) -> BlockNumber? {
+  number = @bytes.load_le32(@start_of(file) + block_offset)
+  if number == no_block { none } else { number }
+}
+
+pub fn Records.set_block(edit self, file: File, number: BlockNumber?) {
+  @bytes.store_le32(@start_of(file) + block_offset, number else no_block)
 }
 
 fn Records.start_of(self, file: File) -> Int { file.position * @record_size }

@@ -1,0 +1,60 @@
+// Decides where each of a file's attributes goes. The answer depends only on their sizes and the
+// order of their names, and never on where they were before. That's why one set of attributes
+// always gives the same bytes, and why changing one attribute can move another.
+
+import ./entries { Entry, Merged }
+
+// How many bytes of entries fit in each place.
+pub data Room { record: Size, block: Size }
+
+pub data Attribute { entry: Entry, in_record: Bool = false }
+
+fn Attribute.size(self) -> Int { @entry.size() }
+
+// Lists a file's attributes as they'll be once a name has this value, or with none, is removed.
+pub fn with_change(old_entries: Merged, name: [u8], value: [u8]?) -> List<Attribute> {
+  var attributes = List<Attribute>()
+  for entry in copy old_entries {
+    if entry.name != name { attributes.push(Attribute { entry }) }
+  }
+
+  if value is some(body) {
+    at = attributes.partition_point(attribute => attribute.entry.name.less(name))
+    attributes.insert(at, Attribute { entry: Entry { name, body } })
+  }
+
+  attributes
+}
+
+// Places attributes that are in the order of their names, or returns false if they don't fit.
+pub fn arrange(edit attributes: [Attribute], room: Room) -> Bool {
+  fill_record(edit attributes, room.record) <= room.block
+}
+
+// Gives the record the smallest entries that fit, with earlier names first among those of one size.
+// Returns the size of the rest. With this order, that can't grow when an entry shrinks or goes.
+fn fill_record(edit attributes: [Attribute], room: Size) -> Int {
+  total = attributes.sum(attribute => attribute.size())
+
+  // In place of a sort, this searches for the largest size up to which all entries fit.
+  var low = if total <= room { room } else { 0 }, high = room
+  while low < high {
+    middle = (low + high + 1) / 2
+    if size_of_those_up_to(attributes, middle) <= room { low = middle } else { high = middle - 1 }
+  }
+
+  // Some of the next size may fit too.
+  var used = size_of_those_up_to(attributes, low)
+  for edit attribute in attributes {
+    size = attribute.size()
+    fits_too = size == low + 1 and used + size <= room
+    if fits_too { used += size }
+    attribute.in_record = size <= low or fits_too
+  }
+
+  total - used
+}
+
+fn size_of_those_up_to(attributes: [Attribute], limit: Int) -> Int {
+  attributes.sum(attribute => if attribute.size() <= limit { attribute.size() } else { 0 })
+}

@@ -1,0 +1,22 @@
+const zeros = [u8(0); 1000]
+
+// Returns a letter for each attribute's place, given the sizes of their entries.
+fn places(sizes: [Int], record: Size, block: Size) -> Text {
+  var attributes = sizes.map(size => Attribute {
+    entry: Entry { name: "", body: zeros[..size - entries.header_size] },
+  })
+
+  if not arrange(edit attributes, Room { record, block }) { return "no room" }
+  attributes.map(attribute => if attribute.in_record { "r" } else { "b" }).join("")
+}
+
+test places {
+  [], 0, 0                => ""
+  [10, 20], 30, 0         => "rr"
+  [10, 20], 29, 20        => "rb"
+  [10, 20], 29, 19        => "no room"
+  [20, 10, 15], 25, 99    => "brr"
+  [10, 10, 10, 5], 29, 99 => "rrbr"
+  [31], 30, 99            => "b"
+  [4], 2, 99              => "b"
+}
