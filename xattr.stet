@@ -4,8 +4,9 @@ pub module
 
 import ./storage/disk { Disk }
 import ./storage/draft { Draft }
-import ./storage/entries { Entry, Reader }
+import ./storage/entries { Entry, Merged }
 import ./storage/layout { Attribute, Room }
+import ./storage/long_values { LongValues }
 import ./storage/pool { Pool }
 import ./storage/records { Records }
 
@@ -17,7 +18,7 @@ pub type BlockSize = disk.BlockSize
 pub type RecordSize = records.RecordSize
 
 // Where a value is kept.
-pub type Place = record | attribute_block
+pub type Place = record | attribute_block | own_blocks
 
 pub type Problem = no_such_file | no_space | too_many_attributes
 
@@ -26,12 +27,22 @@ Problem is Shown {
     match self {
       :no_such_file => "the file doesn't exist"
       :no_space => "the volume has too few free blocks"
-      :too_many_attributes => "the file's attributes don't fit in its record and one block"
+      :too_many_attributes =>
+        "the file's names and short values don't fit in its record and one block"
     }
   }
 }
 
-pub type Volume { records: Records, pool: Pool, draft: Draft }
+pub type Volume {
+  records: Records,
+  pool: Pool,
+  long_values: LongValues,
+
+  // Scratch space for a change. It works from a copy of the file's entries, since it may store one
+  // of their values after it has freed the block that held them.
+  old_entries: List<u8> = [],
+  draft: Draft,
+}
 
 // Returns an empty volume that has this many blocks for attributes. A block takes no memory until
 // it's used.
@@ -45,6 +56,7 @@ pub fn Volume.new(
   Volume {
     records: Records(record_size),
     pool: Pool(Disk(blocks, block_size)),
+    long_values: LongValues(),
     draft: Draft(block_size),
   }
 }
@@ -59,6 +71,11 @@ pub fn Volume.create_file(edit self) -> File { @records.create() }
 // Deletes a file and its attributes. It works even if the volume is full.
 pub fn Volume.delete_file(edit self, file: File) fails Problem {
   if not @has_file(file) { fail :no_such_file }
+  lost = @all_entries(file).filter_map(entry => {
+    if entry.is_reference { @long_values.first_block(entry) } else { none }
+  })
+
+  for first in lost { @long_values.release(edit @pool, first) }
   if @records.block(file) is some(block) { @pool.release(block) }
   @records.delete(file)
 }
@@ -70,13 +87,14 @@ pub fn Volume.file_count(self) -> Size { @records.file_count() }
 // Returns a copy of a value, or none if the file has no attribute of that name.
 pub fn Volume.get(self, file: File, name: Str) -> List<u8>? fails Problem {
   if not @has_file(file) { fail :no_such_file }
-  copy (try @find(file, name)).body
+  entry = try @find(file, name)
+  if entry.is_reference { @long_values.read(@pool, entry) } else { copy entry.body }
 }
 
 // Returns the names of a file's attributes, in the order of their bytes.
 pub fn Volume.names(self, file: File) -> List<Text> fails Problem {
   if not @has_file(file) { fail :no_such_file }
-  entries.merge(@records.entries(file), block_entries(@records, @pool, file)).map(entry => {
+  @all_entries(file).map(entry => {
     copy (entry.name.utf8() else panic("a name was a Str when it was set"))
   })
 }
@@ -84,7 +102,7 @@ pub fn Volume.names(self, file: File) -> List<Text> fails Problem {
 // Returns where a value is kept for now. A change to the file's other attributes can move it.
 pub fn Volume.place_of(self, file: File, name: Str) -> Place? fails Problem {
   if not @has_file(file) { fail :no_such_file }
-  if @find(file, name) is none { return none }
+  if (try @find(file, name)).is_reference { return :own_blocks }
   if entries.find(@records.entries(file), name) is none { :attribute_block } else { :record }
 }
 
@@ -112,37 +130,51 @@ pub fn Volume.remove(edit self, file: File, name: Str) -> ignorable Bool fails P
 fn Volume.find(self, file: File, name: [u8]) -> Entry? {
   from self
 
-  entries.find(@records.entries(file), name)
-    else entries.find(block_entries(@records, @pool, file), name)
+  entries.find(@records.entries(file), name) else entries.find(@block_entries(file), name)
 }
 
-fn block_entries(table: Records, blocks: Pool, file: File) -> [u8] {
-  block = table.block(file) else return []
-  entries.in_block(blocks.disk.block(block))
+fn Volume.all_entries(self, file: File) -> Merged {
+  entries.merge(@records.entries(file), @block_entries(file))
+}
+
+fn Volume.block_entries(self, file: File) -> [u8] {
+  block = @records.block(file) else return []
+  entries.in_block(@pool.disk.block(block))
 }
 
 // Gives a name a value, or with none, removes it.
 fn Volume.change(edit self, file: File, name: [u8], value: [u8]?) fails Problem {
-  old_entries = entries.merge(@records.entries(file), block_entries(@records, @pool, file))
-  var attributes = layout.with_change(old_entries, name, value)
+  old_block = @records.block(file)
+  in_record = @records.entries(file).size
+  @old_entries.clear()
+  @old_entries.extend(@records.entries(file))
+  if old_block is some(block) {
+    @old_entries.extend(entries.in_block(@pool.disk.block(block)))
+  }
+
+  merged = entries.merge(@old_entries[..in_record], @old_entries[in_record..])
+  var attributes = layout.with_change(merged, name, value)
   room = Room {
     record: @records.spare_size(),
     block: @pool.disk.block_size - entries.block_header_size,
   }
 
   if not layout.arrange(edit attributes, room) { fail :too_many_attributes }
-  @draft.write(attributes)
+  var exchange = @draft.write(attributes, @long_values, @pool)
+  if entries.find(@old_entries, name) is some(replaced) and replaced.is_reference {
+    exchange.lost.push(@long_values.first_block(replaced))
+  }
 
-  old_block = @records.block(file)
   new_block = @draft.block_bytes().map(bytes => @pool.look_up(:attribute_block, bytes))
-  needed = Int(new_block is some(lookup) and lookup.found is none)
-  freed = Int(old_block is some(block) and @pool.users(block) == 1)
-  if needed > @pool.disk.free() + freed { fail :no_space }
+  needed = Int(new_block is some(lookup) and lookup.found is none) + exchange.blocks_needed(@pool)
+  is_freed = old_block is some(block) and @pool.users(block) == 1 and new_block?.found != block
+  if needed > @pool.disk.free() + Int(is_freed) + exchange.blocks_freed(@pool) { fail :no_space }
 
   // Nothing has changed so far, and nothing fails from here on. What's kept is retained first, so
   // that it isn't freed, and what's new is added last, so that it can use the freed blocks.
   if new_block?.found is some(block) { @pool.retain(block) }
   if old_block is some(block) { @pool.release(block) }
+  @long_values.apply(edit @pool, exchange)
   @records.set_block(file, new_block.map(lookup => lookup.found else @pool.add(lookup)))
   @records.set_entries(file, @draft.record_entries())
 }

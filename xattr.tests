@@ -110,3 +110,76 @@ test "on a full volume, a shared block can't change, but one that isn't shared c
   volume.set(first, "origin", filler(201))
   expect volume.get(first, "origin") == filler(201) and volume.free_blocks() == 0
 }
+
+test "a value too long for the attribute block gets its own blocks" {
+  var volume = Volume(blocks: 3)
+  file = volume.create_file()
+  volume.set(file, "a", filler(4089))
+  expect volume.place_of(file, "a") == :attribute_block
+
+  (size, blocks) = each((4090, 1), (4096, 1), (4097, 2), (12_288, 3))
+  value = List.filled_by(size, i => u8(i % 251))
+  volume.set(file, "a", value)
+  expect volume.place_of(file, "a") == :own_blocks and volume.used_blocks() == blocks
+  expect volume.get(file, "a") == value
+  volume.remove(file, "a")
+  expect volume.used_blocks() == 0
+}
+
+test "the longest value leaves a crowded block, and comes back when there's room" {
+  var volume = Volume(blocks: 2)
+  file = volume.create_file()
+  volume.set(file, "a", filler(3000))
+  volume.set(file, "b", filler(2000))
+  expect volume.place_of(file, "a") == :own_blocks and volume.get(file, "a") == filler(3000)
+  volume.remove(file, "b")
+  expect volume.place_of(file, "a") == :attribute_block and volume.get(file, "a") == filler(3000)
+  expect volume.used_blocks() == 1
+}
+
+test "a replacement that runs out of room leaves the old value" {
+  var volume = Volume(blocks: 3)
+  file = volume.create_file()
+  size = each(5, 500, 5000)
+  volume.set(file, "a", filler(size))
+  used = volume.used_blocks()
+  expect volume.set(file, "a", filler(12_289, 'y')) fails :no_space
+  expect volume.get(file, "a") == filler(size) and volume.used_blocks() == used
+
+  // This only fits in the space that the old value gives up.
+  volume.set(file, "a", filler(12_288, 'y'))
+  expect volume.get(file, "a") == filler(12_288, 'y')
+}
+
+test "a block's bytes don't depend on which blocks its long values got" {
+  var forward = Volume(blocks: 9, record_size: 16), backward = Volume(blocks: 9, record_size: 16)
+  first = forward.create_file()
+  second = backward.create_file()
+  labels = [("a", filler(5000, 'a')), ("b", filler(9000, 'b')), ("c", filler(9))]
+  for (name, value) in labels { forward.set(first, name, value) }
+  for (name, value) in reverse labels { backward.set(second, name, value) }
+  expect forward.attribute_block(first) is not none
+  expect forward.attribute_block(first) == backward.attribute_block(second)
+}
+
+test "names that overflow the block are refused, however much of the volume is free" {
+  var volume = Volume(blocks: 100)
+  file = volume.create_file()
+
+  // Each entry takes 10 bytes, so the record holds 11 and the block 409.
+  for i in 0..420 { volume.set(file, i.zero_pad(5), "v") }
+  expect volume.set(file, "extra", "v") fails :too_many_attributes
+  expect volume.set(file, "00000", filler(5000)) fails :too_many_attributes
+  expect volume.set(file, "n".repeat(70_000), "") fails :too_many_attributes
+  expect volume.names(file).size == 420 and volume.get(file, "00000") is some(['v'])
+  expect volume.used_blocks() == 1
+}
+
+test "the largest block holds a value whose size is close to the mark for a reference" {
+  var volume = Volume(blocks: 1, block_size: 65_536)
+  file = volume.create_file()
+  size = each(65_529..=65_536)
+  volume.set(file, "", filler(size))
+  expect volume.get(file, "") == filler(size)
+  expect (volume.place_of(file, "") == :attribute_block) == (size <= 65_530)
+}

@@ -2,14 +2,20 @@
 // order of their names, and never on where they were before. That's why one set of attributes
 // always gives the same bytes, and why changing one attribute can move another.
 
-import ./entries { Entry, Merged }
+import ./entries { Entry, Merged, reference_size }
 
 // How many bytes of entries fit in each place.
 pub data Room { record: Size, block: Size }
 
-pub data Attribute { entry: Entry, in_record: Bool = false }
+// An entry as it is now, and where it's to go. A long value is one that gets its own blocks, and
+// leaves a reference in the record or the attribute block.
+pub data Attribute { entry: Entry, is_long: Bool = false, in_record: Bool = false }
 
-fn Attribute.size(self) -> Int { @entry.size() }
+// The size that its entry will have.
+fn Attribute.size(self) -> Int {
+  body_size = if @is_long { reference_size } else { @entry.value_size() }
+  entries.header_size + @entry.name.size + body_size
+}
 
 // Lists a file's attributes as they'll be once a name has this value, or with none, is removed.
 pub fn with_change(old_entries: Merged, name: [u8], value: [u8]?) -> List<Attribute> {
@@ -27,8 +33,28 @@ pub fn with_change(old_entries: Merged, name: [u8], value: [u8]?) -> List<Attrib
 }
 
 // Places attributes that are in the order of their names, or returns false if they don't fit.
+// Values get their own blocks one at a time, longest first, until the rest fit.
 pub fn arrange(edit attributes: [Attribute], room: Room) -> Bool {
-  fill_record(edit attributes, room.record) <= room.block
+  // These would be the first to go, and taking them now usually saves the sort.
+  never_fits = max(max(room.record, room.block), reference_size)
+  for edit attribute in attributes {
+    attribute.is_long = attribute.entry.value_size() > never_fits
+  }
+
+  if fill_record(edit attributes, room.record) <= room.block { return true }
+
+  var total = attributes.sum(attribute => attribute.size())
+  for i in attributes.sorted_indexes((a, b) => a.entry.value_size() > b.entry.value_size()) {
+    if attributes[i].is_long { continue }
+    saving = attributes[i].entry.value_size() - reference_size
+    if saving <= 0 { break }
+    attributes[i].is_long = true
+    total -= saving
+    if total > room.record + room.block { continue }
+    if fill_record(edit attributes, room.record) <= room.block { return true }
+  }
+
+  false
 }
 
 // Gives the record the smallest entries that fit, with earlier names first among those of one size.

@@ -1,13 +1,19 @@
 const zeros = [u8(0); 1000]
 
-// Returns a letter for each attribute's place, given the sizes of their entries.
+// Returns a letter for each attribute's place, given the sizes of their entries. It's a capital
+// if the value has its own blocks.
 fn places(sizes: [Int], record: Size, block: Size) -> Text {
   var attributes = sizes.map(size => Attribute {
     entry: Entry { name: "", body: zeros[..size - entries.header_size] },
   })
 
   if not arrange(edit attributes, Room { record, block }) { return "no room" }
-  attributes.map(attribute => if attribute.in_record { "r" } else { "b" }).join("")
+  attributes
+    .map(attribute => {
+      letter = if attribute.in_record { "r" } else { "b" }
+      if attribute.is_long { letter.upper_ascii() } else { copy letter }
+    })
+    .join("")
 }
 
 test places {
@@ -19,4 +25,12 @@ test places {
   [10, 10, 10, 5], 29, 99 => "rrbr"
   [31], 30, 99            => "b"
   [4], 2, 99              => "b"
+  [100], 44, 100          => "b"
+  [101], 44, 100          => "R"
+  [101], 43, 100          => "B"
+  [60, 90, 70], 0, 174    => "bBb"
+  [60, 90, 70], 0, 173    => "bBB"
+  [70, 70], 0, 139        => "Bb"
+  [45, 45], 0, 88         => "BB"
+  [45, 44], 0, 87         => "no room"
 }

@@ -41,6 +41,8 @@ pub fn Pool.look_up(self, kind: Kind, bytes: [u8]) -> Lookup {
 
 pub fn Pool.users(self, first: BlockNumber) -> Size { @stored[first].users }
 
+pub fn Pool.block_count(self, first: BlockNumber) -> Size { @disk.blocks_for(@stored[first].size) }
+
 // Adds a user to a copy that exists.
 pub fn Pool.retain(edit self, first: BlockNumber) { @stored[first].users += 1 }
 
