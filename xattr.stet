@@ -4,7 +4,7 @@ pub module
 
 import ./storage/disk { Disk }
 import ./storage/draft { Draft }
-import ./storage/entries { Entry, Merged }
+import ./storage/entries { Entry, Merged, Reader }
 import ./storage/layout { Attribute, Room }
 import ./storage/long_values { LongValues }
 import ./storage/pool { Pool }
@@ -103,7 +103,8 @@ pub fn Volume.names(self, file: File) -> List<Text> fails Problem {
 pub fn Volume.place_of(self, file: File, name: Str) -> Place? fails Problem {
   if not @has_file(file) { fail :no_such_file }
   if (try @find(file, name)).is_reference { return :own_blocks }
-  if entries.find(@records.entries(file), name) is none { :attribute_block } else { :record }
+  in_record = Reader { rest: @records.entries(file) }.find(name) is not none
+  if in_record { :record } else { :attribute_block }
 }
 
 // Returns all the bytes of a file's attribute block, or none if it doesn't need one.
@@ -130,7 +131,8 @@ pub fn Volume.remove(edit self, file: File, name: Str) -> ignorable Bool fails P
 fn Volume.find(self, file: File, name: [u8]) -> Entry? {
   from self
 
-  entries.find(@records.entries(file), name) else entries.find(@block_entries(file), name)
+  Reader { rest: @records.entries(file) }.find(name)
+    else Reader { rest: @block_entries(file) }.find(name)
 }
 
 fn Volume.all_entries(self, file: File) -> Merged {
@@ -161,7 +163,7 @@ fn Volume.change(edit self, file: File, name: [u8], value: [u8]?) fails Problem 
 
   if not layout.arrange(edit attributes, room) { fail :too_many_attributes }
   var exchange = @draft.write(attributes, @long_values, @pool)
-  if entries.find(@old_entries, name) is some(replaced) and replaced.is_reference {
+  if Reader { rest: @old_entries }.find(name) is some(replaced) and replaced.is_reference {
     exchange.lost.push(@long_values.first_block(replaced))
   }
 

@@ -42,6 +42,8 @@ test "a deleted file can't read or change the file that takes its record" {
   volume.set(file, "a", "1")
   expect volume.get(deleted, "a") fails :no_such_file
   expect volume.names(deleted) fails :no_such_file
+  expect volume.place_of(deleted, "a") fails :no_such_file
+  expect volume.attribute_block(deleted) fails :no_such_file
   expect volume.set(deleted, "a", "2") fails :no_such_file
   expect volume.remove(deleted, "a") fails :no_such_file
   expect volume.delete_file(deleted) fails :no_such_file

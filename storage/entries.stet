@@ -54,7 +54,8 @@ pub fn Entry.write(self, edit out: [u8]) -> Int {
   @size()
 }
 
-// Goes through entries that Entry.write wrote.
+// Goes through entries that Entry.write wrote. A volume is never loaded from outside, so it doesn't
+// expect damage, and would panic on it.
 pub data Reader { rest: [u8] }
 
 pub Reader is Iterator {
@@ -74,10 +75,10 @@ pub Reader is Iterator {
   }
 }
 
-pub fn find(entries: [u8], name: [u8]) -> Entry? {
-  from entries
+pub fn Reader.find(self, name: [u8]) -> Entry? {
+  from self
 
-  for entry in (Reader { rest: entries }) {
+  for entry in copy self {
     if entry.name == name { return entry }
   }
 

@@ -17,6 +17,6 @@ test "entries read back as they were written" (pairs: List<(List<u8>, List<u8>)>
 
 test "only a whole name is found" {
   bytes = written([Entry { name: "ab", body: "c" }])
-  expect find(bytes, "ab")?.body == "c".bytes
-  expect find(bytes, "a") is none and find(bytes, "abc") is none
+  expect Reader { rest: bytes }.find("ab")?.body == "c".bytes
+  expect Reader { rest: bytes }.find("a") is none and Reader { rest: bytes }.find("abc") is none
 }
