@@ -155,7 +155,7 @@ fn Volume.change(edit self, file: File, name: [u8], value: [u8]?) fails Problem 
   }
 
   merged = entries.merge(@old_entries[..in_record], @old_entries[in_record..])
-  var attributes = layout.with_change(merged, name, value)
+  var (attributes, replaced) = layout.with_change(merged, name, value)
   room = Room {
     record: @records.spare_size(),
     block: @pool.disk.block_size - entries.block_header_size,
@@ -163,8 +163,8 @@ fn Volume.change(edit self, file: File, name: [u8], value: [u8]?) fails Problem 
 
   if not layout.arrange(edit attributes, room) { fail :too_many_attributes }
   var exchange = @draft.write(attributes, @long_values, @pool)
-  if Reader { rest: @old_entries }.find(name) is some(replaced) and replaced.is_reference {
-    exchange.lost.push(@long_values.first_block(replaced))
+  if replaced is some(entry) and entry.is_reference {
+    exchange.lost.push(@long_values.first_block(entry))
   }
 
   new_block = @draft.block_bytes().map(bytes => @pool.look_up(:attribute_block, bytes))
