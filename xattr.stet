@@ -146,6 +146,24 @@ fn Volume.block_entries(self, file: File) -> [u8] {
 
 // Gives a name a value, or with none, removes it.
 fn Volume.change(edit self, file: File, name: [u8], value: [u8]?) fails Problem {
+  if not @change_within_record(file, name, value) { @rearrange(file, name, value) }
+}
+
+// A shortcut for a file whose values are all in its record, both before and after the change. For
+// any other, it returns false and changes nothing.
+fn Volume.change_within_record(edit self, file: File, name: [u8], value: [u8]?) -> Bool {
+  if @records.block(file) is not none { return false }
+  current = Reader { rest: @records.entries(file) }
+  (start, end) = current.span_among_short_values(name) else return false
+  entry = value.map(body => Entry { name, body })
+  new_size = current.rest.size - (end - start) + (entry?.size() else 0)
+  if new_size > @records.spare_size() { return false }
+  @records.splice(file, start, end, entry)
+  true
+}
+
+// Makes a change by laying out all of the file's attributes again.
+fn Volume.rearrange(edit self, file: File, name: [u8], value: [u8]?) fails Problem {
   old_block = @records.block(file)
   in_record = @records.entries(file).size
   @old_entries.clear()

@@ -85,6 +85,22 @@ pub fn Reader.find(self, name: [u8]) -> Entry? {
   none
 }
 
+// Returns where a name's entry starts and ends, or else the empty span where it belongs. Returns
+// none if any entry is a reference.
+pub fn Reader.span_among_short_values(self, name: [u8]) -> (Size, Size)? {
+  var start = 0, size = 0
+  for entry in copy self {
+    if entry.is_reference { return none }
+    if entry.name == name {
+      size = entry.size()
+    } else if entry.name.less(name) {
+      start += entry.size()
+    }
+  }
+
+  (start, start + size)
+}
+
 // Returns the entries of an attribute block.
 pub fn in_block(block: [u8]) -> [u8] {
   block[block_header_size..block_header_size + Int(block.load_le16(0))]

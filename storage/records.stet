@@ -6,6 +6,7 @@
 //   the rest  spare bytes, which hold entries and then zeros
 
 import ./disk { BlockNumber, no_block }
+import ./entries { Entry }
 
 const block_offset = 8
 const used_offset = 12
@@ -70,6 +71,20 @@ pub fn Records.set_entries(edit self, file: File, entries: [u8]) {
   if used > entries.size {
     record[header_size + entries.size..header_size + used].fill(0)
   }
+}
+
+// Replaces a span of a file's entries with one entry, or with nothing. The result has to fit.
+pub fn Records.splice(edit self, file: File, start: Size, end: Size, entry: Entry?) {
+  edit record = @bytes.chunk(file.position, @record_size)
+  used = Int(record.load_le16(used_offset))
+  new_end = start + (entry?.size() else 0)
+  new_used = new_end + used - end
+  record.store_le16(used_offset, u16(new_used))
+
+  edit spare = record[header_size..]
+  spare.copy_items(end, new_end, used - end)
+  if entry is some(added) { _ = added.write(edit spare[start..]) }
+  if used > new_used { spare[new_used..used].fill(0) }
 }
 
 pub fn Records.block(self, file: File) -> BlockNumber? {
