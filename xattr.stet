@@ -70,6 +70,10 @@ pub fn Volume.create_file(edit self) -> File { @records.create() }
 
 // Deletes a file and its attributes. It works even if the volume is full.
 pub fn Volume.delete_file(edit self, file: File) fails Problem {
+  claim fails == not (old self).has_file(file)
+  claim if fails { @stores_the_same_as(old self) }
+  claim @records.differs_only_in(file, old @records)
+
   if not @has_file(file) { fail :no_such_file }
   lost = @all_entries(file).filter_map(entry => {
     if entry.is_reference { @long_values.first_block(entry) } else { none }
@@ -115,6 +119,9 @@ pub fn Volume.attribute_block(self, file: File) -> [u8]? fails Problem {
 
 // Adds an attribute or replaces its value. If it fails, nothing has changed.
 pub fn Volume.set(edit self, file: File, name: Str, value: [u8]) fails Problem {
+  claim if fails { @stores_the_same_as(old self) }
+  claim @records.differs_only_in(file, old @records)
+
   if not @has_file(file) { fail :no_such_file }
   @change(file, name, value)
 }
@@ -122,10 +129,18 @@ pub fn Volume.set(edit self, file: File, name: Str, value: [u8]) fails Problem {
 // Removes an attribute, and returns whether the file had it. If it fails, nothing has changed.
 // It can fail with :no_space, since a file that stops sharing a block may need one of its own.
 pub fn Volume.remove(edit self, file: File, name: Str) -> ignorable Bool fails Problem {
+  claim if fails { @stores_the_same_as(old self) }
+  claim @records.differs_only_in(file, old @records)
+
   if not @has_file(file) { fail :no_such_file }
   if @find(file, name) is none { return false }
   @change(file, name, none)
   true
+}
+
+// Whether two volumes are identical apart from their scratch space.
+pub spec fn Volume.stores_the_same_as(self, other: Volume) -> Bool {
+  identical(self, Volume { ..other, old_entries: @old_entries, draft: @draft })
 }
 
 fn Volume.find(self, file: File, name: [u8]) -> Entry? {
@@ -164,6 +179,9 @@ fn Volume.change_within_record(edit self, file: File, name: [u8], value: [u8]?) 
 
 // Makes a change by laying out all of the file's attributes again.
 fn Volume.rearrange(edit self, file: File, name: [u8], value: [u8]?) fails Problem {
+  claim if fails { @stores_the_same_as(old self) }
+  claim @records.differs_only_in(file, old @records)
+
   old_block = @records.block(file)
   in_record = @records.entries(file).size
   @old_entries.clear()

@@ -50,6 +50,11 @@ pub fn with_change(old_entries: Merged, name: [u8], value: [u8]?) -> (List<Attri
 // Places attributes that are in the order of their names, or returns false if they don't fit.
 // Values get their own blocks one at a time, longest first, until the rest fit.
 pub fn arrange(edit attributes: [Attribute], room: Room) -> Bool {
+  tested claim if result {
+    attributes.filter(each => each.in_record).sum(each => each.size) <= room.record
+      and attributes.filter(each => not each.in_record).sum(each => each.size) <= room.block
+  }
+
   // These would be the first to go, and taking them now usually saves the sort.
   never_fits = max(max(room.record, room.block), reference_size)
   for edit attribute in attributes {

@@ -48,6 +48,8 @@ pub fn Records.create(edit self) -> File {
 // The methods from here on are for a file that exists.
 
 pub fn Records.delete(edit self, file: File) {
+  claim @differs_only_in(file, old self)
+
   start = @start_of(file)
   @bytes[start..start + @record_size].fill(0)
   @vacant.push(file.position)
@@ -62,6 +64,7 @@ pub fn Records.entries(self, file: File) -> [u8] {
 
 pub fn Records.set_entries(edit self, file: File, entries: [u8]) {
   require entries.size <= @spare_size()
+  claim @differs_only_in(file, old self)
 
   start = @start_of(file)
   edit record = @bytes[start..start + @record_size]
@@ -75,6 +78,8 @@ pub fn Records.set_entries(edit self, file: File, entries: [u8]) {
 
 // Replaces a span of a file's entries with one entry, or with nothing. The result has to fit.
 pub fn Records.splice(edit self, file: File, start: Size, end: Size, entry: Entry?) {
+  claim @differs_only_in(file, old self)
+
   edit record = @bytes.chunk(file.position, @record_size)
   used = Int(record.load_le16(used_offset))
   new_end = start + (entry?.size() else 0)
@@ -93,7 +98,19 @@ pub fn Records.block(self, file: File) -> BlockNumber? {
 }
 
 pub fn Records.set_block(edit self, file: File, number: BlockNumber?) {
+  claim @differs_only_in(file, old self)
+
   @bytes.store_le32(@start_of(file) + block_offset, number else no_block)
+}
+
+// Whether every byte outside one file's record is the same in both tables.
+pub spec fn Records.differs_only_in(self, file: File, other: Records) -> Bool {
+  start = file.position * @record_size
+  @record_size == other.record_size
+    and @bytes.size == other.bytes.size
+    and every at in 0..@bytes.size {
+      start <= at < start + @record_size or @bytes[at] == other.bytes[at]
+    }
 }
 
 fn Records.start_of(self, file: File) -> Int { file.position * @record_size }
