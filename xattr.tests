@@ -185,3 +185,33 @@ test "the largest block holds a value whose size is close to the mark for a refe
   expect volume.get(file, "") == filler(size)
   expect (volume.place_of(file, "") == :attribute_block) == (size <= 65_530)
 }
+
+// This doesn't rely on the model's idea of the layout. The labels tie for the record's last place,
+// and for being the longest value.
+test "every order of setting the same labels gives the same block" {
+  labels = [
+    ("a", filler(60)),
+    ("b", filler(60)),
+    ("c", filler(2500, 'c')),
+    ("d", filler(2500, 'd')),
+    ("e", filler(5000)),
+  ]
+
+  var volume = Volume(blocks: 20), blocks = Set<List<u8>>()
+  for order in 0..120 {
+    file = volume.create_file()
+    volume.set(file, "gone", filler(order * 50))
+    var left = labels.list(), digits = order
+    while not left.is_empty() {
+      choices = left.size
+      (name, value) = left.remove(digits % choices)
+      digits /= choices
+      volume.set(file, name, value)
+    }
+
+    volume.remove(file, "gone")
+    blocks.add((try volume.attribute_block(file)).list())
+  }
+
+  expect blocks.size == 1 and volume.used_blocks() == 4
+}
