@@ -215,3 +215,32 @@ test "every order of setting the same labels gives the same block" {
 
   expect blocks.size == 1 and volume.used_blocks() == 4
 }
+
+test "a long value that passes from one attribute to another isn't counted as freed" {
+  var volume = Volume(blocks: 2)
+  file = volume.create_file()
+  sharer = volume.create_file()
+  volume.set(sharer, "b", filler(3000))
+  volume.set(file, "b", filler(3000))
+  volume.set(file, "a", filler(3000))
+  expect volume.place_of(file, "a") == :own_blocks and volume.free_blocks() == 0
+
+  // Now b would be the longest, and would keep the value's block in use.
+  expect volume.set(file, "a", filler(2000)) fails :no_space
+  expect volume.get(file, "a") == filler(3000)
+}
+
+test "a long value that two attributes give up at once is counted as freed" {
+  var volume = Volume(blocks: 2)
+  file = volume.create_file()
+  sharer = volume.create_file()
+  crowding = "n".repeat(3000)
+  for each_file in [sharer, file] { volume.set(each_file, crowding, "") }
+  for name in ["a", "b"] { volume.set(file, name, filler(1500)) }
+  expect volume.place_of(file, "b") == :own_blocks and volume.free_blocks() == 0
+
+  // The file's new attribute block has to be the one that the value had.
+  expect volume.remove(file, crowding)
+  expect volume.get(file, "a") == filler(1500) and volume.get(file, "b") == filler(1500)
+  expect volume.get(sharer, crowding) is some([])
+}
