@@ -13,3 +13,10 @@
 4. A change that's refused changes nothing, so the old value is still readable.
 5. Files with the same labels share their space, so a million of them take no more blocks than one.
 6. No space is lost: a block is freed when its last user goes, and a change is only refused if its result wouldn't fit.
+
+## Other rules
+- The empty name and the empty value are both allowed. Names are compared by their bytes, and have no namespaces or permissions.
+- There's no limit on the number of files, since the table of records grows as it's needed.
+- A value that differs from file to file keeps their blocks from being shared, unless it's among the smallest entries, which go in the record.
+- Removing an attribute or shortening its value is never refused for `:too_many_attributes`.
+- Freed blocks and spare bytes are zeroed, so an attribute block never shows part of an earlier value.
