@@ -11,10 +11,11 @@ data Shape { blocks: Int, block_size: Int, record_size: Int }
 
 data Layout { long: List<Text>, in_record: List<Text>, block_entries: List<u8> }
 
+// A size only wraps in an entry that's too large for any block, so no layout that fits has one.
 fn entry_bytes(name: Str, value: [u8], is_long: Bool) -> List<u8> {
   var out = List<u8>()
-  out.put_le16(u16(name.size))
-  out.put_le16(if is_long { 0xffff } else { u16(value.size) })
+  out.put_le16(u16.wrap(name.size))
+  out.put_le16(if is_long { 0xffff } else { u16.wrap(value.size) })
   out.extend(name)
   if is_long {
     out.put_le64(u64(value.size))
@@ -80,17 +81,42 @@ fn blocks_for(shape: Shape, files: [Labels]) -> Int? {
   blocks.size + values.keys().sum(value => value.size.ceil_div(shape.block_size))
 }
 
-const file_count = 3
-const names: List<Text> = ["", "a", "b", "ab", "user.origin", "user.a-name-that-crowds-the-block"]
-const value_sizes = [0, 1, 9, 10, 40, 41, 45, 60, 70, 90, 121, 122, 127, 128, 129, 256, 300]
+// What a run's steps pick from.
+data Choices { file_count: Int, names: List<Text>, value_sizes: List<Int> }
 
-type FilePick = Int where 0 <= it < file_count
+const few_names = Choices {
+  file_count: 3,
+  names: ["", "a", "b", "ab", "user.origin", "user.a-name-that-crowds-the-block"],
+  value_sizes: [0, 1, 9, 10, 40, 41, 45, 60, 70, 90, 121, 122, 127, 128, 129, 256, 300],
+}
+
+// Names that look like padding, or that would sort differently as signed bytes or in UTF-16.
+const odd_names = Choices { ..few_names, names: ["\0", "\0\0", "z", "é", "\u{ffff}", "🏷"] }
+
+type FilePick = Int where 0 <= it < 3
 type NamePick = Int where 0 <= it < 6
 type SizePick = Int where 0 <= it < 17
 
-// There are only two values of each size, so that files and attributes often share one.
+// There are only a few values of each size, so that files and attributes often share one. Zeros
+// look like a block's padding, and 0xff like the mark for a reference.
+type Fill = from_zero | from_one | zeros | zeros_then_one | marks
+
+// The usual value of each size in a run, and the rarer one.
+const counting = (Fill.from_zero, Fill.from_one)
+const mostly_zeros = (Fill.zeros, Fill.zeros_then_one)
+
+fn value_of(size: Int, fill: Fill) -> List<u8> {
+  List.filled_by(size, i => match fill {
+    :from_zero => u8(i % 251)
+    :from_one => u8((i + 1) % 251)
+    :zeros => 0
+    :zeros_then_one => u8(Int(i == size - 1))
+    :marks => 0xff
+  })
+}
+
 type Step =
-  | set(FilePick, NamePick, SizePick, Bool)
+  | set(FilePick, NamePick, SizePick, Fill)
   | remove(FilePick, NamePick)
   | recreate(FilePick)
   | copy_labels(FilePick, FilePick)
@@ -98,32 +124,56 @@ type Step =
 // A Volume and its model, side by side.
 type Pair {
   shape: Shape,
+  choices: Choices,
   volume: Volume,
   files: List<File>,
   model: List<Labels>,
   refusals: Set<Problem> = Set(),
 }
 
-fn Pair.new(shape: Shape) -> Pair {
+fn Pair.new(shape: Shape, choices: Choices) -> Pair {
   var volume = Volume(shape.blocks, shape.block_size, shape.record_size)
-  files = List.filled_by(file_count, _ => volume.create_file())
-  Pair { shape, volume, files, model: List.filled(file_count, Labels()) }
+  files = List.filled_by(choices.file_count, _ => volume.create_file())
+  Pair { shape, choices, volume, files, model: List.filled(choices.file_count, Labels()) }
 }
 
 fn Pair.step(edit self, step: Step) {
   match step {
-    :set(file, name, size, is_odd) => {
-      value = List.filled_by(value_sizes[size], i => u8((i + Int(is_odd)) % 251))
-      @change(file, names[name], value)
-    }
-    :remove(file, name) => @change(file, names[name], none)
+    :set(file, name, size, fill) =>
+      @change(file, @choices.names[name], value_of(@choices.value_sizes[size], fill))
+    :remove(file, name) => @change(file, @choices.names[name], none)
     :recreate(file) => @recreate(file)
-    :copy_labels(source, file) => {
-      labels = copy @model[source]
-      @recreate(file)
-      for name in reverse labels.keys() { @change(file, name, labels[name]) }
-    }
+    :copy_labels(source, file) => @copy_labels(source, file)
   }
+}
+
+fn Pair.random_step(edit self, edit rng: random.Rng, fills: (Fill, Fill)) {
+  file = rng.below(@files.size)
+  match rng.below(20) {
+    0 => @recreate(file)
+    1..=2 => @copy_labels(rng.below(@files.size), file)
+    else => @random_change(edit rng, file, fills)
+  }
+}
+
+fn Pair.random_change(edit self, edit rng: random.Rng, file: Int, fills: (Fill, Fill)) {
+  name = @choices.names[rng.below(@choices.names.size)]
+  size = @choices.value_sizes[rng.below(@choices.value_sizes.size)]
+  fill = if rng.chance(0.8) { fills.0 } else { fills.1 }
+  @change(file, name, if rng.chance(0.3) { none } else { value_of(size, fill) })
+}
+
+fn Pair.copy_labels(edit self, source: Int, file: Int) {
+  labels = copy @model[source]
+  @recreate(file)
+  for name in reverse labels.keys() { @change(file, name, labels[name]) }
+}
+
+// Checks that a run was crowded enough to meet both refusals, and that it leaked nothing.
+fn Pair.finish(edit self) {
+  expect @refusals == Set.of([Problem.no_space, :too_many_attributes])
+  for file in @files { @volume.delete_file(file) }
+  expect @volume.used_blocks() == 0
 }
 
 fn Pair.recreate(edit self, file: Int) {
@@ -172,7 +222,7 @@ fn Pair.compare(self) {
     layout = layout_of(@shape, labels) else panic("the model only keeps what fits")
     expect @volume.names(file) == labels.keys().sorted()
     expect @volume.attribute_block(file).map(block => block.list()) == layout.block(@shape)
-    for name in names {
+    for name in @choices.names {
       expect @volume.get(file, name) == labels.get(name)
       expect @volume.place_of(file, name) == labels.get(name).map(_ => layout.place_of(name))
     }
@@ -184,7 +234,7 @@ type SmallRecord = Int where 16 <= it <= 128
 type Steps = List<Step> where it.size <= 40
 
 test "a volume agrees with the model" (blocks: FewBlocks, record_size: SmallRecord, steps: Steps) {
-  var pair = Pair(Shape { blocks, block_size: 128, record_size })
+  var pair = Pair(Shape { blocks, block_size: 128, record_size }, each(few_names, odd_names))
   for step in steps { pair.step(step) }
 }
 
@@ -192,19 +242,47 @@ test "a volume agrees with the model" (blocks: FewBlocks, record_size: SmallReco
 test "a crowded volume agrees with the model over a long run" {
   set_time_limit(120s)
   (blocks, block_size, record_size) = each((4, 128, 32), (7, 128, 64), (9, 128, 128), (12, 64, 64))
-  var pair = Pair(Shape { blocks, block_size, record_size }), rng = random.new(blocks)
-  for _ in 0..1500 {
-    file = rng.below(file_count)
-    name = rng.below(names.size)
-    pair.step(match rng.below(20) {
-      0 => :recreate(file)
-      1..=2 => :copy_labels(rng.below(file_count), file)
-      3..=7 => :remove(file, name)
-      else => :set(file, name, rng.below(value_sizes.size), rng.chance(0.2))
-    })
+  (choices, fills) = each((few_names, counting), (odd_names, mostly_zeros))
+  var pair = Pair(Shape { blocks, block_size, record_size }, choices), rng = random.new(blocks)
+  for _ in 0..1500 { pair.random_step(edit rng, fills) }
+  pair.finish()
+}
+
+test "a volume agrees with the model at the default sizes, odd ones and the largest" {
+  set_time_limit(120s)
+  (block_size, record_size, steps) = each((4096, 128, 400), (1001, 77, 400), (65_536, 65_536, 60))
+  fills = each(counting, mostly_zeros)
+
+  // With a name of one byte, these are at the edges of a reference, a record, a block and a chain.
+  edges = [40, record_size - 19, block_size / 2, block_size - 7, block_size, 2 * block_size]
+  crowding = ["m", "n", "ñ"].map(letter => letter.repeat(block_size / 2))
+  choices = Choices {
+    file_count: 5,
+    names: crowding + ["a", "b", "\0", "user.étiquette"],
+    value_sizes: edges.flat_map(size => [size, size + 1].list()) + [0],
   }
 
-  expect pair.refusals == Set.of([Problem.no_space, :too_many_attributes])
-  for file in pair.files { pair.volume.delete_file(file) }
-  expect pair.volume.used_blocks() == 0
+  var pair = Pair(Shape { blocks: 6, block_size, record_size }, choices)
+  var rng = random.new(block_size)
+  for _ in 0..steps { pair.random_step(edit rng, fills) }
+  pair.finish()
+}
+
+test "files with hundreds of attributes agree with the model" {
+  set_time_limit(120s)
+  choices = Choices {
+    file_count: 2,
+    names: List.filled_by(400, i => "{odd_names.names[i % 6]}{i * 7 % 400}"),
+    value_sizes: List.filled_by(24, i => i % 4) + [40, 41, 300, 5000],
+  }
+
+  var pair = Pair(Shape { blocks: 7, block_size: 4096, record_size: 128 }, choices)
+  var rng = random.new(1)
+  for i, name in choices.names {
+    pair.change(0, name, value_of(choices.value_sizes[i % choices.value_sizes.size], :zeros))
+  }
+
+  expect pair.model[0].size > 250
+  for _ in 0..100 { pair.random_change(edit rng, rng.below(2), (:zeros, :marks)) }
+  pair.finish()
 }
