@@ -114,7 +114,7 @@ pub fn Volume.place_of(self, file: File, name: Str) -> Place? fails Problem {
 // Returns all the bytes of a file's attribute block, or none if it doesn't need one.
 pub fn Volume.attribute_block(self, file: File) -> [u8]? fails Problem {
   if not @has_file(file) { fail :no_such_file }
-  @pool.disk.block(try @records.block(file))
+  @pool.disk.only_block(try @records.block(file))
 }
 
 // Adds an attribute or replaces its value. If it fails, nothing has changed.
@@ -156,7 +156,7 @@ fn Volume.all_entries(self, file: File) -> Merged {
 
 fn Volume.block_entries(self, file: File) -> [u8] {
   block = @records.block(file) else return []
-  entries.in_block(@pool.disk.block(block))
+  entries.in_block(@pool.disk.only_block(block))
 }
 
 // Gives a name a value, or with none, removes it.
@@ -187,7 +187,7 @@ fn Volume.rearrange(edit self, file: File, name: [u8], value: [u8]?) fails Probl
   @old_entries.clear()
   @old_entries.extend(@records.entries(file))
   if old_block is some(block) {
-    @old_entries.extend(entries.in_block(@pool.disk.block(block)))
+    @old_entries.extend(entries.in_block(@pool.disk.only_block(block)))
   }
 
   merged = entries.merge(@old_entries[..in_record], @old_entries[in_record..])
