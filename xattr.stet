@@ -107,7 +107,7 @@ pub fn Volume.names(self, file: File) -> List<Text> fails Problem {
 pub fn Volume.place_of(self, file: File, name: Str) -> Place? fails Problem {
   if not @has_file(file) { fail :no_such_file }
   if (try @find(file, name)).is_reference { return :own_blocks }
-  in_record = Reader { rest: @records.entries(file) }.find(name) is not none
+  in_record = Reader(@records.entries(file)).find(name) is not none
   if in_record { :record } else { :attribute_block }
 }
 
@@ -146,8 +146,7 @@ pub spec fn Volume.stores_the_same_as(self, other: Volume) -> Bool {
 fn Volume.find(self, file: File, name: [u8]) -> Entry? {
   from self
 
-  Reader { rest: @records.entries(file) }.find(name)
-    else Reader { rest: @block_entries(file) }.find(name)
+  Reader(@records.entries(file)).find(name) else Reader(@block_entries(file)).find(name)
 }
 
 fn Volume.all_entries(self, file: File) -> Merged {
@@ -168,9 +167,9 @@ fn Volume.change(edit self, file: File, name: [u8], value: [u8]?) fails Problem 
 // any other, it returns false and changes nothing.
 fn Volume.change_within_record(edit self, file: File, name: [u8], value: [u8]?) -> Bool {
   if @records.block(file) is not none { return false }
-  current = Reader { rest: @records.entries(file) }
+  current = Reader(@records.entries(file))
   (start, end) = current.span_among_short_values(name) else return false
-  entry = value.map(body => Entry { name, body })
+  entry = value.map(body => Entry(name, body))
   new_size = current.rest.size - (end - start) + (entry?.size() else 0)
   if new_size > @records.spare_size() { return false }
   @records.splice(file, start, end, entry)

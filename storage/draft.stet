@@ -29,10 +29,10 @@ pub fn Draft.write(edit self, attributes: [Attribute], values: LongValues, pool:
       gained = values.look_up(pool, entry.body)
       exchange.gained.push(gained)
       body = entries.reference(entry.body.size, gained.digest)
-      @add(Entry { name: entry.name, body, is_reference: true }, attribute.in_record)
+      @add(Entry.referring(entry.name, body), attribute.in_record)
     } else {
       exchange.lost.push(values.first_block(entry))
-      @add(Entry { name: entry.name, body: values.read(pool, entry) }, attribute.in_record)
+      @add(Entry(entry.name, values.read(pool, entry)), attribute.in_record)
     }
   }
 

@@ -41,7 +41,7 @@ pub fn with_change(old_entries: Merged, name: [u8], value: [u8]?) -> (List<Attri
 
   if value is some(body) {
     at = attributes.partition_point(attribute => attribute.entry.name.less(name))
-    attributes.insert(at, Attribute(Entry { name, body }))
+    attributes.insert(at, Attribute(Entry(name, body)))
   }
 
   (attributes, replaced)

@@ -3,8 +3,7 @@ const zeros = [u8(0); 1000]
 // Returns a letter for each attribute's place, given the sizes of their entries. It's a capital
 // if the value has its own blocks.
 fn places(sizes: [Int], record: Size, block: Size) -> Text {
-  var attributes =
-    sizes.map(size => Attribute(Entry { name: "", body: zeros[..size - entries.header_size] }))
+  var attributes = sizes.map(size => Attribute(Entry("", zeros[..size - entries.header_size])))
 
   if not arrange(edit attributes, Room { record, block }) { return "no room" }
   attributes

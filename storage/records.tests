@@ -36,7 +36,7 @@ test "a splice moves the later entries, and leaves nothing of what it removes" {
   var records = Records(24)
   file = records.create()
   records.set_entries(file, "abcd")
-  records.splice(file, 1, 2, Entry { name: "n", body: "v" })
+  records.splice(file, 1, 2, Entry("n", "v"))
   expect records.bytes[used_offset..] == [9, 0, 'a', 1, 0, 1, 0, 'n', 'v', 'c', 'd', 0]
   records.splice(file, 1, 7, none)
   expect records.bytes[used_offset..] == [3, 0, 'a', 'c', 'd', 0, 0, 0, 0, 0, 0, 0]
