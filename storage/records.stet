@@ -5,6 +5,11 @@
 //   2 bytes   how many of the spare bytes are in use
 //   the rest  spare bytes, which hold entries and then zeros
 
+part proofs/records
+
+must only panic explicitly
+
+import ./chunks { chunk_at, padded }
 import ./disk { BlockNumber, no_block }
 import ./entries { Entry }
 
@@ -16,58 +21,210 @@ pub type RecordSize = Int where 16 <= it <= 65_536
 
 // Serial numbers are never reused, so a deleted file can't be mistaken for the one that takes its
 // record.
-pub type File { position: Size, serial: u64 } where serial > 0
+pub type File { pub readonly position: Size, serial: u64 } where serial > 0
 
 File is Equal
+
+// What a record's bytes say.
+pub spec data Record { serial: u64 = 0, block: BlockNumber? = none, entries: List<u8> = [] }
 
 pub type Records {
   record_size: RecordSize,
   bytes: List<u8> = [],
   vacant: List<Size> = [],
   last_serial: u64 = 0,
+  pub readonly all: ProofOnly<List<Record>> = proof_only([]),
 }
+  claim @bytes.size == @all.size * @record_size
+  claim every position, record in @all {
+    record.is_written_as(chunk_at(@bytes, position, @record_size))
+  }
+  claim every record in @all { record.serial <= @last_serial }
+
+  // Each record that no file has is blank, and is listed once as vacant.
+  claim every position in @vacant { @all.get(position) == Record {} }
+  claim every j in 0..@vacant.size {
+    every i in 0..j { @vacant[i] != @vacant[j] }
+  }
+  claim @all.count(record => record.serial > 0) + @vacant.size == @all.size
 
 pub fn Records.new(record_size: RecordSize) -> Records { Records { record_size } }
 
 pub fn Records.spare_size(self) -> Size { @record_size - header_size }
 
-pub fn Records.file_count(self) -> Size { @bytes.size / @record_size - @vacant.size }
+pub fn Records.file_count(self) -> Size {
+  claim result == @all.count(record => record.serial > 0)
 
-pub fn Records.has(self, file: File) -> Bool {
-  file.position < @bytes.size / @record_size and @bytes.load_le64(@start_of(file)) == file.serial
+  @record_count() - @vacant.size
 }
 
+pub fn Records.has(self, file: File) -> Bool {
+  claim result == @lists(file)
+
+  file.position < @record_count() and @record(file.position).load_le64(0) == file.serial
+}
+
+pub spec fn Records.lists(self, file: File) -> Bool {
+  @all.get(file.position)?.serial == file.serial
+}
+
+// Whether a file has been created, even if it has been deleted since.
+pub spec fn Records.has_issued(self, file: File) -> Bool { file.serial <= @last_serial }
+
 pub fn Records.create(edit self) -> File {
-  position = @vacant.pop() else { @add_record() }
+  claim @lists(result) and not (old self).has_issued(result)
+  claim every file: File {
+    if (old self).has_issued(file) { @has_issued(file) }
+  }
+
+  claim if result.position == old @all.size {
+    @all == old @all + [Record { serial: result.serial }]
+  } else {
+    (old @all).get(result.position) == Record {}
+      and @all == (old @all).with_item_at(result.position, Record { serial: result.serial })
+  }
+
+  if @vacant.is_empty() { @add_vacant_record() }
+  spec before = self
+  position = @vacant.pop() else never
   @last_serial += 1
   file = File { position, serial: @last_serial }
-  @bytes.store_le64(@start_of(file), file.serial)
+  proof chunks.chunk_is_inside(position, @all.size, @record_size)
+  write_serial(edit @bytes.chunk(position, @record_size), file.serial)
+  @all = proof_only(@all.with_item_at(position, Record { serial: file.serial }))
+  proof chunks.other_chunks_stay(before.bytes, @bytes, @all.size, position, @record_size)
   file
 }
 
-// The methods from here on are for a file that exists.
-
 pub fn Records.delete(edit self, file: File) {
+  proved require @lists(file)
+  claim @all == (old @all).with_item_at(file.position, Record {})
   claim @differs_only_in(file, old self)
 
-  start = @start_of(file)
-  @bytes[start..start + @record_size].fill(0)
+  proof chunks.chunk_is_inside(file.position, @all.size, @record_size)
+  @bytes.chunk(file.position, @record_size).fill(0)
   @vacant.push(file.position)
+  @all = proof_only(@all.with_item_at(file.position, Record {}))
+  proof chunks.other_chunks_stay(old @bytes, @bytes, @all.size, file.position, @record_size)
+  proof zeros_are_blank(chunk_at(@bytes, file.position, @record_size))
 }
 
 // Returns the spare bytes that are in use.
 pub fn Records.entries(self, file: File) -> [u8] {
-  start = @start_of(file)
-  used = @bytes.load_le16(start + used_offset)
-  @bytes[start + header_size..start + header_size + used]
+  proved require @lists(file)
+  claim result == @all[file.position].entries and result.size <= @spare_size()
+
+  record = @record(file.position)
+  record[header_size..header_size + Int(record.load_le16(used_offset))]
 }
 
 pub fn Records.set_entries(edit self, file: File, entries: [u8]) {
-  require entries.size <= @spare_size()
+  spec was = (old @all)[file.position]
+  proved require @lists(file), entries.size <= @spare_size()
+  claim @all == (old @all).with_item_at(file.position, Record { ..was, entries })
   claim @differs_only_in(file, old self)
 
-  start = @start_of(file)
-  edit record = @bytes[start..start + @record_size]
+  proof chunks.chunk_is_inside(file.position, @all.size, @record_size)
+  write_entries(edit @bytes.chunk(file.position, @record_size), entries, proof_only(was))
+  @all = proof_only(@all.with_item_at(file.position, Record { ..was, entries }))
+  proof chunks.other_chunks_stay(old @bytes, @bytes, @all.size, file.position, @record_size)
+}
+
+// Replaces a span of a file's entries with one entry, or with nothing.
+pub fn Records.splice(edit self, file: File, start: Size, end: Size, entry: Entry?) {
+  spec was = (old @all)[file.position]
+  proved require @lists(file), start <= end <= was.entries.size
+  proved require was.spliced(start, end, entry).entries.size <= @spare_size()
+  claim @all == (old @all).with_item_at(file.position, was.spliced(start, end, entry))
+  claim @differs_only_in(file, old self)
+
+  proof chunks.chunk_is_inside(file.position, @all.size, @record_size)
+  splice_entry(edit @bytes.chunk(file.position, @record_size), start, end, entry, proof_only(was))
+  @all = proof_only(@all.with_item_at(file.position, was.spliced(start, end, entry)))
+  proof chunks.other_chunks_stay(old @bytes, @bytes, @all.size, file.position, @record_size)
+}
+
+pub spec fn Record.spliced(self, start: Size, end: Size, entry: Entry?) -> Record {
+  require start <= end <= @entries.size
+
+  added = if entry is some(each) { each.bytes() } else { [] }
+  Record { ..self, entries: @entries[..start] + added + @entries[end..] }
+}
+
+pub fn Records.block(self, file: File) -> BlockNumber? {
+  proved require @lists(file)
+  claim result == @all[file.position].block
+
+  number = @record(file.position).load_le32(block_offset)
+  if number == no_block { none } else { number }
+}
+
+pub fn Records.set_block(edit self, file: File, block: BlockNumber?) {
+  spec was = (old @all)[file.position]
+  proved require @lists(file), block != no_block
+  claim @all == (old @all).with_item_at(file.position, Record { ..was, block })
+  claim @differs_only_in(file, old self)
+
+  proof chunks.chunk_is_inside(file.position, @all.size, @record_size)
+  write_block(edit @bytes.chunk(file.position, @record_size), block, proof_only(was))
+  @all = proof_only(@all.with_item_at(file.position, Record { ..was, block }))
+  proof chunks.other_chunks_stay(old @bytes, @bytes, @all.size, file.position, @record_size)
+}
+
+// Whether every byte outside one file's record is the same in both tables.
+pub spec fn Records.differs_only_in(self, file: File, other: Records) -> Bool {
+  start = file.position * @record_size
+  @record_size == other.record_size
+    and @last_serial == other.last_serial
+    and @bytes.size == other.bytes.size
+    and every at in 0..@bytes.size {
+      start <= at < start + @record_size or @bytes[at] == other.bytes[at]
+    }
+}
+
+fn Records.record_count(self) -> Size {
+  claim result == @all.size
+
+  @bytes.size / @record_size
+}
+
+fn Records.record(self, position: Size) -> [u8] {
+  proved require position < @all.size
+  claim result.size == @record_size and @all[position].is_written_as(result)
+
+  proof chunks.chunk_is_inside(position, @all.size, @record_size)
+  @bytes.chunk(position, @record_size)
+}
+
+fn Records.add_vacant_record(edit self) {
+  claim @all == old @all + [Record {}] and @vacant.last() == old @all.size
+
+  @vacant.push(@record_count())
+  @bytes.grow_by(@record_size, 0)
+  @all = proof_only(@all + [Record {}])
+  proof chunks.growing_adds_a_chunk(old @bytes, @bytes, old @all.size, @record_size)
+}
+
+// The functions from here on edit the bytes of one record.
+
+fn write_serial(edit record: [u8], serial: u64) {
+  proved require Record {}.is_written_as(record)
+  claim Record { serial }.is_written_as(record)
+
+  record.store_le64(0, serial)
+}
+
+fn write_block(edit record: [u8], block: BlockNumber?, was: ProofOnly<Record>) {
+  proved require was.is_written_as(record), block != no_block
+  claim Record { ..was, block }.is_written_as(record)
+
+  record.store_le32(block_offset, block else no_block)
+}
+
+fn write_entries(edit record: [u8], entries: [u8], was: ProofOnly<Record>) {
+  proved require was.is_written_as(record), header_size + entries.size <= record.size
+  claim Record { ..was, entries }.is_written_as(record)
+
   used = Int(record.load_le16(used_offset))
   record.store_le16(used_offset, u16(entries.size))
   record[header_size..header_size + entries.size].copy_from(entries)
@@ -76,11 +233,11 @@ pub fn Records.set_entries(edit self, file: File, entries: [u8]) {
   }
 }
 
-// Replaces a span of a file's entries with one entry, or with nothing. The result has to fit.
-pub fn Records.splice(edit self, file: File, start: Size, end: Size, entry: Entry?) {
-  claim @differs_only_in(file, old self)
+fn splice_entry(edit record: [u8], start: Size, end: Size, entry: Entry?, was: ProofOnly<Record>) {
+  proved require was.is_written_as(record), start <= end <= was.entries.size
+  proved require header_size + was.spliced(start, end, entry).entries.size <= record.size
+  claim was.spliced(start, end, entry).is_written_as(record)
 
-  edit record = @bytes.chunk(file.position, @record_size)
   used = Int(record.load_le16(used_offset))
   new_end = start + (entry?.size() else 0)
   new_used = new_end + used - end
@@ -90,33 +247,4 @@ pub fn Records.splice(edit self, file: File, start: Size, end: Size, entry: Entr
   spare.copy_items(end, new_end, used - end)
   if entry is some(added) { _ = added.write(edit spare[start..]) }
   if used > new_used { spare[new_used..used].fill(0) }
-}
-
-pub fn Records.block(self, file: File) -> BlockNumber? {
-  number = @bytes.load_le32(@start_of(file) + block_offset)
-  if number == no_block { none } else { number }
-}
-
-pub fn Records.set_block(edit self, file: File, number: BlockNumber?) {
-  claim @differs_only_in(file, old self)
-
-  @bytes.store_le32(@start_of(file) + block_offset, number else no_block)
-}
-
-// Whether every byte outside one file's record is the same in both tables.
-pub spec fn Records.differs_only_in(self, file: File, other: Records) -> Bool {
-  start = file.position * @record_size
-  @record_size == other.record_size
-    and @bytes.size == other.bytes.size
-    and every at in 0..@bytes.size {
-      start <= at < start + @record_size or @bytes[at] == other.bytes[at]
-    }
-}
-
-fn Records.start_of(self, file: File) -> Int { file.position * @record_size }
-
-fn Records.add_record(edit self) -> Size {
-  position = @bytes.size / @record_size
-  @bytes.grow_by(@record_size, 0)
-  position
 }

@@ -1,0 +1,18 @@
+// How a record's bytes are tied to what they say.
+
+part of records
+
+spec fn Record.is_written_as(self, bytes: [u8]) -> Bool {
+  opaque
+  header_size + @entries.size <= bytes.size <= 65_536
+    and bytes.load_le64(0) == @serial
+    and @block != no_block
+    and bytes.load_le32(block_offset) == (@block else no_block)
+    and bytes.load_le16(used_offset) == @entries.size
+    and bytes[header_size..] == padded(@entries, bytes.size - header_size)
+}
+
+proof fn zeros_are_blank(bytes: [u8]) {
+  require header_size <= bytes.size <= 65_536, every byte in bytes { byte == 0 }
+  claim Record {}.is_written_as(bytes)
+}
