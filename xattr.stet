@@ -5,7 +5,8 @@ pub module
 import ./storage/disk { Disk }
 import ./storage/draft { Draft }
 import ./storage/entries { Entry, Merged, Reader }
-import ./storage/layout { Attribute, Room }
+import ./storage/layout
+import ./storage/placement { Room }
 import ./storage/long_values { LongValues }
 import ./storage/pool { Pool }
 import ./storage/records { Records }
@@ -159,7 +160,7 @@ fn Volume.block_entries(self, file: File) -> [u8] {
 }
 
 // Gives a name a value, or with none, removes it.
-fn Volume.change(edit self, file: File, name: [u8], value: [u8]?) fails Problem {
+fn Volume.change(edit self, file: File, name: Str, value: [u8]?) fails Problem {
   if not @change_within_record(file, name, value) { @rearrange(file, name, value) }
 }
 
@@ -177,7 +178,7 @@ fn Volume.change_within_record(edit self, file: File, name: [u8], value: [u8]?) 
 }
 
 // Makes a change by laying out all of the file's attributes again.
-fn Volume.rearrange(edit self, file: File, name: [u8], value: [u8]?) fails Problem {
+fn Volume.rearrange(edit self, file: File, name: Str, value: [u8]?) fails Problem {
   claim if fails { @stores_the_same_as(old self) }
   claim @records.differs_only_in(file, old @records)
 
@@ -190,7 +191,7 @@ fn Volume.rearrange(edit self, file: File, name: [u8], value: [u8]?) fails Probl
   }
 
   merged = entries.merge(@old_entries[..in_record], @old_entries[in_record..])
-  var (attributes, replaced) = layout.with_change(merged, name, value)
+  var (attributes, replaced) = layout.with_change(merged, name, value, proof_only([]))
   room = Room {
     record: @records.spare_size(),
     block: @pool.disk.block_size - entries.block_header_size,

@@ -2,46 +2,101 @@
 // order of their names, and never on where they were before. That's why one set of attributes
 // always gives the same bytes, and why changing one attribute can move another.
 
+part proofs/layout
+
+must only panic explicitly
+
 import ./entries { Entry, Merged, reference_size }
+import ./labels { Label, changed, is_ordered, span_of }
+import ./placement {
+  Capacity, Placed, Room, entry_for, entry_size, fits, moves_before, placed, placed_with, size_in,
+  total_below, total_of,
+}
 
 // Few files have more attributes than this, so their list seldom has to grow.
 const typical_count = 32
 
-// How many bytes of entries fit in each place.
-pub data Room { record: Size, block: Size }
-
-// An entry as it is now, and where it's to go. A long value is one that gets its own blocks, and
-// leaves a reference in the record or the attribute block.
+// An entry as it is now, and where it's to go.
 pub type Attribute {
   pub readonly entry: Entry,
+  pub readonly label: ProofOnly<Label>,
   pub readonly is_long: Bool = false,
   pub readonly in_record: Bool = false,
 
   // The size that its entry will have.
   size: Size,
 }
+  claim @entry == entry_for(@label, @entry.is_reference) and @size == entry_size(@label, @is_long)
 
-fn Attribute.new(entry: Entry) -> Attribute {
-  Attribute { entry, size: entries.header_size + entry.name.size + entry.value_size() }
+fn Attribute.new(entry: Entry, label: ProofOnly<Label>) -> Attribute {
+  proved require entry == entry_for(label, entry.is_reference)
+
+  Attribute { entry, label, size: entries.header_size + entry.name.size + entry.value_size() }
 }
 
 fn Attribute.make_long(edit self) {
-  @is_long = true
   @size = entries.header_size + @entry.name.size + reference_size
+  @is_long = true
+}
+
+pub spec fn labels_of(attributes: [Attribute]) -> [Label] {
+  attributes.map(each => each.place().label)
+}
+
+pub spec fn places_of(attributes: [Attribute]) -> [Placed] { attributes.map(each => each.place()) }
+
+pub spec fn Attribute.place(self) -> Placed {
+  Placed { label: @label, is_long: @is_long, in_record: @in_record }
 }
 
 // Lists a file's attributes as they'll be once a name has this value, or with none, is removed.
 // Also returns the entry that the name had.
-pub fn with_change(old_entries: Merged, name: [u8], value: [u8]?) -> (List<Attribute>, Entry?) {
-  var attributes = List<Attribute>(), replaced: Entry? = none
-  attributes.reserve(typical_count)
-  for entry in copy old_entries {
-    if entry.name == name { replaced = entry } else { attributes.push(Attribute(entry)) }
+pub fn with_change(
+  old_entries: Merged,
+  name: Str,
+  value: [u8]?,
+  was: ProofOnly<List<Placed>>,
+) -> (List<Attribute>, Entry?) {
+  spec old_labels = was.map(each => each.label)
+  spec start = span_of(old_labels, name).0
+  spec end = span_of(old_labels, name).1
+  spec new_end = start + Int(value is not none)
+  proved require is_ordered(old_labels), old_entries.remaining() == was.map(each => each.entry())
+  claim labels_of(result.0) == changed(old_labels, name, value)
+  claim every i, attribute in result.0 {
+    not attribute.is_long
+      and attribute.entry.is_reference
+        == if i < new_end {
+          i < start and was[i].is_long
+        } else {
+          was.get(i - new_end + end)?.is_long == true
+        }
   }
 
+  claim result.1 == if start < end { some(was[start].entry()) } else { none }
+
+  var attributes = List<Attribute>()
+  attributes.reserve(typical_count)
+  for entry in copy old_entries {
+    invariant attributes.size <= was.size
+    invariant _rest.remaining() == old_entries.remaining()[attributes.size..]
+    invariant every i, each in attributes {
+      each.entry == was[i].entry() and each.label == was[i].label and not each.is_long
+    }
+
+    attributes.push(Attribute(entry, proof_only(was[attributes.size].label)))
+  }
+
+  at = attributes.partition_point(attribute => attribute.entry.name.less(name))
+  prove at == start
+  var replaced: Entry? = none
+  if at < attributes.size and attributes[at].entry.name == name {
+    replaced = attributes.remove(at).entry
+  }
+
+  prove (replaced is not none) == (start < end)
   if value is some(body) {
-    at = attributes.partition_point(attribute => attribute.entry.name.less(name))
-    attributes.insert(at, Attribute(Entry(name, body)))
+    attributes.insert(at, Attribute(Entry(name, body), proof_only(Label { name, value: body })))
   }
 
   (attributes, replaced)
@@ -50,57 +105,181 @@ pub fn with_change(old_entries: Merged, name: [u8], value: [u8]?) -> (List<Attri
 // Places attributes that are in the order of their names, or returns false if they don't fit.
 // Values get their own blocks one at a time, longest first, until the rest fit.
 pub fn arrange(edit attributes: [Attribute], room: Room) -> Bool {
-  tested claim if result {
+  spec all = labels_of(old attributes)
+  proved require is_summable(all), every attribute in attributes { not attribute.is_long }
+  claim result == fits(placed(all, room), room)
+  claim if result { places_of(attributes) == placed(all, room) }
+  claim have_the_same_entries(attributes, old attributes)
+  claim if result {
     attributes.filter(each => each.in_record).sum(each => each.size) <= room.record
       and attributes.filter(each => not each.in_record).sum(each => each.size) <= room.block
+  } by {
+    sizes_in_each_place(attributes)
   }
 
   // These would be the first to go, and taking them now usually saves the sort.
   never_fits = max(max(room.record, room.block), reference_size)
-  for edit attribute in attributes {
-    if attribute.entry.value_size() > never_fits { attribute.make_long() }
+  for i in 0..attributes.size {
+    invariant have_the_same_entries(attributes, old attributes)
+    invariant every k, each in attributes {
+      each.is_long == (k < i and all[k].value.size > never_fits)
+    }
+
+    if attributes[i].entry.value_size() > never_fits { attributes[i].make_long() }
   }
 
-  if fill_record(edit attributes, room.record) <= room.block { return true }
+  proof the_longest_have_to_move(all, long_of(attributes), room)
+  proof sizes_are_summable(attributes, all)
+  if fit_as_they_are(edit attributes, room, proof_only(all)) { return true }
 
-  var total = attributes.sum(attribute => attribute.size)
-  for i in attributes.sorted_indexes((a, b) => a.entry.value_size() > b.entry.value_size()) {
+  var total = total_size(attributes)
+  order = longest_first(attributes)
+  for turn, i in order {
+    invariant have_the_same_entries(attributes, old attributes)
+    invariant total == attributes.sum(each => each.size) <= 1 << 55
+    invariant had_to_move(all, long_of(attributes), room)
+    invariant not fits(placed_with(all, long_of(attributes), room), room)
+    invariant every earlier in 0..turn { attributes[order[earlier]].is_long }
+
     if attributes[i].is_long { continue }
+    spec before = long_of(attributes)
+    prove every k in 0..all.size {
+      if moves_before(all, k, i) { before[k] }
+    } by {
+      prove order.has(k)
+    }
+
     saving = attributes[i].entry.value_size() - reference_size
-    if saving <= 0 { break }
+    if saving <= 0 {
+      proof moving_stops(all, before, room)
+      return false
+    }
+
     attributes[i].make_long()
+    proof the_next_has_to_move(all, before, long_of(attributes), i, room)
     total -= saving
+    proof too_much_in_all(attributes, all, room)
     if total > room.record + room.block { continue }
-    if fill_record(edit attributes, room.record) <= room.block { return true }
+    if fit_as_they_are(edit attributes, room, proof_only(all)) { return true }
   }
 
+  prove every k in 0..all.size { attributes[k].is_long } by { prove order.has(k) }
+  proof moving_stops(all, long_of(attributes), room)
   false
+}
+
+fn longest_first(attributes: [Attribute]) -> List<Int> {
+  claim every i in result { 0 <= i < attributes.size }
+  claim every i in 0..attributes.size { result.has(i) }
+  claim every j in 0..result.size {
+    every i in 0..j { moves_before(labels_of(attributes), result[i], result[j]) }
+  }
+
+  attributes.sorted_indexes((a, b) => a.entry.value_size() > b.entry.value_size())
+}
+
+// Fills the record, and returns whether the rest fit with no more long values.
+fn fit_as_they_are(edit attributes: [Attribute], room: Room, all: ProofOnly<List<Label>>) -> Bool {
+  spec long = long_of(old attributes)
+  proved require all == labels_of(attributes), had_to_move(all, long, room)
+  proved require attributes.sum(each => each.size) <= 1 << 55
+  claim have_the_same_entries(attributes, old attributes) and long_of(attributes) == long
+  claim attributes.sum(each => each.size) == (old attributes).sum(each => each.size)
+  claim result == fits(placed_with(all, long, room), room)
+  claim if result {
+    places_of(attributes) == placed(all, room) and fits(placed(all, room), room)
+  }
+
+  prove sizes_of(attributes) == placement.sizes_with(all, long)
+  rest = fill_record(edit attributes, room.record)
+  prove places_of(attributes) == placed_with(all, long, room)
+  proof if rest <= room.block { moving_stops(all, long, room) }
+  rest <= room.block
 }
 
 // Gives the record the smallest entries that fit, with earlier names first among those of one size.
 // Returns the size of the rest. With this order, that can't grow when an entry shrinks or goes.
-fn fill_record(edit attributes: [Attribute], room: Size) -> Int {
-  total = attributes.sum(attribute => attribute.size)
+fn fill_record(edit attributes: [Attribute], room: Capacity) -> Int {
+  spec sizes = sizes_of(old attributes)
+  proved require attributes.sum(each => each.size) <= 1 << 55
+  claim every i, each in attributes {
+    each == Attribute { ..(old attributes)[i], in_record: placement.size_up_to(sizes, i) <= room }
+  }
 
-  // In place of a sort, this searches for the largest size up to which all entries fit.
-  var low = if total <= room { room } else { 0 }, high = room
+  claim size_in(places_of(attributes), in_record: true) <= room
+  claim result == size_in(places_of(attributes), in_record: false)
+
+  total = total_size(attributes)
+  low = if total <= room { room } else { largest_size_that_all_fit(attributes, room) }
+
+  // Some of the next size may fit too.
+  var used = size_of_those_up_to(attributes, low)
+  prove sizes.sum() == total and used <= room
+  for i in 0..attributes.size {
+    spec wanted = total_below(sizes, low + 1) + total_of(sizes[..i], low + 1)
+
+    invariant every k, each in attributes {
+      each
+        == if k < i {
+          Attribute { ..(old attributes)[k], in_record: placement.size_up_to(sizes, k) <= room }
+        } else {
+          (old attributes)[k]
+        }
+    }
+
+    invariant 0 <= used <= room and (used == wanted or (wanted > room and used + low >= room))
+    invariant used == size_in_record(attributes[..i]) + total_below(sizes[i..], low + 1)
+
+    size = attributes[i].size
+    proof only_the_next_size_is_in_doubt(sizes, low, room, i)
+    fits_too = size == low + 1 and used + size <= room
+    if fits_too { used += size }
+    attributes[i].in_record = size <= low or fits_too
+  }
+
+  prove attributes.sum(each => each.size) == total
+  proof sizes_in_each_place(attributes)
+  total - used
+}
+
+// In place of a sort, this searches for the largest size up to which all entries fit.
+fn largest_size_that_all_fit(attributes: [Attribute], room: Capacity) -> Capacity {
+  spec sizes = sizes_of(attributes)
+  proved require attributes.sum(each => each.size) <= 1 << 55
+  claim total_below(sizes, result + 1) <= room
+  claim result == room or total_below(sizes, result + 2) > room
+
+  var low = 0, high: Int = room
   while low < high {
+    invariant 0 <= low <= high <= room and total_below(sizes, low + 1) <= room
+    invariant high == room or total_below(sizes, high + 2) > room
+
     middle = (low + high + 1) / 2
     if size_of_those_up_to(attributes, middle) <= room { low = middle } else { high = middle - 1 }
   }
 
-  // Some of the next size may fit too.
-  var used = size_of_those_up_to(attributes, low)
-  for edit attribute in attributes {
-    size = attribute.size
-    fits_too = size == low + 1 and used + size <= room
-    if fits_too { used += size }
-    attribute.in_record = size <= low or fits_too
-  }
+  low
+}
 
-  total - used
+fn total_size(attributes: [Attribute]) -> Int {
+  proved require attributes.sum(each => each.size) <= 1 << 55
+  claim result == attributes.sum(each => each.size)
+
+  attributes.sum(attribute => attribute.size)
 }
 
 fn size_of_those_up_to(attributes: [Attribute], limit: Int) -> Int {
-  attributes.sum(attribute => if attribute.size <= limit { attribute.size } else { 0 })
+  proved require attributes.sum(each => each.size) <= 1 << 55
+  claim result == total_below(sizes_of(attributes), limit + 1)
+  claim 0 <= result <= attributes.sum(each => each.size)
+
+  var total = 0
+  for i, attribute in attributes {
+    invariant 0 <= total <= attributes[..i].sum(each => each.size)
+    invariant total == total_below(sizes_of(attributes)[..i], limit + 1)
+
+    total += if attribute.size <= limit { attribute.size } else { 0 }
+  }
+
+  total
 }

@@ -1,10 +1,13 @@
 const zeros = [u8(0); 1000]
 
+fn unnamed(value: [u8]) -> Attribute {
+  Attribute(Entry("", value), proof_only(Label { name: "", value }))
+}
+
 // Returns a letter for each attribute's place, given the sizes of their entries. It's a capital
 // if the value has its own blocks.
 fn places(sizes: [Int], record: Size, block: Size) -> Text {
-  var attributes = sizes.map(size => Attribute(Entry("", zeros[..size - entries.header_size])))
-
+  var attributes = sizes.map(size => unnamed(zeros[..size - entries.header_size]))
   if not arrange(edit attributes, Room { record, block }) { return "no room" }
   attributes
     .map(attribute => {

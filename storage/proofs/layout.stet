@@ -1,0 +1,169 @@
+// Why arrange's shortcuts give the places that the rule in placement.stet does.
+
+part of layout
+
+// Whether the sizes can be added up without overflow, as those of any file's labels and one more
+// can.
+pub spec fn is_summable(all: [Label]) -> Bool {
+  all.sum(label => label.name.size + 0x2_0000) <= 1 << 55
+}
+
+pub spec fn have_the_same_entries(a: [Attribute], b: [Attribute]) -> Bool {
+  a.size == b.size
+    and every i in 0..a.size { a[i].entry == b[i].entry and a[i].label == b[i].label }
+}
+
+spec fn long_of(attributes: [Attribute]) -> [Bool] { attributes.map(each => each.is_long) }
+
+spec fn sizes_of(attributes: [Attribute]) -> [Int] {
+  claim every size in result { size > 0 }
+
+  attributes.map(each => Int(each.size))
+}
+
+spec fn size_in_record(attributes: [Attribute]) -> Int {
+  attributes.sum(each => if each.in_record { each.size } else { 0 })
+}
+
+// Whether the long values are the first in the order of moving, and none was moved needlessly.
+spec fn had_to_move(all: [Label], long: [Bool], room: Room) -> Bool {
+  opaque
+
+  claim if result { long.size == all.size }
+
+  long.size == all.size and every i in 0..all.size {
+    if long[i] {
+      all[i].value.size > reference_size
+        and not placement.fits_by_the_turn_of(all, i, room)
+        and every j in 0..all.size { long[j] or moves_before(all, i, j) }
+    }
+  }
+}
+
+proof fn the_longest_have_to_move(all: [Label], long: [Bool], room: Room) {
+  require long.size == all.size
+  require every i in 0..all.size {
+    long[i] == (all[i].value.size > max(max(room.record, room.block), reference_size))
+  }
+
+  claim had_to_move(all, long, room)
+
+  prove every i in 0..all.size {
+    if long[i] { not placement.fits_by_the_turn_of(all, i, room) }
+  } by {
+    moved = range_list(0, all.size).map(k => moves_before(all, k, i))
+    one_is_too_large(placed_with(all, moved, room), i, room)
+    unfold placement.fits_by_the_turn_of(all, i, room)
+  }
+}
+
+proof fn one_is_too_large(list: [Placed], i: Int, room: Room) {
+  require 0 <= i < list.size, list[i].size() > max(room.record, room.block)
+  claim not fits(list, room)
+
+  prove size_in(list, list[i].in_record) >= list[i].size()
+}
+
+proof fn the_next_has_to_move(all: [Label], long: [Bool], after: [Bool], next: Int, room: Room) {
+  require had_to_move(all, long, room), not fits(placed_with(all, long, room), room)
+  require 0 <= next < all.size, not long[next], after == long.with_item_at(next, true)
+  require all[next].value.size > reference_size
+  require every i in 0..all.size {
+    if moves_before(all, i, next) { long[i] }
+  }
+
+  claim had_to_move(all, after, room)
+
+  it_is_the_turn_of(all, long, next, room)
+  unfold had_to_move(all, long, room)
+  unfold had_to_move(all, after, room)
+}
+
+proof fn it_is_the_turn_of(all: [Label], long: [Bool], next: Int, room: Room) {
+  require had_to_move(all, long, room), 0 <= next < all.size, not long[next]
+  require every i in 0..all.size {
+    if moves_before(all, i, next) { long[i] }
+  }
+
+  claim placement.fits_by_the_turn_of(all, next, room) == fits(placed_with(all, long, room), room)
+
+  unfold had_to_move(all, long, room)
+  prove long == range_list(0, all.size).map(i => moves_before(all, i, next))
+}
+
+// Of the first `count` values, the one that would move next.
+spec fn next_to_move(all: [Label], long: [Bool], count: Int) -> Int? {
+  require 0 <= count <= long.size
+  decreases count
+  claim if result is some(next) { 0 <= next < count and not long[next] }
+  claim every i in 0..count {
+    long[i] or (result is some(next) and not moves_before(all, i, next))
+  }
+
+  if count == 0 { return none }
+  best = next_to_move(all, long, count - 1)
+  if long[count - 1] or (best is some(i) and moves_before(all, i, count - 1)) {
+    best
+  } else {
+    count - 1
+  }
+}
+
+proof fn moving_stops(all: [Label], long: [Bool], room: Room) {
+  require had_to_move(all, long, room)
+  require fits(placed_with(all, long, room), room)
+    or every i in 0..all.size { long[i] or all[i].value.size <= reference_size }
+  claim placed(all, room) == placed_with(all, long, room)
+
+  if next_to_move(all, long, all.size) is some(next) { it_is_the_turn_of(all, long, next, room) }
+  unfold had_to_move(all, long, room)
+  prove every i in 0..all.size { long[i] == placement.is_long(all, i, room) }
+  prove long == range_list(0, all.size).map(i => placement.is_long(all, i, room))
+  unfold placed(all, room)
+}
+
+proof fn too_much_in_all(attributes: [Attribute], all: [Label], room: Room) {
+  require all == labels_of(attributes)
+
+  spec list = placed_with(all, long_of(attributes), room)
+  claim if attributes.sum(each => each.size) > room.record + room.block { not fits(list, room) }
+
+  prove list.map(each => each.size()) == sizes_of(attributes)
+  prove size_in(list, true) + size_in(list, false) == list.sum(each => each.size())
+}
+
+proof fn sizes_are_summable(attributes: [Attribute], all: [Label]) {
+  require all == labels_of(attributes), is_summable(all)
+  require every each in attributes { each.is_long or each.label.value.size <= 0xffff }
+  claim attributes.sum(each => each.size) <= 1 << 55
+
+  sum_le(attributes, each => each.size, each => each.label.name.size + 0x2_0000)
+}
+
+proof fn sizes_in_each_place(attributes: [Attribute]) {
+  spec in_record = size_in(places_of(attributes), true)
+  spec in_block = size_in(places_of(attributes), false)
+  claim in_record == size_in_record(attributes)
+  claim in_record == attributes.filter(each => each.in_record).sum(each => each.size)
+  claim in_block == attributes.filter(each => not each.in_record).sum(each => each.size)
+  claim in_record + in_block == attributes.sum(each => each.size)
+
+  prove in_record == size_in_record(attributes)
+  prove in_record + in_block == attributes.sum(each => each.size)
+  filter_sum(attributes, each => each.in_record, each => each.size)
+}
+
+proof fn only_the_next_size_is_in_doubt(sizes: [Int], low: Int, room: Int, i: Int) {
+  require 0 <= i < sizes.size, every size in sizes { size > 0 }
+  require total_below(sizes, low + 1) <= room, low == room or total_below(sizes, low + 2) > room
+  claim sizes[i] == low + 1 or (placement.size_up_to(sizes, i) <= room) == (sizes[i] <= low)
+
+  own = sizes[i]
+  prove own <= total_of(sizes[..i + 1], own) <= total_of(sizes, own)
+  prove total_below(sizes, own) >= 0
+  if own <= low {
+    prove total_below(sizes, own) + total_of(sizes, own) <= total_below(sizes, low + 1)
+  }
+
+  if own > low + 1 { prove total_below(sizes, own) >= total_below(sizes, low + 2) }
+}
