@@ -7,7 +7,7 @@ import ./storage/draft { Draft }
 import ./storage/entries { Entry, Merged, Reader }
 import ./storage/layout
 import ./storage/placement { Room }
-import ./storage/long_values { LongValues }
+import ./storage/long_values { Exchange, LongValues }
 import ./storage/pool { Pool }
 import ./storage/records { Records }
 
@@ -80,7 +80,7 @@ pub fn Volume.delete_file(edit self, file: File) fails Problem {
     if entry.is_reference { @long_values.first_block(entry) } else { none }
   })
 
-  for first in lost { @long_values.release(edit @pool, first) }
+  @long_values.apply(edit @pool, Exchange { lost })
   if @records.block(file) is some(block) { @pool.release(block) }
   @records.delete(file)
 }

@@ -34,7 +34,8 @@ pub type Pool {
   // A chain is on the disk just as long as it has users, and its hash finds it.
   claim every first: BlockNumber {
     if @stored.get(first) is some(stored) and stored.users > 0 {
-      0 < stored.size == @disk.chain(first).size
+      0 < stored.size <= 1 << 48
+        and stored.size == @disk.chain(first).size
         and @index.hash_of(first) == hash_of(@disk.chain(first))
     } else {
       @disk.chain(first).size == 0 and @index.hash_of(first) is none
@@ -138,7 +139,7 @@ pub fn Pool.users(self, first: BlockNumber) -> Size {
 
 pub fn Pool.block_count(self, first: BlockNumber) -> Size {
   proved require @user_count(first) > 0
-  claim result == @contents(first).bytes.size.ceil_div(@disk.block_size)
+  claim result == @contents(first).bytes.size.ceil_div(@disk.block_size) <= 1 << 42
 
   @disk.blocks_for(@stored[first].size)
 }

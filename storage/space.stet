@@ -1,0 +1,54 @@
+// How many blocks some contents should take, written for claims.
+
+import ./disk { BlockSize }
+import ./pool { Contents }
+
+// Each counts once, however often it's in the list.
+pub spec fn blocks_for(list: [Contents], block_size: BlockSize) -> Int {
+  decreases list.size
+  claim result >= 0
+
+  last = list.last() else return 0
+  earlier = list[..list.size - 1]
+  blocks_for(earlier, block_size) + if earlier.has(last) { 0 } else { blocks_of(last, block_size) }
+}
+
+pub spec fn blocks_of(contents: Contents, block_size: BlockSize) -> Int {
+  claim result >= 0
+
+  contents.bytes.size.ceil_div(block_size)
+}
+
+pub proof fn parts_add_up(whole: [Contents], a: [Contents], b: [Contents], block_size: BlockSize) {
+  require every each: Contents { Int(whole.has(each)) == Int(a.has(each)) + Int(b.has(each)) }
+  decreases whole.size
+  claim blocks_for(whole, block_size) == blocks_for(a, block_size) + blocks_for(b, block_size)
+
+  if whole.last() is some(last) {
+    one_leaves(whole, last, block_size)
+    one_leaves(a, last, block_size)
+    one_leaves(b, last, block_size)
+    parts_add_up(all_but(whole, last), all_but(a, last), all_but(b, last), block_size)
+  } else {
+    prove if a.size > 0 { a.has(a[0]) }
+    prove if b.size > 0 { b.has(b[0]) }
+  }
+}
+
+spec fn all_but(list: [Contents], gone: Contents) -> [Contents] {
+  decreases list.size
+  claim every each: Contents { result.has(each) == (list.has(each) and each != gone) }
+  claim result.size + Int(list.has(gone)) <= list.size
+
+  last = list.last() else return []
+  earlier = all_but(list[..list.size - 1], gone)
+  if last == gone { earlier } else { earlier + [last] }
+}
+
+proof fn one_leaves(list: [Contents], gone: Contents, block_size: BlockSize) {
+  decreases list.size
+  claim blocks_for(list, block_size) - blocks_for(all_but(list, gone), block_size)
+    == if list.has(gone) { blocks_of(gone, block_size) } else { 0 }
+
+  if list.size > 0 { one_leaves(list[..list.size - 1], gone, block_size) }
+}
