@@ -10,6 +10,7 @@ import ./storage/placement { Room }
 import ./storage/long_values { Exchange, LongValues }
 import ./storage/pool { Pool }
 import ./storage/records { Records }
+import ./storage/trade { Trade }
 
 // Refers to a file. Use it only with the volume that created it.
 pub type File = records.File
@@ -80,8 +81,8 @@ pub fn Volume.delete_file(edit self, file: File) fails Problem {
     if entry.is_reference { @long_values.first_block(entry) } else { none }
   })
 
-  @long_values.apply(edit @pool, Exchange { lost })
-  if @records.block(file) is some(block) { @pool.release(block) }
+  trade = Trade { old_block: @records.block(file), new_block: none, values: Exchange { lost } }
+  _ = trade.make(edit @pool, edit @long_values)
   @records.delete(file)
 }
 
@@ -204,15 +205,10 @@ fn Volume.rearrange(edit self, file: File, name: Str, value: [u8]?) fails Proble
   }
 
   new_block = @draft.block_bytes().map(bytes => @pool.look_up(:attribute_block, bytes))
-  needed = Int(new_block is some(lookup) and lookup.found is none) + exchange.blocks_needed(@pool)
-  is_freed = old_block is some(block) and @pool.users(block) == 1 and new_block?.found != block
-  if needed > @pool.disk.free() + Int(is_freed) + exchange.blocks_freed(@pool) { fail :no_space }
+  trade = Trade { old_block, new_block, values: exchange }
+  if trade.growth(@pool) > @pool.disk.free() { fail :no_space }
 
-  // Nothing has changed so far, and nothing fails from here on. What's kept is retained first, so
-  // that it isn't freed, and what's new is added last, so that it can use the freed blocks.
-  if new_block?.found is some(block) { @pool.retain(block) }
-  if old_block is some(block) { @pool.release(block) }
-  @long_values.apply(edit @pool, exchange)
-  @records.set_block(file, new_block.map(lookup => lookup.found else @pool.add(lookup)))
+  // Nothing has changed so far, and nothing fails from here on.
+  @records.set_block(file, trade.make(edit @pool, edit @long_values))
   @records.set_entries(file, @draft.record_entries())
 }
