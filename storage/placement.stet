@@ -18,6 +18,7 @@ pub spec fn placed(labels: [Label], room: Room) -> [Placed] {
   opaque
 
   claim result.size == labels.size and every i, each in result { each.label == labels[i] }
+  claim every each in result { not each.is_long or each.label.value.size > reference_size }
 
   placed_with(labels, range_list(0, labels.size).map(i => is_long(labels, i, room)), room)
 }

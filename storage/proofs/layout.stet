@@ -167,3 +167,23 @@ proof fn only_the_next_size_is_in_doubt(sizes: [Int], low: Int, room: Int, i: In
 
   if own > low + 1 { prove total_below(sizes, own) >= total_below(sizes, low + 2) }
 }
+
+pub proof fn small_labels_stay_in_the_record(all: [Label], room: Room) {
+  require all.sum(label => entry_size(label, false)) <= room.record
+  claim every each in placed(all, room) { each.in_record and not each.is_long }
+  claim fits(placed(all, room), room)
+
+  long = all.map(_ => false)
+  sizes = placement.sizes_with(all, long)
+  list = placed_with(all, long, room)
+  prove sizes == all.map(label => entry_size(label, false))
+    and sizes == list.map(each => each.size())
+  prove every i in 0..all.size { placement.size_up_to(sizes, i) <= sizes.sum() } by {
+    prove total_of(sizes[..i + 1], sizes[i]) <= total_of(sizes, sizes[i])
+    prove total_below(sizes, sizes[i]) + total_of(sizes, sizes[i]) <= sizes.sum()
+  }
+
+  prove every each in list { each.in_record and not each.is_long }
+  prove size_in(list, false) == 0 and size_in(list, true) == list.sum(each => each.size())
+  moving_stops(all, long, room)
+}
