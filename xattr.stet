@@ -2,15 +2,23 @@
 
 pub module
 
-import ./storage/disk { Disk }
+part proofs/xattr
+
+must only panic explicitly
+
+import ./storage/chunks { padded }
+import ./storage/disk { BlockNumber, Disk }
 import ./storage/draft { Draft }
 import ./storage/entries { Entry, Merged, Reader }
-import ./storage/layout
-import ./storage/placement { Room }
-import ./storage/long_values { Exchange, LongValues }
-import ./storage/pool { Pool }
-import ./storage/records { Records }
-import ./storage/trade { Trade }
+import ./storage/image { block_of, bytes_in, long_count, needs, place_named }
+import ./storage/labels { changed, is_ordered, span_of, value_in }
+import ./storage/layout { Attribute }
+import ./storage/long_values { Exchange, LongValues, long_value, losses }
+import ./storage/placement { Placed, Room, fits, placed }
+import ./storage/pool { Contents, Pool }
+import ./storage/records { Record, Records }
+import ./storage/space
+import ./storage/trade { Trade, serves }
 
 // Refers to a file. Use it only with the volume that created it.
 pub type File = records.File
@@ -18,6 +26,9 @@ pub type File = records.File
 pub type BlockCount = disk.BlockCount
 pub type BlockSize = disk.BlockSize
 pub type RecordSize = records.RecordSize
+
+// A name and its value, as claims see them.
+pub type Label = labels.Label
 
 // Where a value is kept.
 pub type Place = record | attribute_block | own_blocks
@@ -44,7 +55,20 @@ pub type Volume {
   // of their values after it has freed the block that held them.
   old_entries: List<u8> = [],
   draft: Draft,
+
+  // The labels that each record stands for. Only proofs keep them.
+  files: ProofOnly<List<List<Label>>> = proof_only([]),
 }
+  claim @draft.block_size() == @pool.disk.block_size
+  claim @records.spare_size() + entries.block_header_size <= @pool.disk.block_size
+  claim @long_values.agrees_with(@pool)
+
+  // Each file's record and block have the bytes that its labels alone decide.
+  claim @files.size == @records.all.size
+  claim are_stored(@files, @records.all, @pool, room_of(@records, @pool))
+
+  // Each block and long value is stored once, and counts just the files and attributes that use it.
+  claim serves(@pool, all_needs(@files, room_of(@records, @pool)))
 
 // Returns an empty volume that has this many blocks for attributes. A block takes no memory until
 // it's used.
@@ -54,6 +78,9 @@ pub fn Volume.new(
   record_size: RecordSize = 128,
 ) -> Volume {
   require record_size <= block_size
+  claim result.used_blocks() == 0 and result.free_blocks() == blocks
+  claim result.room() == Room { record: record_size - 14, block: block_size - 2 }
+  claim every file: File { not result.has_file(file) }
 
   Volume {
     records: Records(record_size),
@@ -63,27 +90,42 @@ pub fn Volume.new(
   }
 }
 
-pub fn Volume.used_blocks(self) -> Size { @pool.disk.used }
+pub fn Volume.used_blocks(self) -> Size {
+  claim result == @blocks_for(@files)
+
+  @pool.disk.used
+}
 
 pub fn Volume.free_blocks(self) -> Size { @pool.disk.free() }
 
 // Returns a new file, which has no attributes. Its record takes none of the volume's blocks.
-pub fn Volume.create_file(edit self) -> File { @records.create() }
+pub fn Volume.create_file(edit self) -> File {
+  claim @has_file(result) and @labels(result).size == 0
+  claim not (old self).has_had(result) and @has_had(result)
+  claim @differs_only_in(result, old self) and @used_blocks() == (old self).used_blocks()
+  claim @file_count() == (old self).file_count() + 1
+
+  file = @records.create()
+  @files = proof_only(if file.position == @files.size { @files + [no_labels()] } else { @files })
+  proof a_new_record_keeps_the_claims(old self, @records.all, @files, file.position)
+  file
+}
 
 // Deletes a file and its attributes. It works even if the volume is full.
 pub fn Volume.delete_file(edit self, file: File) fails Problem {
   claim fails == not (old self).has_file(file)
   claim if fails { @stores_the_same_as(old self) }
-  claim @records.differs_only_in(file, old @records)
+  claim not @has_file(file) and @file_count() == (old self).file_count() - Int(succeeds)
+  claim @differs_only_in(file, old self) and @records.differs_only_in(file, old @records)
 
   if not @has_file(file) { fail :no_such_file }
-  lost = @all_entries(file).filter_map(entry => {
-    if entry.is_reference { @long_values.first_block(entry) } else { none }
-  })
-
-  trade = Trade { old_block: @records.block(file), new_block: none, values: Exchange { lost } }
-  _ = trade.make(edit @pool, edit @long_values)
+  values = Exchange { lost: @long_values_of(file) }
+  deletion = Trade { old_block: @records.block(file), new_block: none, values }
+  proof a_trade_is_for(self, file, no_labels(), deletion)
+  _ = deletion.make(edit @pool, edit @long_values)
   @records.delete(file)
+  @files = proof_only(@files.with_item_at(file.position, no_labels()))
+  proof a_change_keeps_the_claims(old self, file, no_labels(), @records.all, @pool)
 }
 
 pub fn Volume.has_file(self, file: File) -> Bool { @records.has(file) }
@@ -92,22 +134,45 @@ pub fn Volume.file_count(self) -> Size { @records.file_count() }
 
 // Returns a copy of a value, or none if the file has no attribute of that name.
 pub fn Volume.get(self, file: File, name: Str) -> List<u8>? fails Problem {
+  claim if @has_file(file) {
+    succeeds and result == @value(file, name)
+  } else {
+    fails :no_such_file
+  }
+
   if not @has_file(file) { fail :no_such_file }
+  proof a_file_reads_back(self, file)
   entry = try @find(file, name)
   if entry.is_reference { @long_values.read(@pool, entry) } else { copy entry.body }
 }
 
 // Returns the names of a file's attributes, in the order of their bytes.
 pub fn Volume.names(self, file: File) -> List<Text> fails Problem {
+  claim fails == not @has_file(file)
+  claim if succeeds { result == @labels(file).map(label => label.name) }
+
   if not @has_file(file) { fail :no_such_file }
-  @all_entries(file).map(entry => {
-    copy (entry.name.utf8() else panic("a name was a Str when it was set"))
-  })
+  var found = List<Text>()
+  for entry in @all_entries(file) {
+    invariant found.size <= @labels(file).size
+    invariant _rest.remaining() == image.entries_of(@places(file))[found.size..]
+    invariant every i, name in found { name == @labels(file)[i].name }
+
+    prove entry.name == @labels(file)[found.size].name
+    found.push(entry.name.utf8() else never)
+  }
+
+  found
 }
 
 // Returns where a value is kept for now. A change to the file's other attributes can move it.
 pub fn Volume.place_of(self, file: File, name: Str) -> Place? fails Problem {
+  claim fails == not @has_file(file)
+  claim if succeeds { result == place_by_the_rule(@labels(file), @room(), name) }
+
   if not @has_file(file) { fail :no_such_file }
+  proof a_file_reads_back(self, file)
+  proof image.a_name_has_one_entry(@labels(file), @room(), name, true)
   if (try @find(file, name)).is_reference { return :own_blocks }
   in_record = Reader(@records.entries(file)).find(name) is not none
   if in_record { :record } else { :attribute_block }
@@ -115,14 +180,29 @@ pub fn Volume.place_of(self, file: File, name: Str) -> Place? fails Problem {
 
 // Returns all the bytes of a file's attribute block, or none if it doesn't need one.
 pub fn Volume.attribute_block(self, file: File) -> [u8]? fails Problem {
+  claim fails == not @has_file(file)
+  claim if succeeds { result == block_by_the_rule(@labels(file), @room()) }
+
   if not @has_file(file) { fail :no_such_file }
+  proof a_file_reads_back(self, file)
   @pool.disk.only_block(try @records.block(file))
 }
 
 // Adds an attribute or replaces its value. If it fails, nothing has changed.
 pub fn Volume.set(edit self, file: File, name: Str, value: [u8]) fails Problem {
-  claim if fails { @stores_the_same_as(old self) }
-  claim @records.differs_only_in(file, old @records)
+  claim if (old self).refusal(file, name, value) is some(problem) {
+    fails problem
+  } else {
+    succeeds
+  }
+
+  claim if fails {
+    @stores_the_same_as(old self)
+  } else {
+    @has_changed(file, name, value, old self)
+  }
+
+  claim @differs_only_in(file, old self) and @records.differs_only_in(file, old @records)
 
   if not @has_file(file) { fail :no_such_file }
   @change(file, name, value)
@@ -131,84 +211,244 @@ pub fn Volume.set(edit self, file: File, name: Str, value: [u8]) fails Problem {
 // Removes an attribute, and returns whether the file had it. If it fails, nothing has changed.
 // It can fail with :no_space, since a file that stops sharing a block may need one of its own.
 pub fn Volume.remove(edit self, file: File, name: Str) -> ignorable Bool fails Problem {
-  claim if fails { @stores_the_same_as(old self) }
-  claim @records.differs_only_in(file, old @records)
+  claim if (old self).refusal(file, name, none) is some(problem) { fails problem } else { succeeds }
+  claim if fails { @stores_the_same_as(old self) } else { @has_changed(file, name, none, old self) }
+  claim if succeeds { result == ((old self).value(file, name) is not none) }
+  claim @differs_only_in(file, old self) and @records.differs_only_in(file, old @records)
 
   if not @has_file(file) { fail :no_such_file }
-  if @find(file, name) is none { return false }
+  if @find(file, name) is none {
+    prove changed(@labels(file), name, none) == @labels(file)
+    prove @files.with_item_at(file.position, @labels(file)) == @files
+    proof a_file_reads_back(self, file)
+    return false
+  }
+
   @change(file, name, none)
   true
 }
 
-// Whether two volumes are identical apart from their scratch space.
-pub spec fn Volume.stores_the_same_as(self, other: Volume) -> Bool {
-  identical(self, Volume { ..other, old_entries: @old_entries, draft: @draft })
+// The terms that the claims above use.
+
+// A file's attributes, in the order of their names. One that doesn't exist has none.
+pub spec fn Volume.labels(self, file: File) -> [Label] {
+  claim is_ordered(result)
+
+  if @records.lists(file) { @files[file.position] } else { [] }
 }
 
-fn Volume.find(self, file: File, name: [u8]) -> Entry? {
-  from self
+pub spec fn Volume.value(self, file: File, name: Str) -> List<u8>? { value_in(@labels(file), name) }
 
-  Reader(@records.entries(file)).find(name) else Reader(@block_entries(file)).find(name)
+// Whether the volume has ever created a file, even if that has been deleted since.
+pub spec fn Volume.has_had(self, file: File) -> Bool { @records.has_issued(file) }
+
+// How many bytes of entries fit in a record, and in a block.
+internal spec fn Volume.room(self) -> Room { room_of(@records, @pool) }
+
+// Why giving a name this value has to be refused, if it does. With none, the name is removed.
+pub spec fn Volume.refusal(self, file: File, name: Str, value: [u8]?) -> Problem? {
+  if not @records.lists(file) { return :no_such_file }
+  wanted = changed(@labels(file), name, value)
+  if not fits(placed(wanted, @room()), @room()) { return :too_many_attributes }
+  blocks = @blocks_for(@files.with_item_at(file.position, wanted))
+  if blocks > @pool.disk.capacity { :no_space } else { none }
+}
+
+// Whether a name now has this value, and the file's other names have the values that they had.
+pub spec fn Volume.has_changed(self, file: File, name: Str, value: [u8]?, before: Volume) -> Bool {
+  @records.lists(file) and @value(file, name) == value and every other: Text {
+    other == name or @value(file, other) == before.value(file, other)
+  }
+}
+
+// Whether every other file is as it was, wherever its values are kept, and so are the sizes.
+pub spec fn Volume.differs_only_in(self, file: File, before: Volume) -> Bool {
+  @room() == before.room() and @pool.has_the_sizes_of(before.pool) and every other: File {
+    (@has_had(other) or not before.has_had(other))
+      and if other != file {
+        @records.lists(other) == before.records.lists(other)
+          and @labels(other) == before.labels(other)
+      }
+  }
+}
+
+// Whether two volumes are identical apart from their scratch space.
+pub spec fn Volume.stores_the_same_as(self, other: Volume) -> Bool {
+  @pool.has_the_sizes_of(other.pool)
+    and identical(self, Volume { ..other, old_entries: @old_entries, draft: @draft })
+}
+
+// How many blocks files with these labels take, with each distinct block and long value stored
+// once.
+pub spec fn Volume.blocks_for(self, files: [List<Label>]) -> Int {
+  space.blocks_for(all_needs(files, @room()), @pool.disk.block_size)
+}
+
+spec fn place_by_the_rule(all: [Label], room: Room, name: Str) -> Place? {
+  place = try place_named(all, room, name)
+  if place.is_long { :own_blocks } else if place.in_record { :record } else { :attribute_block }
+}
+
+spec fn block_by_the_rule(all: [Label], room: Room) -> [u8]? {
+  padded((try block_of(placed(all, room))).bytes, entries.block_header_size + room.block)
+}
+
+fn room_of(table: Records, blocks: Pool) -> Room {
+  Room { record: table.spare_size(), block: blocks.disk.block_size - entries.block_header_size }
+}
+
+fn Volume.find(self, file: File, name: Str) -> Entry? {
+  from self
+  proved require @records.lists(file)
+  claim result == place_named(@labels(file), @room(), name)?.entry()
+
+  proof a_file_reads_back(self, file)
+  proof image.a_name_has_one_entry(@labels(file), @room(), name, true)
+  proof image.a_name_has_one_entry(@labels(file), @room(), name, false)
+  Reader(@records.entries(file)).find(name)
+    else Reader(block_entries(@records, @pool, file)).find(name)
 }
 
 fn Volume.all_entries(self, file: File) -> Merged {
-  entries.merge(@records.entries(file), @block_entries(file))
+  proved require @records.lists(file)
+  claim result.remaining() == image.entries_of(@places(file))
+
+  proof a_file_reads_back(self, file)
+  entries.merge(@records.entries(file), block_entries(@records, @pool, file))
 }
 
-fn Volume.block_entries(self, file: File) -> [u8] {
-  block = @records.block(file) else return []
-  entries.in_block(@pool.disk.only_block(block))
+fn block_entries(table: Records, blocks: Pool, file: File) -> [u8] {
+  from blocks
+  proved require table.lists(file), can_read_block(table.all[file.position], blocks)
+
+  block = table.block(file) else return []
+  entries.in_block(blocks.disk.only_block(block))
+}
+
+// Returns the first block of each of a file's long values.
+fn Volume.long_values_of(self, file: File) -> List<BlockNumber> {
+  proved require @records.lists(file)
+  claim are_the_long_values_of(result, @places(file), @pool)
+
+  proof a_file_reads_back(self, file)
+  var firsts = List<BlockNumber>()
+  spec var done = 0
+  for entry in @all_entries(file) {
+    invariant 0 <= done <= @places(file).size
+    invariant _rest.remaining() == image.entries_of(@places(file))[done..]
+    invariant are_the_long_values_of(firsts, @places(file)[..done], @pool)
+
+    prove entry == @places(file)[done].entry()
+    if entry.is_reference { firsts.push(@long_values.first_block(entry)) }
+    spec done += 1
+  }
+
+  firsts
 }
 
 // Gives a name a value, or with none, removes it.
 fn Volume.change(edit self, file: File, name: Str, value: [u8]?) fails Problem {
+  proved require @records.lists(file)
+  claim if (old self).refusal(file, name, value) is some(problem) {
+    fails problem
+  } else {
+    succeeds
+  }
+
+  claim if fails {
+    @stores_the_same_as(old self)
+  } else {
+    @has_changed(file, name, value, old self)
+  }
+
+  claim @differs_only_in(file, old self) and @records.differs_only_in(file, old @records)
+
+  proof labels.a_change_affects_one_name(@labels(file), name, value)
   if not @change_within_record(file, name, value) { @rearrange(file, name, value) }
 }
 
 // A shortcut for a file whose values are all in its record, both before and after the change. For
 // any other, it returns false and changes nothing.
-fn Volume.change_within_record(edit self, file: File, name: [u8], value: [u8]?) -> Bool {
+fn Volume.change_within_record(edit self, file: File, name: Str, value: [u8]?) -> Bool {
+  proved require @records.lists(file)
+  claim if result {
+    (old self).refusal(file, name, value) is none and @is_result_of(old self, file, name, value)
+  } else {
+    identical(self, old self)
+  }
+
+  proof a_file_reads_back(self, file)
   if @records.block(file) is not none { return false }
   current = Reader(@records.entries(file))
   (start, end) = current.span_among_short_values(name) else return false
   entry = value.map(body => Entry(name, body))
   new_size = current.rest.size - (end - start) + (entry?.size() else 0)
   if new_size > @records.spare_size() { return false }
+
+  spec wanted = changed(@labels(file), name, value)
+  proof labels.a_change_affects_one_name(@labels(file), name, value)
+  proof image.a_splice_gives_the_full_layout(@labels(file), @room(), name, value)
   @records.splice(file, start, end, entry)
+  @files = proof_only(@files.with_item_at(file.position, wanted))
+  proof the_same_needs_take_the_same_blocks(old self, file, wanted)
+  proof a_change_keeps_the_claims(old self, file, wanted, @records.all, @pool)
   true
 }
 
 // Makes a change by laying out all of the file's attributes again.
 fn Volume.rearrange(edit self, file: File, name: Str, value: [u8]?) fails Problem {
-  claim if fails { @stores_the_same_as(old self) }
+  proved require @records.lists(file)
+  claim if (old self).refusal(file, name, value) is some(problem) {
+    fails problem
+  } else {
+    succeeds
+  }
+
+  claim if fails {
+    @stores_the_same_as(old self)
+  } else {
+    @is_result_of(old self, file, name, value)
+  }
+
   claim @records.differs_only_in(file, old @records)
 
-  old_block = @records.block(file)
+  spec was = @places(file)
+  spec wanted = changed(@labels(file), name, value)
+  proof a_file_reads_back(self, file)
+  proof labels.a_change_affects_one_name(@labels(file), name, value)
+  proof image.labels_are_few(@labels(file), @room(), name, value)
+
   in_record = @records.entries(file).size
   @old_entries.clear()
   @old_entries.extend(@records.entries(file))
-  if old_block is some(block) {
-    @old_entries.extend(entries.in_block(@pool.disk.only_block(block)))
-  }
+  @old_entries.extend(block_entries(@records, @pool, file))
+  prove @old_entries[..in_record] == bytes_in(was, true)
+    and @old_entries[in_record..] == bytes_in(was, false)
 
   merged = entries.merge(@old_entries[..in_record], @old_entries[in_record..])
-  var (attributes, replaced) = layout.with_change(merged, name, value, proof_only([]))
-  room = Room {
-    record: @records.spare_size(),
-    block: @pool.disk.block_size - entries.block_header_size,
-  }
+  var (attributes, replaced) = layout.with_change(merged, name, value, proof_only(was))
+  spec unplaced = attributes
+  if not layout.arrange(edit attributes, room_of(@records, @pool)) { fail :too_many_attributes }
+  proof references_are_kept(old self, file, name, value, unplaced, attributes, replaced)
 
-  if not layout.arrange(edit attributes, room) { fail :too_many_attributes }
   var exchange = @draft.write(attributes, @long_values, @pool)
   if replaced is some(entry) and entry.is_reference {
     exchange.lost.push(@long_values.first_block(entry))
   }
 
-  new_block = @draft.block_bytes().map(bytes => @pool.look_up(:attribute_block, bytes))
-  trade = Trade { old_block, new_block, values: exchange }
-  if trade.growth(@pool) > @pool.disk.free() { fail :no_space }
+  new_block = if @draft.block_bytes() is some(bytes) {
+    some(@pool.look_up(:attribute_block, bytes))
+  } else {
+    none
+  }
+
+  deal = Trade { old_block: @records.block(file), new_block, values: exchange }
+  proof a_trade_is_for(old self, file, wanted, deal)
+  if deal.growth(@pool) > @pool.disk.free() { fail :no_space }
 
   // Nothing has changed so far, and nothing fails from here on.
-  @records.set_block(file, trade.make(edit @pool, edit @long_values))
+  @records.set_block(file, deal.make(edit @pool, edit @long_values))
   @records.set_entries(file, @draft.record_entries())
+  @files = proof_only(@files.with_item_at(file.position, wanted))
+  proof a_change_keeps_the_claims(old self, file, wanted, @records.all, @pool)
 }

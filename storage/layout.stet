@@ -49,6 +49,27 @@ pub spec fn Attribute.place(self) -> Placed {
   Placed { label: @label, is_long: @is_long, in_record: @in_record }
 }
 
+// Whether each attribute is a reference just if it was before start..end became start..new_end.
+pub spec fn keep_their_references(
+  attributes: [Attribute],
+  was: [Placed],
+  start: Int,
+  end: Int,
+  new_end: Int,
+) -> Bool {
+  every i, attribute in attributes {
+    source = if i < start {
+      was.get(i)
+    } else if i < new_end {
+      none
+    } else {
+      was.get(i - new_end + end)
+    }
+
+    attribute.entry.is_reference == (source?.is_long == true)
+  }
+}
+
 // Lists a file's attributes as they'll be once a name has this value, or with none, is removed.
 // Also returns the entry that the name had.
 pub fn with_change(
@@ -63,16 +84,8 @@ pub fn with_change(
   spec new_end = start + Int(value is not none)
   proved require is_ordered(old_labels), old_entries.remaining() == was.map(each => each.entry())
   claim labels_of(result.0) == changed(old_labels, name, value)
-  claim every i, attribute in result.0 {
-    not attribute.is_long
-      and attribute.entry.is_reference
-        == if i < new_end {
-          i < start and was[i].is_long
-        } else {
-          was.get(i - new_end + end)?.is_long == true
-        }
-  }
-
+  claim every attribute in result.0 { not attribute.is_long }
+  claim keep_their_references(result.0, was, start, end, new_end)
   claim result.1 == if start < end { some(was[start].entry()) } else { none }
 
   var attributes = List<Attribute>()

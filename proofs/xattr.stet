@@ -1,0 +1,373 @@
+// How a Volume's bytes are tied to its files' labels, and why each call keeps them so.
+
+part of xattr
+
+spec fn are_stored(files: [List<Label>], table: [Record], blocks: Pool, room: Room) -> Bool {
+  files.size == table.size
+    and every i, all in files { is_ordered(all) and is_stored(all, table[i], blocks, room) }
+}
+
+spec fn is_stored(all: [Label], record: Record, blocks: Pool, room: Room) -> Bool {
+  opaque
+  list = placed(all, room)
+  (record.serial > 0 or all.size == 0)
+    and fits(list, room)
+    and record.entries == bytes_in(list, in_record: true)
+    and record.block == if block_of(list) is some(block) { blocks.copy_of(block) } else { none }
+}
+
+spec fn all_needs(files: [List<Label>], room: Room) -> [Contents] {
+  opaque
+
+  decreases files.size
+
+  last = files.last() else return []
+  all_needs(files[..files.size - 1], room) + needs(placed(last, room))
+}
+
+spec fn no_labels() -> [Label] { [] }
+
+spec fn Volume.places(self, file: File) -> [Placed] { placed(@labels(file), @room()) }
+
+// The shortcut and the full layout both claim this. With the Volume's own claims, it decides every
+// byte of the file's entries and of its block.
+spec fn Volume.is_result_of(self, before: Volume, file: File, name: Str, value: [u8]?) -> Bool {
+  before.records.lists(file)
+    and @files
+      == before.files.with_item_at(file.position, changed(before.labels(file), name, value))
+    and @records.differs_only_in(file, before.records)
+    and @pool.has_the_sizes_of(before.pool)
+    and every other: File { @records.lists(other) == before.records.lists(other) }
+}
+
+// How many more users some contents would have if a file had other labels.
+spec fn Volume.net_gain(self, file: File, wanted: [Label], contents: Contents) -> Int {
+  needs(placed(wanted, @room())).count_of(contents) - needs(@places(file)).count_of(contents)
+}
+
+spec fn can_read_block(record: Record, blocks: Pool) -> Bool {
+  block = record.block else return true
+  size = blocks.disk.block_size
+  0 < blocks.disk.chain(block).size <= size
+    and entries.block_header_size + padded(blocks.disk.chain(block), size).load_le16(0) <= size
+}
+
+spec fn are_the_long_values_of(firsts: [BlockNumber], list: [Placed], blocks: Pool) -> Bool {
+  firsts.size <= list.size
+    and (every first in firsts { long_values.is_long_value(blocks, first) })
+    and every contents: Contents {
+      losses(firsts, blocks, contents) == long_count(list, contents)
+    }
+}
+
+proof fn one_file_changes(
+  files: [List<Label>],
+  position: Int,
+  wanted: [Label],
+  room: Room,
+  contents: Contents,
+) {
+  require 0 <= position < files.size
+  decreases files.size
+
+  spec others = all_needs(files, room).count_of(contents)
+    - needs(placed(files[position], room)).count_of(contents)
+  claim others >= 0
+  claim all_needs(files.with_item_at(position, wanted), room).count_of(contents)
+    == others + needs(placed(wanted, room)).count_of(contents)
+
+  after = files.with_item_at(position, wanted)
+  earlier = files[..files.size - 1]
+  unfold all_needs(files, room)
+  unfold all_needs(after, room)
+  if position < earlier.size {
+    one_file_changes(earlier, position, wanted, room, contents)
+    prove after[..earlier.size] == earlier.with_item_at(position, wanted)
+  } else {
+    prove after[..earlier.size] == earlier
+  }
+}
+
+// This is why one file's change can't free what another still uses.
+proof fn what_is_needed_is_there(files: [List<Label>], position: Int, blocks: Pool, room: Room) {
+  require 0 <= position < files.size, serves(blocks, all_needs(files, room))
+  claim every contents: Contents {
+    needs(placed(files[position], room)).count_of(contents) <= blocks.users_of(contents)
+  } by {
+    one_file_changes(files, position, [], room, contents)
+  }
+}
+
+proof fn a_file_is_stored(volume: Volume, file: File) {
+  require volume.records.lists(file)
+
+  spec list = volume.places(file)
+  spec record = volume.records.all[file.position]
+  claim fits(list, volume.room()) and record.entries == bytes_in(list, in_record: true)
+  claim if block_of(list) is some(block) {
+    record.block is not none and record.block == volume.pool.copy_of(block)
+  } else {
+    record.block is none
+  }
+
+  claim every contents: Contents { long_count(list, contents) <= volume.pool.users_of(contents) }
+
+  what_is_needed_is_there(volume.files, file.position, volume.pool, volume.room())
+  unfold is_stored(
+    volume.labels(file),
+    volume.records.all[file.position],
+    volume.pool,
+    volume.room(),
+  )
+}
+
+proof fn a_file_reads_back(volume: Volume, file: File) {
+  require volume.records.lists(file)
+
+  spec list = volume.places(file)
+  spec record = volume.records.all[file.position]
+  claim fits(list, volume.room()) and list.map(each => each.label) == volume.labels(file)
+  claim record.entries == bytes_in(list, true)
+    and (record.block is none) == (block_of(list) is none)
+  claim can_read_block(record, volume.pool)
+    and block_entries(volume.records, volume.pool, file) == bytes_in(list, false)
+  claim every in_record: Bool {
+    entries.is_readable(bytes_in(list, in_record))
+      and entries.decoded(bytes_in(list, in_record)) == image.entries_in(list, in_record)
+  }
+
+  claim entries.interleaved(image.entries_in(list, true), image.entries_in(list, false))
+    == image.entries_of(list)
+  claim every each in list {
+    if each.is_long { volume.can_follow(each.label) }
+  }
+
+  a_file_is_stored(volume, file)
+  references_can_be_followed(volume, file)
+  image.labels_read_back(volume.labels(file), volume.room())
+  if block_of(volume.places(file)) is some(block) {
+    entries.block_reads_back(
+      bytes_in(volume.places(file), false),
+      padded(block.bytes, volume.pool.disk.block_size),
+    )
+  }
+}
+
+spec fn Volume.can_follow(self, label: Label) -> Bool {
+  @pool.copy_of(long_value(label.value)) is some(first)
+    and @long_values.target_of(placement.entry_for(label, is_reference: true)) == first
+}
+
+proof fn references_can_be_followed(volume: Volume, file: File) {
+  require volume.records.lists(file)
+  claim every each in volume.places(file) {
+    if each.is_long { volume.can_follow(each.label) }
+  } by {
+    a_file_is_stored(volume, file)
+    prove long_count(volume.places(file), long_value(each.label.value)) > 0
+    long_values.a_reference_leads_to_its_value(volume.long_values, volume.pool, each.label)
+  }
+}
+
+// The new attributes and the one that was replaced have just the references that the file had.
+proof fn references_are_kept(
+  volume: Volume,
+  file: File,
+  name: Str,
+  value: [u8]?,
+  unplaced: [Attribute],
+  attributes: [Attribute],
+  replaced: Entry?,
+) {
+  spec was = volume.places(file)
+  spec span = span_of(volume.labels(file), name)
+
+  require volume.records.lists(file), layout.have_the_same_entries(attributes, unplaced)
+  require layout.labels_of(unplaced) == changed(volume.labels(file), name, value)
+  require layout.keep_their_references(
+    unplaced,
+    was,
+    span.0,
+    span.1,
+    span.0 + Int(value is not none),
+  )
+  require replaced == if span.0 < span.1 { some(was[span.0].entry()) } else { none }
+
+  spec target = if replaced is some(entry) { volume.long_values.target_of(entry) } else { none }
+  claim if replaced?.is_reference == true {
+    target is some(first) and long_values.is_long_value(volume.pool, first)
+  }
+
+  claim every each in attributes {
+    if each.entry.is_reference { volume.can_follow(each.label) }
+  }
+
+  claim every contents: Contents {
+    long_count(was, contents) - draft.reference_count(attributes, contents)
+      == Int(target is not none and target == volume.pool.copy_of(contents))
+  }
+
+  references_can_be_followed(volume, file)
+  list = volume.places(file)
+  (start, end) = span_of(volume.labels(file), name)
+  new_end = start + Int(value is not none)
+  prove every i in 0..attributes.size { attributes[i].label == layout.labels_of(unplaced)[i] }
+  references_match(attributes[..start], list[..start])
+  references_match(attributes[new_end..], list[end..])
+  prove attributes == attributes[..start] + attributes[start..new_end] + attributes[new_end..]
+  prove list == list[..start] + list[start..end] + list[end..]
+}
+
+proof fn references_match(attributes: [Attribute], list: [Placed]) {
+  require attributes.size == list.size
+  require every i, each in attributes {
+    each.label == list[i].label and each.entry.is_reference == list[i].is_long
+  }
+
+  decreases list.size
+  claim every contents: Contents {
+    draft.reference_count(attributes, contents) == long_count(list, contents)
+  }
+
+  if list.size > 0 {
+    references_match(attributes[..list.size - 1], list[..list.size - 1])
+  }
+}
+
+// A trade that swaps a file's block and long values for those of the labels that it wants.
+proof fn a_trade_is_for(volume: Volume, file: File, wanted: [Label], deal: Trade) {
+  spec blocks = volume.pool
+  spec after = placed(wanted, volume.room())
+
+  require volume.records.lists(file), fits(after, volume.room())
+  require deal.old_block == volume.records.all[file.position].block
+  require deal.new_block?.contents() == block_of(after)
+  require if deal.new_block is some(lookup) {
+    lookup.can_be_added() and lookup.found == blocks.copy_of(lookup.contents())
+  }
+
+  require deal.values.is_current(blocks)
+  require deal.values.gained.size + deal.values.lost.size
+    <= volume.labels(file).size + wanted.size + 1
+  require every contents: Contents {
+    had = long_count(volume.places(file), contents)
+    losses(deal.values.lost, blocks, contents) <= had
+      and had + deal.values.net_gain(blocks, contents) == long_count(after, contents)
+  }
+
+  claim deal.is_possible(blocks)
+  claim every contents: Contents {
+    deal.net_gain(blocks, contents) == volume.net_gain(file, wanted, contents)
+  }
+
+  claim volume.blocks_for(volume.files.with_item_at(file.position, wanted))
+    == blocks.disk.used + deal.exact_growth(blocks)
+
+  a_file_is_stored(volume, file)
+  image.labels_are_few(volume.labels(file), volume.room(), "", none)
+  image.labels_are_few(wanted, volume.room(), "", none)
+  prove deal.is_possible(volume.pool)
+  prove every contents: Contents {
+    deal.net_gain(volume.pool, contents) == volume.net_gain(file, wanted, contents)
+  }
+
+  needs_follow_the_change(volume, file, wanted)
+  trade.growth_is_exact(
+    deal,
+    volume.pool,
+    all_needs(volume.files, volume.room()),
+    volume.needs_with(file, wanted),
+  )
+}
+
+spec fn Volume.needs_with(self, file: File, wanted: [Label]) -> [Contents] {
+  require @records.lists(file)
+
+  all_needs(@files.with_item_at(file.position, wanted), @room())
+}
+
+proof fn needs_follow_the_change(volume: Volume, file: File, wanted: [Label]) {
+  require volume.records.lists(file)
+  claim every contents: Contents {
+    volume.needs_with(file, wanted).count_of(contents)
+      == volume.pool.users_of(contents) + volume.net_gain(file, wanted, contents)
+  } by {
+    one_file_changes(volume.files, file.position, wanted, volume.room(), contents)
+  }
+}
+
+proof fn the_same_needs_take_the_same_blocks(volume: Volume, file: File, wanted: [Label]) {
+  require volume.records.lists(file),
+    needs(placed(wanted, volume.room())) == needs(volume.places(file))
+  claim volume.blocks_for(volume.files.with_item_at(file.position, wanted)) == volume.pool.disk.used
+
+  needs_follow_the_change(volume, file, wanted)
+  space.parts_add_up(
+    volume.needs_with(file, wanted),
+    all_needs(volume.files, volume.room()),
+    [],
+    volume.pool.disk.block_size,
+  )
+}
+
+proof fn a_change_keeps_the_claims(
+  before: Volume,
+  file: File,
+  wanted: [Label],
+  table: [Record],
+  blocks: Pool,
+) {
+  require before.records.lists(file), table.size == before.files.size
+
+  spec files = before.files.with_item_at(file.position, wanted)
+
+  require every i, record in table { i == file.position or record == before.records.all[i] }
+  require is_ordered(wanted), is_stored(wanted, table[file.position], blocks, before.room())
+  require trade.moves_no_attribute_block(before.pool, blocks),
+    blocks.disk.used == before.blocks_for(files)
+  require every contents: Contents {
+    blocks.users_of(contents)
+      == before.pool.users_of(contents) + before.net_gain(file, wanted, contents)
+  }
+
+  claim are_stored(files, table, blocks, before.room())
+    and serves(blocks, all_needs(files, before.room()))
+
+  room = before.room()
+  after = before.files.with_item_at(file.position, wanted)
+  needs_follow_the_change(before, file, wanted)
+  prove serves(blocks, all_needs(after, room))
+  prove every i in 0..after.size {
+    if i != file.position { is_stored(after[i], table[i], blocks, room) }
+  } by {
+    what_is_needed_is_there(before.files, i, before.pool, room)
+    what_is_needed_is_there(after, i, blocks, room)
+    unfold is_stored(before.files[i], before.records.all[i], before.pool, room)
+    unfold is_stored(after[i], table[i], blocks, room)
+  }
+}
+
+proof fn a_new_record_keeps_the_claims(
+  before: Volume,
+  table: [Record],
+  files: [List<Label>],
+  position: Int,
+) {
+  require 0 <= position < table.size, table[position] == Record { serial: table[position].serial }
+  require if position == before.files.size {
+    table == before.records.all + [table[position]] and files == before.files + [no_labels()]
+  } else {
+    before.records.all.get(position) == Record {}
+      and table == before.records.all.with_item_at(position, table[position])
+      and files == before.files
+  }
+
+  claim are_stored(files, table, before.pool, before.room()) and files[position].size == 0
+  claim all_needs(files, before.room()) == all_needs(before.files, before.room())
+
+  image.small_labels_need_no_blocks([], before.room())
+  prove files[position] == no_labels()
+  prove is_stored(no_labels(), table[position], before.pool, before.room())
+  unfold all_needs(files, before.room())
+  prove files[..before.files.size] == before.files
+}
