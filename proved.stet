@@ -1,6 +1,10 @@
 // Laws about several calls. This file is only here for its proofs.
 
+import ./storage/labels
 import ./xattr { File, Volume }
+
+// A call that changes a volume.
+pub type Call = set(Text, List<u8>) | remove(Text) | delete_file | create_file
 
 // Returns what an attribute reads as before and after a set that's refused, or none if the set
 // works. The attribute may be any file's, including the one that was being replaced.
@@ -19,4 +23,89 @@ pub fn read_around_refused_set(
   }
 
   none
+}
+
+// A value that was set reads back, wherever it's kept.
+pub fn read_after_set(edit volume: Volume, file: File, name: Str, value: [u8]) -> List<u8>? {
+  claim if succeeds { result == value }
+
+  volume.set(file, name, value)
+  volume.get(file, name)
+}
+
+pub fn is_gone_after_remove(edit volume: Volume, file: File, name: Str) -> Bool {
+  claim if succeeds { result }
+
+  volume.remove(file, name)
+  volume.get(file, name) is none
+}
+
+// Changing one file never changes another's attribute, whether or not the change works.
+pub fn read_around_call_on_another(
+  edit volume: Volume,
+  changed: File,
+  call: Call,
+  watched: (File, Str),
+) -> (List<u8>?, List<u8>?) {
+  require changed != watched.0
+  claim if succeeds { result.1 == result.0 }
+  claim fails == not (old volume).has_file(watched.0)
+
+  before = volume.get(watched.0, watched.1)
+  make(edit volume, changed, call) catch _ {}
+  (before, volume.get(watched.0, watched.1))
+}
+
+// No call brings back a deleted file, not even one that reuses its record.
+pub fn call_after_deletion(edit volume: Volume, changed: File, call: Call) {
+  claim every file: File {
+    if (old volume).has_file(file) { volume.has_had(file) }
+  }
+
+  claim every file: File {
+    if (old volume).has_had(file) and not (old volume).has_file(file) {
+      volume.has_had(file) and not volume.has_file(file)
+    }
+  }
+
+  make(edit volume, changed, call)
+}
+
+// The same attributes give the same block bytes, however each of the two volumes came by them.
+pub proof fn same_attributes_give_the_same_block(a: Volume, in_a: File, b: Volume, in_b: File) {
+  require a.has_file(in_a), b.has_file(in_b), a.room() == b.room()
+  require every name: Text { a.value(in_a, name) == b.value(in_b, name) }
+  claim a.attribute_block(in_a) == b.attribute_block(in_b)
+  claim every name: Text { a.place_of(in_a, name) == b.place_of(in_b, name) }
+
+  labels.the_values_decide_the_list(a.labels(in_a), b.labels(in_b))
+}
+
+// Any number of files with the same labels take as many blocks as one does.
+pub proof fn same_labels_take_the_space_of_one(volume: Volume, one: File) {
+  require volume.has_file(one)
+  require every file: File {
+    if volume.has_file(file) { volume.labels(file) == volume.labels(one) }
+  }
+
+  claim volume.used_blocks() == volume.blocks_for([volume.labels(one)])
+
+  xattr.one_file_needs_it_all(volume, one)
+}
+
+// No block outlives its last user.
+pub proof fn no_labels_take_no_blocks(volume: Volume, any_file: File) {
+  require every file: File { volume.labels(file).size == 0 }
+  claim volume.used_blocks() == 0
+
+  xattr.one_file_needs_it_all(volume, any_file)
+}
+
+fn make(edit volume: Volume, file: File, call: Call) {
+  match call {
+    :set(name, value) => volume.set(file, name, value)
+    :remove(name) => { volume.remove(file, name) }
+    :delete_file => volume.delete_file(file)
+    :create_file => { _ = volume.create_file() }
+  }
 }

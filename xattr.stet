@@ -100,6 +100,8 @@ pub fn Volume.free_blocks(self) -> Size { @pool.disk.free() }
 
 // Returns a new file, which has no attributes. Its record takes none of the volume's blocks.
 pub fn Volume.create_file(edit self) -> File {
+  claim terminates
+  claim never panics except [records.serials_ran_out]
   claim @has_file(result) and @labels(result).size == 0
   claim not (old self).has_had(result) and @has_had(result)
   claim @differs_only_in(result, old self) and @used_blocks() == (old self).used_blocks()
@@ -113,6 +115,8 @@ pub fn Volume.create_file(edit self) -> File {
 
 // Deletes a file and its attributes. It works even if the volume is full.
 pub fn Volume.delete_file(edit self, file: File) fails Problem {
+  claim terminates
+  claim never panics
   claim fails == not (old self).has_file(file)
   claim if fails { @stores_the_same_as(old self) }
   claim not @has_file(file) and @file_count() == (old self).file_count() - Int(succeeds)
@@ -134,6 +138,8 @@ pub fn Volume.file_count(self) -> Size { @records.file_count() }
 
 // Returns a copy of a value, or none if the file has no attribute of that name.
 pub fn Volume.get(self, file: File, name: Str) -> List<u8>? fails Problem {
+  claim terminates
+  claim never panics
   claim if @has_file(file) {
     succeeds and result == @value(file, name)
   } else {
@@ -148,6 +154,8 @@ pub fn Volume.get(self, file: File, name: Str) -> List<u8>? fails Problem {
 
 // Returns the names of a file's attributes, in the order of their bytes.
 pub fn Volume.names(self, file: File) -> List<Text> fails Problem {
+  claim terminates
+  claim never panics
   claim fails == not @has_file(file)
   claim if succeeds { result == @labels(file).map(label => label.name) }
 
@@ -167,6 +175,8 @@ pub fn Volume.names(self, file: File) -> List<Text> fails Problem {
 
 // Returns where a value is kept for now. A change to the file's other attributes can move it.
 pub fn Volume.place_of(self, file: File, name: Str) -> Place? fails Problem {
+  claim terminates
+  claim never panics
   claim fails == not @has_file(file)
   claim if succeeds { result == place_by_the_rule(@labels(file), @room(), name) }
 
@@ -180,6 +190,8 @@ pub fn Volume.place_of(self, file: File, name: Str) -> Place? fails Problem {
 
 // Returns all the bytes of a file's attribute block, or none if it doesn't need one.
 pub fn Volume.attribute_block(self, file: File) -> [u8]? fails Problem {
+  claim terminates
+  claim never panics
   claim fails == not @has_file(file)
   claim if succeeds { result == block_by_the_rule(@labels(file), @room()) }
 
@@ -190,6 +202,8 @@ pub fn Volume.attribute_block(self, file: File) -> [u8]? fails Problem {
 
 // Adds an attribute or replaces its value. If it fails, nothing has changed.
 pub fn Volume.set(edit self, file: File, name: Str, value: [u8]) fails Problem {
+  claim terminates
+  claim never panics except [long_values.digests_collide, pool.too_many_users]
   claim if (old self).refusal(file, name, value) is some(problem) {
     fails problem
   } else {
@@ -211,6 +225,8 @@ pub fn Volume.set(edit self, file: File, name: Str, value: [u8]) fails Problem {
 // Removes an attribute, and returns whether the file had it. If it fails, nothing has changed.
 // It can fail with :no_space, since a file that stops sharing a block may need one of its own.
 pub fn Volume.remove(edit self, file: File, name: Str) -> ignorable Bool fails Problem {
+  claim terminates
+  claim never panics except [long_values.digests_collide, pool.too_many_users]
   claim if (old self).refusal(file, name, none) is some(problem) { fails problem } else { succeeds }
   claim if fails { @stores_the_same_as(old self) } else { @has_changed(file, name, none, old self) }
   claim if succeeds { result == ((old self).value(file, name) is not none) }

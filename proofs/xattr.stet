@@ -371,3 +371,57 @@ proof fn a_new_record_keeps_the_claims(
   unfold all_needs(files, before.room())
   prove files[..before.files.size] == before.files
 }
+
+internal proof fn one_file_needs_it_all(volume: Volume, one: File) {
+  require every file: File {
+    volume.labels(file).size == 0 or volume.labels(file) == volume.labels(one)
+  }
+
+  claim volume.used_blocks() == volume.blocks_for([volume.labels(one)])
+  claim if volume.labels(one).size == 0 { volume.used_blocks() == 0 }
+
+  (all, room) = (volume.labels(one), volume.room())
+  image.small_labels_need_no_blocks([], room)
+  prove every i in 0..volume.files.size {
+    volume.files[i] == no_labels() or volume.files[i] == all
+  } by {
+    unfold is_stored(volume.files[i], volume.records.all[i], volume.pool, room)
+    if volume.records.file_at(i) is some(file) { prove volume.labels(file) == volume.files[i] }
+  }
+
+  unfold all_needs([all], room) 2
+  prove all_needs([all], room) == needs(placed(all, room))
+  prove if all.size == 0 { all == no_labels() }
+  prove every contents: Contents {
+    all_needs(volume.files, room).has(contents) == needs(placed(all, room)).has(contents)
+  } by {
+    copies_need_nothing_more(volume.files, all, room, contents)
+    if volume.records.lists(one) {
+      one_file_changes(volume.files, one.position, [], room, contents)
+    }
+  }
+
+  space.parts_add_up(
+    all_needs(volume.files, room),
+    all_needs([all], room),
+    [],
+    volume.pool.disk.block_size,
+  )
+}
+
+proof fn copies_need_nothing_more(
+  files: [List<Label>],
+  all: [Label],
+  room: Room,
+  contents: Contents,
+) {
+  require every each in files { each == no_labels() or each == all }
+  decreases files.size
+  claim if all_needs(files, room).has(contents) { needs(placed(all, room)).has(contents) }
+
+  image.small_labels_need_no_blocks([], room)
+  unfold all_needs(files, room)
+  if files.size > 0 {
+    copies_need_nothing_more(files[..files.size - 1], all, room, contents)
+  }
+}

@@ -23,7 +23,7 @@ spec data Note { rest: List<u8> = [], previous: BlockNumber = no_block }
 pub type Disk {
   pub readonly block_size: BlockSize,
   pub readonly capacity: BlockCount,
-  pub readonly used: Size = 0,
+  pub readonly used: BlockCount = 0,
   bytes: List<u8> = [],
 
   // For each block, the next one in its chain or in the list of free blocks.

@@ -87,7 +87,7 @@ pub fn Records.create(edit self) -> File {
   if @vacant.is_empty() { @add_vacant_record() }
   spec before = self
   position = @vacant.pop() else never
-  @last_serial += 1
+  @last_serial = @last_serial.checked_add(1) else serials_ran_out()
   file = File { position, serial: @last_serial }
   proof chunks.chunk_is_inside(position, @all.size, @record_size)
   write_serial(edit @bytes.chunk(position, @record_size), file.serial)
@@ -95,6 +95,8 @@ pub fn Records.create(edit self) -> File {
   proof chunks.other_chunks_stay(before.bytes, @bytes, @all.size, position, @record_size)
   file
 }
+
+pub fn serials_ran_out() -> never { panic("2^64 files have been created") }
 
 pub fn Records.delete(edit self, file: File) {
   proved require @lists(file)

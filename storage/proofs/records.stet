@@ -16,3 +16,16 @@ proof fn zeros_are_blank(bytes: [u8]) {
   require header_size <= bytes.size <= 65_536, every byte in bytes { byte == 0 }
   claim Record {}.is_written_as(bytes)
 }
+
+// The file that has a record, if any does.
+pub spec fn Records.file_at(self, position: Int) -> File? {
+  require 0 <= position < @all.size
+  claim if result is some(file) {
+    @lists(file) and file.position == position
+  } else {
+    @all[position].serial == 0
+  }
+
+  serial = @all[position].serial
+  if serial > 0 { File { position, serial } } else { none }
+}
