@@ -102,14 +102,14 @@ pub fn with_change(
 
   at = attributes.partition_point(attribute => attribute.entry.name.less(name))
   prove at == start
-  var replaced: Entry? = none
-  if at < attributes.size and attributes[at].entry.name == name {
-    replaced = attributes.remove(at).entry
-  }
-
-  prove (replaced is not none) == (start < end)
+  is_there = at < attributes.size and attributes[at].entry.name == name
+  prove is_there == (start < end)
+  replaced = if is_there { some(attributes[at].entry) } else { none }
   if value is some(body) {
-    attributes.insert(at, Attribute(Entry(name, body), proof_only(Label { name, value: body })))
+    attribute = Attribute(Entry(name, body), proof_only(Label { name, value: body }))
+    if is_there { attributes[at] = attribute } else { attributes.insert(at, attribute) }
+  } else if is_there {
+    attributes.remove(at)
   }
 
   (attributes, replaced)
@@ -291,7 +291,8 @@ fn size_of_those_up_to(attributes: [Attribute], limit: Int) -> Int {
     invariant 0 <= total <= attributes[..i].sum(each => each.size)
     invariant total == total_below(sizes_of(attributes)[..i], limit + 1)
 
-    total += if attribute.size <= limit { attribute.size } else { 0 }
+    // The claims show that this never wraps, and without a guard the loop is faster.
+    total +%= if attribute.size <= limit { attribute.size } else { 0 }
   }
 
   total

@@ -157,7 +157,7 @@ pub fn LongValues.read(self, blocks: Pool, reference: Entry) -> List<u8> {
 }
 
 // Makes an exchange that there's room for, counting the blocks that it frees.
-pub fn LongValues.apply(edit self, edit blocks: Pool, exchange: Exchange) {
+pub inline fn LongValues.apply(edit self, edit blocks: Pool, exchange: Exchange) {
   proved require @agrees_with(blocks), exchange.is_possible(blocks)
   proved require exchange.growth(blocks) <= blocks.disk.free()
   claim @agrees_with(blocks) and keeps_attribute_blocks(old blocks, blocks)
@@ -169,6 +169,7 @@ pub fn LongValues.apply(edit self, edit blocks: Pool, exchange: Exchange) {
     gains_are_of_one_kind(exchange, old blocks, contents)
   }
 
+  if exchange.gained.is_empty() and exchange.lost.is_empty() { return }
   @retain_found(edit blocks, exchange)
   @release_lost(edit blocks, exchange, proof_only(old blocks))
   @add_new(edit blocks, exchange)

@@ -36,7 +36,7 @@ pub spec fn Trade.net_gain(self, blocks: Pool, contents: Contents) -> Int {
 }
 
 // Returns how many more blocks would be in use afterward.
-pub fn Trade.growth(self, blocks: Pool) -> Int {
+pub inline fn Trade.growth(self, blocks: Pool) -> Int {
   proved require @is_possible(blocks)
   claim result == @exact_growth(blocks)
 
@@ -50,7 +50,7 @@ pub spec fn Trade.exact_growth(self, blocks: Pool) -> Int {
 }
 
 // Makes a trade that there's room for, and returns the number of the new attribute block.
-pub fn Trade.make(self, edit blocks: Pool, edit values: LongValues) -> BlockNumber? {
+pub inline fn Trade.make(self, edit blocks: Pool, edit values: LongValues) -> BlockNumber? {
   proved require values.agrees_with(blocks), @is_possible(blocks)
   proved require @exact_growth(blocks) <= blocks.disk.free()
   claim values.agrees_with(blocks) and moves_no_attribute_block(old blocks, blocks)
