@@ -4,6 +4,7 @@ pub module
 
 part proofs/xattr
 
+// This covers the modules in storage/ too.
 must only panic explicitly
 
 import ./storage/chunks { padded }
@@ -80,7 +81,7 @@ pub fn Volume.new(
   require record_size <= block_size
   claim result.used_blocks() == 0 and result.free_blocks() == blocks
   claim result.room() == Room { record: record_size - 14, block: block_size - 2 }
-  claim every file: File { not result.has_file(file) }
+  claim result.file_count() == 0 and every file: File { not result.has_file(file) }
 
   Volume {
     records: Records(record_size),
@@ -96,7 +97,11 @@ pub fn Volume.used_blocks(self) -> Size {
   @pool.disk.used
 }
 
-pub fn Volume.free_blocks(self) -> Size { @pool.disk.free() }
+pub fn Volume.free_blocks(self) -> Size {
+  claim result == @pool.disk.capacity - @used_blocks()
+
+  @pool.disk.free()
+}
 
 // Returns a new file, which has no attributes. Its record takes none of the volume's blocks.
 pub fn Volume.create_file(edit self) -> File {
@@ -196,7 +201,7 @@ pub fn Volume.attribute_block(self, file: File) -> [u8]? fails Problem {
   claim if succeeds { result == block_by_the_rule(@labels(file), @room()) }
 
   if not @has_file(file) { fail :no_such_file }
-  proof a_file_reads_back(self, file)
+  proof a_file_is_stored(self, file)
   @pool.disk.only_block(try @records.block(file))
 }
 

@@ -4,8 +4,6 @@
 
 part proofs/disk
 
-must only panic explicitly
-
 import ./chunks { chunk_at, padded }
 
 // Blocks are numbered from 1.

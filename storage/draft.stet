@@ -1,8 +1,6 @@
 // A file's new entries, which are written here before anything on the volume changes. One draft is
 // reused for every change.
 
-must only panic explicitly
-
 import ./disk { BlockSize }
 import ./entries { Entry, block_header_size, with_block_header }
 import ./image { bytes_in, long_count }

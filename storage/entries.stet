@@ -13,8 +13,6 @@
 
 part proofs/entries
 
-must only panic explicitly
-
 import ./chunks { padded }
 
 pub const header_size = 4

@@ -2,8 +2,6 @@
 
 part proofs/hash_index
 
-must only panic explicitly
-
 import ./disk { BlockNumber, no_block }
 
 data Node { is_member: Bool = false, hash: u64 = 0, next_in_bucket: BlockNumber = no_block }

@@ -4,8 +4,6 @@
 
 part proofs/layout
 
-must only panic explicitly
-
 import ./entries { Entry, Merged, reference_size }
 import ./labels { Label, changed, is_ordered, span_of }
 import ./placement {

@@ -4,8 +4,6 @@
 
 part proofs/long_values
 
-must only panic explicitly
-
 import sha256
 import ./disk { BlockNumber, BlockSize }
 import ./entries { Digest, Entry }

@@ -2,8 +2,6 @@
 // hash, and then compared in full, so a collision only costs time. A copy is never edited, which is
 // what keeps one user's change from reaching another.
 
-must only panic explicitly
-
 import xxh
 import ./disk { BlockNumber, Disk, no_block }
 import ./hash_index { HashIndex }

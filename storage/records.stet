@@ -7,8 +7,6 @@
 
 part proofs/records
 
-must only panic explicitly
-
 import ./chunks { chunk_at, padded }
 import ./disk { BlockNumber, no_block }
 import ./entries { Entry }

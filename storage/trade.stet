@@ -1,7 +1,5 @@
 // All that one change to a file gives back to the pool, and takes from it.
 
-must only panic explicitly
-
 import ./disk { BlockNumber }
 import ./long_values { Exchange, LongValues }
 import ./pool { Contents, Lookup, Pool }
