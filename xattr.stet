@@ -167,9 +167,7 @@ pub fn Volume.names(self, file: File) -> List<Text> fails Problem {
   if not @has_file(file) { fail :no_such_file }
   var found = List<Text>()
   for entry in @all_entries(file) {
-    invariant found.size <= @labels(file).size
     invariant _rest.remaining() == image.entries_of(@places(file))[found.size..]
-    invariant every i, name in found { name == @labels(file)[i].name }
 
     prove entry.name == @labels(file)[found.size].name
     found.push(entry.name.utf8() else never)
@@ -239,8 +237,6 @@ pub fn Volume.remove(edit self, file: File, name: Str) -> ignorable Bool fails P
 
   if not @has_file(file) { fail :no_such_file }
   if @find(file, name) is none {
-    prove changed(@labels(file), name, none) == @labels(file)
-    prove @files.with_item_at(file.position, @labels(file)) == @files
     proof a_file_reads_back(self, file)
     return false
   }
@@ -355,7 +351,6 @@ fn Volume.long_values_of(self, file: File) -> List<BlockNumber> {
   var firsts = List<BlockNumber>()
   spec var done = 0
   for entry in @all_entries(file) {
-    invariant 0 <= done <= @places(file).size
     invariant _rest.remaining() == image.entries_of(@places(file))[done..]
     invariant are_the_long_values_of(firsts, @places(file)[..done], @pool)
 
@@ -436,7 +431,6 @@ fn Volume.rearrange(edit self, file: File, name: Str, value: [u8]?) fails Proble
   spec was = @places(file)
   spec wanted = changed(@labels(file), name, value)
   proof a_file_reads_back(self, file)
-  proof labels.a_change_affects_one_name(@labels(file), name, value)
   proof image.labels_are_few(@labels(file), @room(), name, value)
 
   in_record = @records.entries(file).size

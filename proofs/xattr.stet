@@ -76,16 +76,8 @@ proof fn one_file_changes(
   claim all_needs(files.with_item_at(position, wanted), room).count_of(contents)
     == others + needs(placed(wanted, room)).count_of(contents)
 
-  after = files.with_item_at(position, wanted)
   earlier = files[..files.size - 1]
-  unfold all_needs(files, room)
-  unfold all_needs(after, room)
-  if position < earlier.size {
-    one_file_changes(earlier, position, wanted, room, contents)
-    prove after[..earlier.size] == earlier.with_item_at(position, wanted)
-  } else {
-    prove after[..earlier.size] == earlier
-  }
+  if position < earlier.size { one_file_changes(earlier, position, wanted, room, contents) }
 }
 
 // This is why one file's change can't free what another still uses.
@@ -165,7 +157,6 @@ proof fn references_can_be_followed(volume: Volume, file: File) {
   } by {
     a_file_is_stored(volume, file)
     prove long_count(volume.places(file), long_value(each.label.value)) > 0
-    long_values.a_reference_leads_to_its_value(volume.long_values, volume.pool, each.label)
   }
 }
 
@@ -266,10 +257,6 @@ proof fn a_trade_is_for(volume: Volume, file: File, wanted: [Label], deal: Trade
   a_file_is_stored(volume, file)
   image.labels_are_few(volume.labels(file), volume.room(), "", none)
   image.labels_are_few(wanted, volume.room(), "", none)
-  prove deal.is_possible(volume.pool)
-  prove every contents: Contents {
-    deal.net_gain(volume.pool, contents) == volume.net_gain(file, wanted, contents)
-  }
 
   needs_follow_the_change(volume, file, wanted)
   trade.growth_is_exact(
@@ -336,6 +323,8 @@ proof fn a_change_keeps_the_claims(
   room = before.room()
   after = before.files.with_item_at(file.position, wanted)
   needs_follow_the_change(before, file, wanted)
+
+  // The counts are still exact, so every other file's block still has a user, and hasn't moved.
   prove serves(blocks, all_needs(after, room))
   prove every i in 0..after.size {
     if i != file.position { is_stored(after[i], table[i], blocks, room) }
@@ -366,10 +355,6 @@ proof fn a_new_record_keeps_the_claims(
   claim all_needs(files, before.room()) == all_needs(before.files, before.room())
 
   image.small_labels_need_no_blocks([], before.room())
-  prove files[position] == no_labels()
-  prove is_stored(no_labels(), table[position], before.pool, before.room())
-  unfold all_needs(files, before.room())
-  prove files[..before.files.size] == before.files
 }
 
 internal proof fn one_file_needs_it_all(volume: Volume, one: File) {
@@ -420,7 +405,6 @@ proof fn copies_need_nothing_more(
   claim if all_needs(files, room).has(contents) { needs(placed(all, room)).has(contents) }
 
   image.small_labels_need_no_blocks([], room)
-  unfold all_needs(files, room)
   if files.size > 0 {
     copies_need_nothing_more(files[..files.size - 1], all, room, contents)
   }

@@ -24,23 +24,5 @@ pub proof fn other_chunks_stay(before: [u8], after: [u8], count: Int, index: Int
 
   claim every i in 0..count {
     i == index or chunk_at(after, i, size) == chunk_at(before, i, size)
-  } by {
-    chunk_is_inside(i, count, size)
-    if i < index { chunk_is_inside(i, index, size) }
-    if index < i { chunk_is_inside(index, i, size) }
-    unfold chunk_at(after, i, size)
-    unfold chunk_at(before, i, size)
-  }
-}
-
-pub proof fn growing_adds_a_chunk(before: [u8], after: [u8], count: Int, size: Int) {
-  require count >= 0, size > 0, before.size == count * size
-  require after == before + repeated_byte(0, size)
-  claim after.size == (count + 1) * size
-  claim chunk_at(after, count, size) == padded([], size)
-  claim every i in 0..count { chunk_at(after, i, size) == chunk_at(before, i, size) } by {
-    chunk_is_inside(i, count, size)
-    unfold chunk_at(after, i, size)
-    unfold chunk_at(before, i, size)
   }
 }

@@ -90,7 +90,6 @@ pub fn Disk.write(edit self, contents: [u8]) -> BlockNumber {
     invariant @differs_only_in(first, old self)
     invariant end == min(i * @block_size, contents.size) and @used == old @used + count - i
     invariant (old self).chain(first).size == 0 and @chain(first) == contents[end..]
-    invariant (first == no_block) == (end == contents.size)
 
     start = i * @block_size
     first = @add_first_block(contents[start..end], first)
@@ -107,7 +106,6 @@ pub fn Disk.read(self, first: BlockNumber, edit out: [u8]) {
 
   var number = first, start = 0
   while start < out.size {
-    invariant 0 <= start <= out.size and out[..start] == @chain(first)[..start]
     invariant start == out.size or @rest_from(number) == @chain(first)[start..]
 
     size = min(@block_size, out.size - start)
@@ -128,7 +126,6 @@ pub fn Disk.holds(self, first: BlockNumber, contents: [u8]) -> Bool {
     invariant start == contents.size or @rest_from(number) == @chain(first)[start..]
 
     size = min(@block_size, contents.size - start)
-    prove @block(number)[..size] == @chain(first)[start..start + size]
     if @block(number)[..size] != contents[start..start + size] { return false }
     number = @next(number)
     start += size
@@ -145,7 +142,6 @@ pub fn Disk.erase(edit self, first: BlockNumber, size: Size) {
 
   var number = first, left = size
   while left > 0 {
-    invariant @block_size == old @block_size and @capacity == old @capacity
     invariant @used - @blocks_for(left) == old @used - @blocks_for(size)
     invariant if left > 0 {
       @chain(number).size == left and (number == first or (old self).chain(number).size == 0)
@@ -166,7 +162,6 @@ fn Disk.block(self, number: BlockNumber) -> [u8] {
   proved require @rest_from(number).size > 0
   claim result == first_block_of(@rest_from(number), @block_size)
 
-  proof chunks.chunk_is_inside(Int(number) - 1, @links.size, @block_size)
   @bytes.chunk(Int(number) - 1, @block_size)
 }
 
@@ -193,7 +188,6 @@ fn Disk.add_first_block(edit self, piece: [u8], next: BlockNumber) -> BlockNumbe
   number = @first_free
   index = Int(number) - 1
   prove number == @free_list[0] and number != next
-  proof chunks.chunk_is_inside(index, @links.size, @block_size)
   @first_free = replace(edit @links[index], next)
   @bytes.chunk(index, @block_size)[..piece.size].copy_from(piece)
   @used += 1
@@ -229,7 +223,6 @@ fn Disk.free_first_block(edit self, number: BlockNumber, size: Size) -> BlockNum
 
   @free_list = proof_only([number] + @free_list)
   @notes = proof_only(with_previous(@notes, next, no_block).with_item_at(index, Note {}))
-  proof chunks.other_chunks_stay(old @bytes, @bytes, @links.size, index, @block_size)
   prove chunk_at(@bytes, index, @block_size) == padded([], @block_size)
   next
 }
@@ -245,5 +238,4 @@ fn Disk.add_free_block(edit self) {
 
   @free_list = proof_only([@first_free])
   @notes = proof_only(@notes + [Note {}])
-  proof chunks.growing_adds_a_chunk(old @bytes, @bytes, old @links.size, @block_size)
 }

@@ -123,9 +123,6 @@ fn HashIndex.skip_to(self, hash: u64, start: BlockNumber) -> BlockNumber {
   var at = start
   while at != no_block and @nodes[at].hash != hash {
     invariant (at == no_block or @is_in(at, bucket)) and @reaches(start, at)
-    invariant every number: BlockNumber {
-      if @hash_of(number) == hash and @reaches(start, number) { @reaches(at, number) }
-    }
 
     decreases @rank(at)
 
@@ -152,7 +149,6 @@ fn HashIndex.grown_to(self, size: Size) -> HashIndex {
 
   var grown = HashIndex(size)
   for done, node in @nodes {
-    invariant grown.room() == size
     invariant every number: BlockNumber {
       grown.hash_of(number) == if number < done { @hash_of(number) } else { none }
     }

@@ -54,8 +54,6 @@ pub proof fn one_more_is_written(list: [Placed], i: Int, in_record: Bool) {
       + if list[i].in_record == in_record { list[i].entry().bytes() } else { [] }
   claim size_in(list[..i + 1], in_record) <= size_in(list, in_record)
 
-  prove list[..i + 1] == list[..i] + [list[i]]
-
   unfold bytes_in(list[..i + 1], in_record)
   unfold bytes_in(list[..i], in_record)
 }
@@ -75,9 +73,7 @@ pub proof fn labels_read_back(all: [Label], room: Room) {
 
   places = placed(all, room)
   prove bytes_in(places, true) == encoded(entries_in(places, true))
-  prove bytes_in(places, false) == encoded(entries_in(places, false))
   entries.entries_read_back(entries_in(places, true))
-  entries.entries_read_back(entries_in(places, false))
   merging_restores_the_order(places)
 }
 
@@ -222,6 +218,5 @@ proof fn a_span_is_replaced(
   claim end <= encoded(whole).size
     and encoded(head + new + tail) == encoded(whole)[..start] + encoded(new) + encoded(whole)[end..]
 
-  prove encoded(head + named + tail) == encoded(head) + encoded(named) + encoded(tail)
   prove encoded(head + new + tail) == encoded(head) + encoded(new) + encoded(tail)
 }

@@ -54,14 +54,6 @@ pub proof fn a_change_affects_one_name(labels: [Label], name: Str, value: [u8]?)
   claim every other: Text {
     other == name or value_in(after, other) == value_in(labels, other)
   }
-
-  prove is_ordered(after)
-  prove if value is some(bytes) {
-    after[span_of(labels, name).0] == Label { name, value: bytes }
-  }
-
-  prove every label in labels { label.name == name or after.has(label) }
-  prove every label in after { label.name == name or labels.has(label) }
 }
 
 // The list doesn't remember the order in which its labels were set.
@@ -72,5 +64,6 @@ pub proof fn the_values_decide_the_list(a: [Label], b: [Label]) {
   prove every label in a { b.has(label) } by { prove value_in(b, label.name) == label.value }
   prove every label in b { a.has(label) } by { prove value_in(a, label.name) == label.value }
 
+  // They have the same members, and there's only one order for those.
   same_members_sorted(a, b, (x, y) => x.name.less(y.name))
 }

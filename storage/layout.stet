@@ -262,8 +262,10 @@ fn largest_size_that_all_fit(attributes: [Attribute], room: Capacity) -> Capacit
 
   var low = 0, high: Int = room
   while low < high {
-    invariant 0 <= low <= high <= room and total_below(sizes, low + 1) <= room
-    invariant high == room or total_below(sizes, high + 2) > room
+    // Those up to low all fit, and those up to one more than high don't.
+    invariant 0 <= low <= high <= room
+      and total_below(sizes, low + 1) <= room
+      and (high == room or total_below(sizes, high + 2) > room)
 
     middle = (low + high + 1) / 2
     if size_of_those_up_to(attributes, middle) <= room { low = middle } else { high = middle - 1 }
@@ -287,7 +289,6 @@ fn size_of_those_up_to(attributes: [Attribute], limit: Int) -> Int {
   var total = 0
   for i, attribute in attributes {
     invariant 0 <= total <= attributes[..i].sum(each => each.size)
-    invariant total == total_below(sizes_of(attributes)[..i], limit + 1)
 
     // The claims show that this never wraps, and without a guard the loop is faster.
     total +%= if attribute.size <= limit { attribute.size } else { 0 }

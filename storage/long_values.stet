@@ -87,6 +87,7 @@ pub fn Exchange.blocks_freed(self, blocks: Pool) -> Int {
 
   var total = 0
   for i, first in @lost {
+    // This is the total that release_lost goes on to free.
     invariant total == blocks_for(@freed_values(blocks, i), blocks.disk.block_size)
     invariant 0 <= total <= i * (1 << 42)
 
@@ -200,10 +201,7 @@ fn LongValues.release_lost(
     == blocks_for(exchange.freed_values(start, exchange.lost.size), start.disk.block_size)
 
   for i, first in exchange.lost {
-    invariant @agrees_with(blocks) and keeps_attribute_blocks(old blocks, blocks)
     invariant is_partway(blocks, start, exchange.gained, exchange.lost[..i])
-    invariant old blocks.disk.used - blocks.disk.used
-      == blocks_for(exchange.freed_values(start, i), start.disk.block_size)
 
     proof a_value_is_freed_once(exchange, start, i)
     proof a_lost_value_is_still_there(exchange, start, blocks, i)

@@ -115,7 +115,6 @@ pub fn Pool.look_up(self, kind: Kind, bytes: [u8]) -> Lookup {
   claim result.can_be_added() == (bytes.size > 0)
 
   hash = xxh.xxh64(bytes)
-  prove hash == hash_of(bytes) by { unfold hash_of(bytes) }
   Lookup { kind, bytes, hash, found: @find(kind, bytes, hash) }
 }
 

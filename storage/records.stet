@@ -101,12 +101,10 @@ pub fn Records.delete(edit self, file: File) {
   claim @all == (old @all).with_item_at(file.position, Record {})
   claim @differs_only_in(file, old self)
 
-  proof chunks.chunk_is_inside(file.position, @all.size, @record_size)
   @bytes.chunk(file.position, @record_size).fill(0)
   @vacant.push(file.position)
   @all = proof_only(@all.with_item_at(file.position, Record {}))
   proof chunks.other_chunks_stay(old @bytes, @bytes, @all.size, file.position, @record_size)
-  proof zeros_are_blank(chunk_at(@bytes, file.position, @record_size))
 }
 
 // Returns the spare bytes that are in use.
@@ -127,7 +125,6 @@ pub fn Records.set_entries(edit self, file: File, entries: [u8]) {
   proof chunks.chunk_is_inside(file.position, @all.size, @record_size)
   write_entries(edit @bytes.chunk(file.position, @record_size), entries, proof_only(was))
   @all = proof_only(@all.with_item_at(file.position, Record { ..was, entries }))
-  proof chunks.other_chunks_stay(old @bytes, @bytes, @all.size, file.position, @record_size)
 }
 
 // Replaces a span of a file's entries with one entry, or with nothing.
@@ -165,7 +162,6 @@ pub fn Records.set_block(edit self, file: File, block: BlockNumber?) {
   claim @all == (old @all).with_item_at(file.position, Record { ..was, block })
   claim @differs_only_in(file, old self)
 
-  proof chunks.chunk_is_inside(file.position, @all.size, @record_size)
   write_block(edit @bytes.chunk(file.position, @record_size), block, proof_only(was))
   @all = proof_only(@all.with_item_at(file.position, Record { ..was, block }))
   proof chunks.other_chunks_stay(old @bytes, @bytes, @all.size, file.position, @record_size)
@@ -192,7 +188,6 @@ fn Records.record(self, position: Size) -> [u8] {
   proved require position < @all.size
   claim result.size == @record_size and @all[position].is_written_as(result)
 
-  proof chunks.chunk_is_inside(position, @all.size, @record_size)
   @bytes.chunk(position, @record_size)
 }
 
@@ -202,7 +197,6 @@ fn Records.add_vacant_record(edit self) {
   @vacant.push(@record_count())
   @bytes.grow_by(@record_size, 0)
   @all = proof_only(@all + [Record {}])
-  proof chunks.growing_adds_a_chunk(old @bytes, @bytes, old @all.size, @record_size)
 }
 
 // The functions from here on edit the bytes of one record.

@@ -29,9 +29,6 @@ pub proof fn parts_add_up(whole: [Contents], a: [Contents], b: [Contents], block
     one_leaves(a, last, block_size)
     one_leaves(b, last, block_size)
     parts_add_up(all_but(whole, last), all_but(a, last), all_but(b, last), block_size)
-  } else {
-    prove if a.size > 0 { a.has(a[0]) }
-    prove if b.size > 0 { b.has(b[0]) }
   }
 }
 

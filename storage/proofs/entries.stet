@@ -38,11 +38,7 @@ proof fn sizes_add_up(list: [Entry]) {
   decreases list.size
   claim list.flat_map(entry => entry.bytes()).size == list.sum(entry => entry.size())
 
-  if list.size > 0 {
-    sizes_add_up(list[1..])
-    prove list == [list[0]] + list[1..]
-    flat_map_join([list[0]], list[1..], entry => entry.bytes())
-  }
+  if list.size > 0 { sizes_add_up(list[1..]) }
 }
 
 pub proof fn entries_read_back(list: [Entry]) {
@@ -53,7 +49,6 @@ pub proof fn entries_read_back(list: [Entry]) {
   if list.size > 0 {
     prove encoded(list) == list[0].bytes() + encoded(list[1..])
     entry_reads_back(list[0], encoded(list[1..]))
-    prove encoded(list)[list[0].size()..] == encoded(list[1..])
     entries_read_back(list[1..])
   }
 }
@@ -61,13 +56,6 @@ pub proof fn entries_read_back(list: [Entry]) {
 proof fn entry_reads_back(entry: Entry, rest: [u8]) {
   require entry.size() <= 0xffff
   claim first_entry(entry.bytes() + rest) == entry
-
-  bytes = entry.bytes() + rest
-  prove Int(bytes[0]) + 256 * Int(bytes[1]) == entry.name.size
-  prove Int(bytes[2]) + 256 * Int(bytes[3])
-    == if entry.is_reference { 0xffff } else { entry.body.size }
-  prove bytes[header_size..header_size + entry.name.size] == entry.name
-  prove bytes[header_size + entry.name.size..entry.size()] == entry.body
 }
 
 pub proof fn block_reads_back(bytes: [u8], block: [u8]) {

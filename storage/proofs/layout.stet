@@ -53,15 +53,12 @@ proof fn the_longest_have_to_move(all: [Label], long: [Bool], room: Room) {
   } by {
     moved = range_list(0, all.size).map(k => moves_before(all, k, i))
     one_is_too_large(placed_with(all, moved, room), i, room)
-    unfold placement.fits_by_the_turn_of(all, i, room)
   }
 }
 
 proof fn one_is_too_large(list: [Placed], i: Int, room: Room) {
   require 0 <= i < list.size, list[i].size() > max(room.record, room.block)
   claim not fits(list, room)
-
-  prove size_in(list, list[i].in_record) >= list[i].size()
 }
 
 proof fn the_next_has_to_move(all: [Label], long: [Bool], after: [Bool], next: Int, room: Room) {
@@ -73,10 +70,6 @@ proof fn the_next_has_to_move(all: [Label], long: [Bool], after: [Bool], next: I
   }
 
   claim had_to_move(all, after, room)
-
-  it_is_the_turn_of(all, long, next, room)
-  unfold had_to_move(all, long, room)
-  unfold had_to_move(all, after, room)
 }
 
 proof fn it_is_the_turn_of(all: [Label], long: [Bool], next: Int, room: Room) {
@@ -86,9 +79,6 @@ proof fn it_is_the_turn_of(all: [Label], long: [Bool], next: Int, room: Room) {
   }
 
   claim placement.fits_by_the_turn_of(all, next, room) == fits(placed_with(all, long, room), room)
-
-  unfold had_to_move(all, long, room)
-  prove long == range_list(0, all.size).map(i => moves_before(all, i, next))
 }
 
 // Of the first `count` values, the one that would move next.
@@ -116,10 +106,7 @@ proof fn moving_stops(all: [Label], long: [Bool], room: Room) {
   claim placed(all, room) == placed_with(all, long, room)
 
   if next_to_move(all, long, all.size) is some(next) { it_is_the_turn_of(all, long, next, room) }
-  unfold had_to_move(all, long, room)
-  prove every i in 0..all.size { long[i] == placement.is_long(all, i, room) }
   prove long == range_list(0, all.size).map(i => placement.is_long(all, i, room))
-  unfold placed(all, room)
 }
 
 proof fn too_much_in_all(attributes: [Attribute], all: [Label], room: Room) {
@@ -129,7 +116,6 @@ proof fn too_much_in_all(attributes: [Attribute], all: [Label], room: Room) {
   claim if attributes.sum(each => each.size) > room.record + room.block { not fits(list, room) }
 
   prove list.map(each => each.size()) == sizes_of(attributes)
-  prove size_in(list, true) + size_in(list, false) == list.sum(each => each.size())
 }
 
 proof fn sizes_are_summable(attributes: [Attribute], all: [Label]) {
@@ -160,12 +146,6 @@ proof fn only_the_next_size_is_in_doubt(sizes: [Int], low: Int, room: Int, i: In
 
   own = sizes[i]
   prove own <= total_of(sizes[..i + 1], own) <= total_of(sizes, own)
-  prove total_below(sizes, own) >= 0
-  if own <= low {
-    prove total_below(sizes, own) + total_of(sizes, own) <= total_below(sizes, low + 1)
-  }
-
-  if own > low + 1 { prove total_below(sizes, own) >= total_below(sizes, low + 2) }
 }
 
 pub proof fn small_labels_stay_in_the_record(all: [Label], room: Room) {
@@ -184,6 +164,5 @@ pub proof fn small_labels_stay_in_the_record(all: [Label], room: Room) {
   }
 
   prove every each in list { each.in_record and not each.is_long }
-  prove size_in(list, false) == 0 and size_in(list, true) == list.sum(each => each.size())
   moving_stops(all, long, room)
 }

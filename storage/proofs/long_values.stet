@@ -79,9 +79,6 @@ proof fn no_more_losses_than_users(exchange: Exchange, blocks: Pool, i: Int) {
   claim exchange.lost[..i].count_of(first) + 1
     == exchange.lost[..i + 1].count_of(first)
     <= blocks.user_count(first)
-
-  prove losses(exchange.lost, blocks, blocks.contents(exchange.lost[i]))
-    == exchange.lost.count_of(exchange.lost[i])
 }
 
 proof fn which_are_freed(exchange: Exchange, blocks: Pool, count: Int, contents: Contents) {
@@ -90,10 +87,7 @@ proof fn which_are_freed(exchange: Exchange, blocks: Pool, count: Int, contents:
   claim exchange.freed_values(blocks, count).has(contents)
     == (blocks.copy_of(contents) is some(first) and exchange.has_freed(blocks, first, count))
 
-  if count > 0 {
-    which_are_freed(exchange, blocks, count - 1, contents)
-    no_more_losses_than_users(exchange, blocks, count - 1)
-  }
+  if count > 0 { which_are_freed(exchange, blocks, count - 1, contents) }
 }
 
 pub proof fn what_comes_and_goes(exchange: Exchange, blocks: Pool, contents: Contents) {
@@ -188,10 +182,6 @@ pub proof fn only_long_values_matter(exchange: Exchange, before: Pool, after: Po
     if contents.kind == :long_value { after.copy_of(contents) == before.copy_of(contents) }
   }
 
-  prove every contents: Contents {
-    losses(exchange.lost, after, contents) == losses(exchange.lost, before, contents)
-  }
-
   prove every count in 0..exchange.lost.size + 1 {
     exchange.freed_values(after, count) == exchange.freed_values(before, count)
   }
@@ -201,6 +191,4 @@ pub proof fn a_reference_leads_to_its_value(values: LongValues, blocks: Pool, la
   require values.agrees_with(blocks), blocks.users_of(long_value(label.value)) > 0
   claim values.target_of(entry_for(label, is_reference: true))
     == blocks.copy_of(long_value(label.value))
-
-  prove entry_for(label, is_reference: true).digest() == digest_of(label.value)
 }

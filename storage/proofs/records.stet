@@ -12,11 +12,6 @@ spec fn Record.is_written_as(self, bytes: [u8]) -> Bool {
     and bytes[header_size..] == padded(@entries, bytes.size - header_size)
 }
 
-proof fn zeros_are_blank(bytes: [u8]) {
-  require header_size <= bytes.size <= 65_536, every byte in bytes { byte == 0 }
-  claim Record {}.is_written_as(bytes)
-}
-
 // The file that has a record, if any does.
 pub spec fn Records.file_at(self, position: Int) -> File? {
   require 0 <= position < @all.size
