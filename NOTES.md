@@ -19,4 +19,5 @@
 - There's no limit on the number of files, since the table of records grows as it's needed.
 - A value that differs from file to file keeps their blocks from being shared, unless it's among the smallest entries, which go in the record.
 - Removing an attribute or shortening its value is never refused for `:too_many_attributes`.
+- If two different long values ever had the same SHA-256 digest, storing the second would panic, and never give an attribute the wrong value.
 - Freed blocks and spare bytes are zeroed, so an attribute block never shows part of an earlier value.

@@ -53,17 +53,29 @@ These are rough times per call from bench/main.stet, on one core. A change takes
 | A 512-byte block that no other file shares | 1,000,000 | 550 ns | 90 ns |
 
 ## What's proved, and what's tested
-**Proved,** for calls that return:
-- A `set`, `remove` or `delete_file` that fails leaves every record, block and count as it was. So after a refused replacement, the old value reads as it did before.
-- None of those three changes a byte of another file's record.
-- `delete_file` fails only if the file doesn't exist.
+The claims are on the calls in xattr.stet, and the laws about several calls are in proved.stet. They cover every size of volume and every history of calls, down to the stored bytes.
 
-**Only tested,** against a plain model on small, crowded volumes, and by examples that go up to a million files:
-- Values read back, and go where the rules above say.
-- A change to one file leaves alone the blocks and long values that it shared with others.
-- The same attributes give the same block bytes, in any order and on any volume with the same block and record sizes.
-- Identical blocks and values are stored once, none is leaked, and a change is refused only if its result wouldn't fit.
+**Proved:**
+- `get` returns exactly the value that was last set, wherever it's kept, or none after a `remove`. `names` lists just the names that have values, in order. A change leaves the file's other attributes with the values that they had.
+- No `set`, `remove`, `delete_file` or `create_file` changes another file's attributes, even if the two share a block or a long value.
+- A new file has no attributes and takes no blocks. A deleted file never comes back, even if its record is reused.
+- Values go where the rules above say. The same attributes give the same places and block bytes, in any order and on any volume with the same block and record sizes. The shortcut that edits a record in place gives what the full layout would.
+- A call that fails leaves every record, block and count as it was, so the old value is still readable.
+- A `set` or `remove` fails only if the file doesn't exist, its new entries don't fit by the rules above, or all the files together would need more blocks than the volume has. It reports the first of those that applies. The other calls fail only if the file doesn't exist.
+- `used_blocks()` is exactly what the distinct attribute blocks and long values take. So any number of files with the same labels take the blocks of one, and no block is leaked.
+- Every call that reads or changes attributes, or creates or deletes a file, comes to an end. No index or sum is ever out of range, and the only panics are those below.
 
-**Checked at run time:** the indexes and sums that aren't proved safe, and the sizes given to `Volume`. A bad one panics.
+**Checked at run time,** by a panic:
+- The sizes given to `Volume`.
+- That no two different long values on a volume have the same SHA-256 digest. No such pair is known.
+- That a volume creates fewer than 2^64 files, and that a block or a value has at most 2^56 users.
 
-**Assumed:** no two long values have the same SHA-256 digest. That comes from Stet's `sha256`, which is marked experimental. The hash that finds copies is XXH64, and values crafted to collide in it slow `set` and `remove` down, but are never confused.
+`stet add` reports those three calls of `panic`, and six loops that "may not terminate". It counts loops without reading the claims that show they end, which `stet prove deps` proves.
+
+**Only tested:**
+- That removing an attribute or shortening its value is never refused for `:too_many_attributes`.
+- That the proofs' own statement of the placement rules (storage/placement.stet) and of the byte formats is the one described here. A plain model that shares no code with the package is compared with it, on blocks of 64 to 65,536 bytes, with up to five files, hundreds of names, names that aren't ASCII, and values of zeros. Examples go up to a million files.
+
+Speed is only measured.
+
+**Assumed:** memory doesn't run out, and Stet's own libraries keep their claims. Its `sha256` is marked experimental. The hash that finds copies is XXH64, and values crafted to collide in it slow `set` and `remove` down, but are never confused.
