@@ -85,7 +85,7 @@ pub fn Entry.value_size(self) -> Size {
 }
 
 pub fn Entry.digest(self) -> Digest {
-  proved require @is_reference
+  require @is_reference
   claim result == @body[8..]
 
   var digest = [u8(0); 32]

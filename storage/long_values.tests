@@ -1,8 +1,13 @@
 import sim
 import tasks
 
+type NoSpace {}
+
+// Like a Volume, it checks for room first, as apply requires.
 fn LongValues.gain(edit self, edit blocks: Pool, value: [u8], times: Size) {
-  @apply(edit blocks, Exchange { gained: List.filled(times, @look_up(blocks, value)) })
+  exchange = Exchange { gained: List.filled(times, @look_up(blocks, value)) }
+  if exchange.blocks_needed(blocks) > blocks.disk.free() { fail NoSpace {} }
+  @apply(edit blocks, exchange)
 }
 
 test "a new value that's gained twice at once is stored once" {

@@ -117,6 +117,7 @@ pub fn Records.entries(self, file: File) -> [u8] {
 }
 
 pub fn Records.set_entries(edit self, file: File, entries: [u8]) {
+  require entries.size <= @spare_size()
   spec was = (old @all)[file.position]
   proved require @lists(file), entries.size <= @spare_size()
   claim @all == (old @all).with_item_at(file.position, Record { ..was, entries })
