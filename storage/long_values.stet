@@ -264,7 +264,10 @@ fn LongValues.add(edit self, edit blocks: Pool, value: Gained) {
 
   // The same exchange may have just added it, for another of the file's attributes.
   if @first_blocks.get(value.digest) is some(first) {
-    if not blocks.holds(first, :long_value, value.lookup.bytes) { digests_collide() }
+    if not blocks.holds(first, :long_value, value.lookup.bytes) {
+      digests_collide(proof_only(blocks.contents(first)), proof_only(contents))
+    }
+
     blocks.retain(first)
     return
   }
@@ -275,6 +278,8 @@ fn LongValues.add(edit self, edit blocks: Pool, value: Gained) {
 }
 
 // No such values are known. Carrying on would give one attribute another's value.
-pub fn digests_collide() -> never {
+pub fn digests_collide(stored: ProofOnly<Contents>, added: ProofOnly<Contents>) -> never {
+  proved require stored.bytes != added.bytes, digest_of(stored.bytes) == digest_of(added.bytes)
+
   panic("two different long values have the same SHA-256 digest")
 }

@@ -148,10 +148,15 @@ pub fn Pool.retain(edit self, first: BlockNumber) {
   claim @contents(first) == (old self).contents(first)
   claim @differs_only_in(first, old self) and @differs_only_for(@contents(first), old self)
 
-  @stored[first].users = Size.of(@stored[first].users + 1) else too_many_users()
+  users = @stored[first].users
+  @stored[first].users = Size.of(users + 1) else too_many_users(proof_only(users))
 }
 
-pub fn too_many_users() -> never { panic("one copy has more than 2^56 users") }
+pub fn too_many_users(users: ProofOnly<Size>) -> never {
+  proved require users >= 1 << 56
+
+  panic("one copy has more than 2^56 users")
+}
 
 // Stores bytes that have no copy yet, for one user, and returns their first block.
 pub fn Pool.add(edit self, lookup: Lookup) -> BlockNumber {

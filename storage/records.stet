@@ -71,6 +71,7 @@ pub spec fn Records.has_issued(self, file: File) -> Bool { file.serial <= @last_
 
 pub fn Records.create(edit self) -> File {
   claim @lists(result) and not (old self).has_issued(result)
+  claim @last_serial == old @last_serial + 1
   claim every file: File {
     if (old self).has_issued(file) { @has_issued(file) }
   }
@@ -85,7 +86,7 @@ pub fn Records.create(edit self) -> File {
   if @vacant.is_empty() { @add_vacant_record() }
   spec before = self
   position = @vacant.pop() else never
-  @last_serial = @last_serial.checked_add(1) else serials_ran_out()
+  @last_serial = @last_serial.checked_add(1) else serials_ran_out(proof_only(@last_serial))
   file = File { position, serial: @last_serial }
   proof chunks.chunk_is_inside(position, @all.size, @record_size)
   write_serial(edit @bytes.chunk(position, @record_size), file.serial)
@@ -94,7 +95,11 @@ pub fn Records.create(edit self) -> File {
   file
 }
 
-pub fn serials_ran_out() -> never { panic("2^64 files have been created") }
+pub fn serials_ran_out(last_serial: ProofOnly<u64>) -> never {
+  proved require last_serial == u64.max_value()
+
+  panic("2^64 files have been created")
+}
 
 pub fn Records.delete(edit self, file: File) {
   proved require @lists(file)
