@@ -122,7 +122,7 @@ pub fn Volume.create_file(edit self) -> File {
 pub fn Volume.delete_file(edit self, file: File) fails Problem {
   claim terminates
   claim never panics
-  claim fails == not (old self).has_file(file)
+  claim if (old self).has_file(file) { succeeds } else { fails :no_such_file }
   claim if fails { @stores_the_same_as(old self) }
   claim not @has_file(file) and @file_count() == (old self).file_count() - Int(succeeds)
   claim @differs_only_in(file, old self) and @records.differs_only_in(file, old @records)
@@ -161,7 +161,7 @@ pub fn Volume.get(self, file: File, name: Str) -> List<u8>? fails Problem {
 pub fn Volume.names(self, file: File) -> List<Text> fails Problem {
   claim terminates
   claim never panics
-  claim fails == not @has_file(file)
+  claim if @has_file(file) { succeeds } else { fails :no_such_file }
   claim if succeeds { result == @labels(file).map(label => label.name) }
 
   if not @has_file(file) { fail :no_such_file }
@@ -180,7 +180,7 @@ pub fn Volume.names(self, file: File) -> List<Text> fails Problem {
 pub fn Volume.place_of(self, file: File, name: Str) -> Place? fails Problem {
   claim terminates
   claim never panics
-  claim fails == not @has_file(file)
+  claim if @has_file(file) { succeeds } else { fails :no_such_file }
   claim if succeeds { result == place_by_the_rule(@labels(file), @room(), name) }
 
   if not @has_file(file) { fail :no_such_file }
@@ -195,7 +195,7 @@ pub fn Volume.place_of(self, file: File, name: Str) -> Place? fails Problem {
 pub fn Volume.attribute_block(self, file: File) -> [u8]? fails Problem {
   claim terminates
   claim never panics
-  claim fails == not @has_file(file)
+  claim if @has_file(file) { succeeds } else { fails :no_such_file }
   claim if succeeds { result == block_by_the_rule(@labels(file), @room()) }
 
   if not @has_file(file) { fail :no_such_file }
