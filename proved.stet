@@ -1,6 +1,7 @@
 // Laws about several calls. This file is only here for its proofs.
 
 import ./storage/labels
+import ./storage/layout
 import ./xattr { File, Volume }
 
 // A call that changes a volume.
@@ -79,6 +80,20 @@ pub proof fn same_attributes_give_the_same_block(a: Volume, in_a: File, b: Volum
   claim every name: Text { a.place_of(in_a, name) == b.place_of(in_b, name) }
 
   labels.the_values_decide_the_list(a.labels(in_a), b.labels(in_b))
+}
+
+// A file that's full can always be made less so, as far as its own entries go.
+pub proof fn shrinking_is_never_too_many(volume: Volume, file: File, name: Str, value: [u8]?) {
+  require if value is some(bytes) {
+    volume.value(file, name) is some(was) and bytes.size <= was.size
+  }
+
+  claim volume.refusal(file, name, value) != :too_many_attributes
+
+  if volume.has_file(file) {
+    xattr.a_file_fits(volume, file)
+    layout.fewer_bytes_still_fit(volume.labels(file), volume.room(), name, value)
+  }
 }
 
 // Any number of files with the same labels take as many blocks as one does.

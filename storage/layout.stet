@@ -2,7 +2,7 @@
 // order of their names, and never on where they were before. That's why one set of attributes
 // always gives the same bytes, and why changing one attribute can move another.
 
-part proofs/layout
+part proofs/layout, proofs/shrinking
 
 import ./entries { Entry, Merged, reference_size }
 import ./labels { Label, changed, is_ordered, span_of }
