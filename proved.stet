@@ -91,7 +91,6 @@ pub proof fn shrinking_is_never_too_many(volume: Volume, file: File, name: Str, 
   claim volume.refusal(file, name, value) != :too_many_attributes
 
   if volume.has_file(file) {
-    xattr.a_file_fits(volume, file)
     layout.fewer_bytes_still_fit(volume.labels(file), volume.room(), name, value)
   }
 }

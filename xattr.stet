@@ -236,10 +236,7 @@ pub fn Volume.remove(edit self, file: File, name: Str) -> ignorable Bool fails P
   claim @differs_only_in(file, old self) and @records.differs_only_in(file, old @records)
 
   if not @has_file(file) { fail :no_such_file }
-  if @find(file, name) is none {
-    proof a_file_reads_back(self, file)
-    return false
-  }
+  if @find(file, name) is none { return false }
 
   @change(file, name, none)
   true

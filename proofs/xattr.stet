@@ -113,13 +113,6 @@ proof fn a_file_is_stored(volume: Volume, file: File) {
   )
 }
 
-internal proof fn a_file_fits(volume: Volume, file: File) {
-  require volume.has_file(file)
-  claim fits(placed(volume.labels(file), volume.room()), volume.room())
-
-  a_file_is_stored(volume, file)
-}
-
 proof fn a_file_reads_back(volume: Volume, file: File) {
   require volume.records.lists(file)
 

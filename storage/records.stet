@@ -128,7 +128,6 @@ pub fn Records.set_entries(edit self, file: File, entries: [u8]) {
   claim @all == (old @all).with_item_at(file.position, Record { ..was, entries })
   claim @differs_only_in(file, old self)
 
-  proof chunks.chunk_is_inside(file.position, @all.size, @record_size)
   write_entries(edit @bytes.chunk(file.position, @record_size), entries, proof_only(was))
   @all = proof_only(@all.with_item_at(file.position, Record { ..was, entries }))
 }

@@ -19,6 +19,8 @@ pub proof fn fewer_bytes_still_fit(all: [Label], room: Room, name: Str, value: [
   if not fits(after, room) {
     (old_cut, new_cut) = (cut_of(before, room.record), cut_of(after, room.record))
     the_record_is_full(all, room)
+
+    // The record is filled by the same rule afterward, though its cut may differ.
     the_record_is_full(fewer, room)
     sizes_shrink(all, room, name, value, old_cut)
     sizes_shrink(all, room, name, value, new_cut)
@@ -68,7 +70,6 @@ proof fn values_move_until_the_rest_fit(all: [Label], long: [Bool], room: Room) 
   if not fits(placed_with(all, long, room), room)
       and next_to_move(all, long, all.size) is some(next)
       and all[next].value.size > reference_size {
-    the_next_has_to_move(all, long, long.with_item_at(next, true), next, room)
     values_move_until_the_rest_fit(all, long.with_item_at(next, true), room)
   } else {
     moving_stops(all, long, room)
@@ -82,9 +83,7 @@ proof fn the_record_is_full(all: [Label], room: Room) {
   long = range_list(0, all.size).map(i => placement.is_long(all, i, room))
   sizes = list.map(each => each.size())
   cut = cut_of(list, room.record)
-  prove list == placed_with(all, long, room) by { unfold placed(all, room) }
   prove sizes == placement.sizes_with(all, long)
-  prove total_below(sizes, 1) == 0
   prove every i, each in list { each.size() == cut or each.in_record == (each.size() < cut) } by {
     only_the_next_size_is_in_doubt(sizes, cut - 1, room.record, i)
   }
@@ -162,7 +161,6 @@ proof fn the_block_shrinks(
 
   // Otherwise the record would have room for another of the block's entries.
   prove count_in_block(after) <= count_in_block(before)
-  prove count_in_block(after) * old_cut <= count_in_block(before) * old_cut
 }
 
 // Both bounds are exact if the limit is the list's cut.
