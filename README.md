@@ -18,8 +18,8 @@ demo/main.stet goes on to sharing and running out of room. Build it with `stet b
 
 | Call | What it does |
 |-|-|
-| `Volume(blocks, block_size: 4096, record_size: 128)` | Makes an empty volume. A block has 64 to 65,536 bytes, and a record has from 16 up to a block's size. |
-| `create_file()`, `delete_file(file)`, `has_file(file)`, `file_count()` | Manage files. Use a `File` only with the volume that made it. |
+| `Volume(blocks, block_size: 4096, record_size: 128)` | Makes an empty volume. A block has 64 to 65,536 bytes, and a record has from 16 up to a block's size, so blocks of under 128 bytes need a `record_size` too. |
+| `create_file()`, `delete_file(file)`, `has_file(file)`, `file_count()` | Manage files. Use a `File` only with the volume that made it: another volume may take it for one of its own files, with no warning. |
 | `set(file, name, value)` | Adds an attribute or replaces its value. A name is any text, and a value any bytes. |
 | `get(file, name)` | Returns a copy of the value, or none. |
 | `remove(file, name)` | Removes an attribute, and returns whether it was there. |
@@ -31,7 +31,7 @@ demo/main.stet goes on to sharing and running out of room. Build it with `stet b
 A call that fails changes nothing. It fails with:
 - `:no_such_file` if the file has been deleted.
 - `:no_space` if the result wouldn't fit on the volume, even in the blocks that the change frees. `remove` can fail this way too, since a file that stops sharing a block may need one of its own.
-- `:too_many_attributes` if the file's entries don't fit in its record and one block, even with every value of over 40 bytes moved out. With the default sizes, that's 77 names of 10 bytes with long values, or 174 with values of 10 bytes.
+- `:too_many_attributes` if the file's entries, placed by the rules below, don't fit in its record and one block, even with every value of over 40 bytes moved out. With the default sizes, that's 77 names of 10 bytes with long values, or 174 with values of 10 bytes.
 
 ## Where a value goes
 An attribute's entry takes 4 bytes, plus its name and its value. Places depend only on the file's current attributes, so changing one can move another.
@@ -39,10 +39,10 @@ An attribute's entry takes 4 bytes, plus its name and its value. Places depend o
 2. **The attribute block** takes the rest. Identical blocks are found by hashing, compared in full, and stored once.
 3. If that block would overflow, values get **their own blocks**, longest first, until it doesn't. Such an entry has 40 bytes in place of its value: the size and the SHA-256 digest. Identical long values are stored once too.
 
-Ties go to the earlier name. The byte formats are at the top of storage/entries.stet and storage/records.stet.
+Ties go to the earlier name. No other placing is tried, so a change can be refused although a tighter packing would have had room for it. The byte formats are at the top of storage/entries.stet and storage/records.stet.
 
 ## Speed
-These are rough times per call from bench/main.stet, on one core. A change takes time in proportion to the size of the file's entries, and of any long value that it stores or frees.
+These are rough times per call from bench/main.stet, on one core. A change usually takes time in proportion to the size of the file's entries, and of any long value that it stores or frees. It's slower when a file is nearly full and many of its values are just over 40 bytes: with the largest blocks, about 1 ms, or 25 ms if it also has names of 32 KB.
 
 | A million files, each with | Blocks | `set` | `get` |
 |-|-:|-:|-:|
@@ -52,8 +52,10 @@ These are rough times per call from bench/main.stet, on one core. A change takes
 | The same 4 labels, one of them of 10 KB | 4 | 330 ns | 130 ns |
 | A 512-byte block that no other file shares | 1,000,000 | 550 ns | 90 ns |
 
+Copies are found by XXH64, which doesn't resist an attacker. Values that are crafted to collide are never confused, but their time grows with the square of their number, and 40,000 of them take over 10 s to set.
+
 ## What's proved, and what's tested
-The claims are on the calls in xattr.stet, and the laws about several calls are in proved.stet. They cover every size of volume and every history of calls, down to the stored bytes.
+The claims are on the calls in xattr.stet, and the laws about several calls are in proved.stet. They cover every size of volume and every history of calls, down to the stored bytes. They take each `File` to be from the volume that it's used with, and nothing checks that.
 
 **Proved:**
 - `get` returns exactly the value that was last set, wherever it's kept, or none after a `remove`. `names` lists just the names that have values, in order. A change leaves the file's other attributes with the values that they had.
@@ -61,9 +63,10 @@ The claims are on the calls in xattr.stet, and the laws about several calls are 
 - A new file has no attributes and takes no blocks. A deleted file never comes back, even if its record is reused.
 - Values go where the rules above say. The same attributes give the same places and block bytes, in any order and on any volume with the same block and record sizes. The shortcut that edits a record in place gives what the full layout would.
 - A call that fails leaves every record, block and count as it was, so the old value is still readable.
-- A `set` or `remove` fails only if the file doesn't exist, its new entries don't fit by the rules above, or all the files together would need more blocks than the volume has. It reports the first of those that applies. The other calls fail only if the file doesn't exist.
+- A `set` or `remove` fails only if the file doesn't exist, its new entries don't fit by the rules above, or all the files together would need more blocks than the volume has. It reports the first of those that applies. The other calls fail only if the file doesn't exist, and then with `:no_such_file`.
+- Removing an attribute or shortening its value is never refused for `:too_many_attributes`.
 - `used_blocks()` is exactly what the distinct attribute blocks and long values take. So any number of files with the same labels take the blocks of one, and no block is leaked.
-- Every call that reads or changes attributes, or creates or deletes a file, comes to an end. No index or sum is ever out of range, and the only panics are those below.
+- Every call that reads or changes attributes, or creates or deletes a file, comes to an end. No index or sum is ever out of range, and a call only panics if one of the checks below fails.
 
 **Checked at run time,** by a panic:
 - The sizes given to `Volume`.
@@ -72,10 +75,8 @@ The claims are on the calls in xattr.stet, and the laws about several calls are 
 
 `stet add` reports those three calls of `panic`, and six loops that "may not terminate". It counts loops without reading the claims that show they end, which `stet prove deps` proves.
 
-**Only tested:**
-- That removing an attribute or shortening its value is never refused for `:too_many_attributes`.
-- That the proofs' own statement of the placement rules (storage/placement.stet) and of the byte formats is the one described here. A plain model that shares no code with the package is compared with it, on blocks of 64 to 65,536 bytes, with up to five files, hundreds of names, names that aren't ASCII, and values of zeros. Examples go up to a million files.
+**Only tested:** that the proofs' own statement of the placement rules (storage/placement.stet) and of the byte formats is the one described here. A plain model that shares no code with the package is compared with it, on blocks of 64 to 65,536 bytes, with up to five files, hundreds of names, names that aren't ASCII, and values of zeros. Examples go up to a million files.
 
 Speed is only measured.
 
-**Assumed:** memory doesn't run out, and Stet's own libraries keep their claims. Its `sha256` is marked experimental. The hash that finds copies is XXH64, and values crafted to collide in it slow `set` and `remove` down, but are never confused.
+**Assumed:** memory doesn't run out, and Stet's own libraries keep their claims. Its `sha256` is marked experimental.
