@@ -19,7 +19,7 @@ demo/main.stet goes on to sharing and running out of room. Build it with `stet b
 | Call | What it does |
 |-|-|
 | `Volume(blocks, block_size: 4096, record_size: 128)` | Makes an empty volume. A block has 64 to 65,536 bytes, and a record has from 16 up to a block's size, so blocks of under 128 bytes need a `record_size` too. |
-| `create_file()`, `delete_file(file)`, `has_file(file)`, `file_count()` | Manage files. Use a `File` only with the volume that made it: another volume may take it for one of its own files, with no warning. |
+| `create_file()`, `delete_file(file)`, `has_file(file)`, `file_count()` | Manage files. Use a `File` only with the volume that made it. |
 | `set(file, name, value)` | Adds an attribute or replaces its value. A name is any text, and a value any bytes. |
 | `get(file, name)` | Returns a copy of the value, or none. |
 | `remove(file, name)` | Removes an attribute, and returns whether it was there. |
@@ -40,6 +40,13 @@ An attribute's entry takes 4 bytes, plus its name and its value. Places depend o
 3. If that block would overflow, values get **their own blocks**, longest first, until it doesn't. Such an entry has 40 bytes in place of its value: the size and the SHA-256 digest. Identical long values are stored once too.
 
 Ties go to the earlier name. No other placing is tried, so a change can be refused although a tighter packing would have had room for it. The byte formats are at the top of storage/entries.stet and storage/records.stet.
+
+## Limits
+- A `File` belongs to the volume that gave it, and nothing checks that. Another volume may take it for one of its own files, with no warning.
+- Values that are crafted to collide may be slow, but are never confused. See Speed.
+- There's one fixed placing rule, though a tighter packing might fit.
+- A file has one attribute block at most, with the same bytes on any volume of the same block and record sizes.
+- A removal may run out of room. Deleting a file always works.
 
 ## Speed
 These are rough times per call from bench/main.stet, on one core. A change usually takes time in proportion to the size of the file's entries, and of any long value that it stores or frees. It's slower when a file is nearly full and many of its values are just over 40 bytes: with the largest blocks, about 1 ms, or 25 ms if it also has names of 32 KB.
