@@ -20,6 +20,9 @@ demo/main.stet goes on to sharing and running out of room. Build it with `stet b
 |-|-|
 | `Volume(blocks, block_size: 4096, record_size: 128)` | Makes an empty volume. A block has 64 to 65,536 bytes, and a record has from 16 up to a block's size, so blocks of under 128 bytes need a `record_size` too. |
 | `create_file()`, `delete_file(file)`, `has_file(file)`, `file_count()` | Manage files. Use a `File` only with the volume that made it. |
+| `file_number(file)` | Returns a file's number, a `u64`. The first file is 1, and each new one gets one more than the last that was given out. A number never changes, and is never given out again. |
+| `find_file(number)` | Returns the file that has a number, or none. |
+| `list_files()` | Lists the files, in the order of their numbers. |
 | `set(file, name, value)` | Adds an attribute or replaces its value. A name is any text, and a value any bytes. |
 | `get(file, name)` | Returns a copy of the value, or none. |
 | `remove(file, name)` | Removes an attribute, and returns whether it was there. |

@@ -2,7 +2,7 @@
 
 import ./storage/labels
 import ./storage/layout
-import ./xattr { File, Volume }
+import ./xattr { File, FileNumber, Volume }
 
 // A call that changes a volume.
 pub type Call = set(Text, List<u8>) | remove(Text) | delete_file | create_file
@@ -70,6 +70,24 @@ pub fn call_after_deletion(edit volume: Volume, changed: File, call: Call) {
   }
 
   make(edit volume, changed, call)
+}
+
+// A number that has been given out never comes to mean another file. It finds the same one until
+// that's deleted, and none from then on.
+pub fn find_around_call(
+  edit volume: Volume,
+  changed: File,
+  call: Call,
+  number: FileNumber,
+) -> (File?, File?) {
+  claim volume.last_number() >= (old volume).last_number()
+  claim if number <= (old volume).last_number() {
+    result.1 == if call is :delete_file and result.0 == changed { none } else { result.0 }
+  }
+
+  before = volume.find_file(number)
+  make(edit volume, changed, call) catch _ {}
+  (before, volume.find_file(number))
 }
 
 // The same attributes give the same block bytes, however each of the two volumes came by them.

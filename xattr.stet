@@ -24,6 +24,9 @@ import ./storage/trade { Trade, serves }
 // Refers to a file. Use it only with the volume that created it.
 pub type File = records.File
 
+// Names a file for good. A volume's first file is 1, and no number is given out twice.
+pub type FileNumber = u64
+
 pub type BlockCount = disk.BlockCount
 pub type BlockSize = disk.BlockSize
 pub type RecordSize = records.RecordSize
@@ -82,6 +85,7 @@ pub fn Volume.new(
   claim result.used_blocks() == 0 and result.free_blocks() == blocks
   claim result.room() == Room { record: record_size - 14, block: block_size - 2 }
   claim result.file_count() == 0 and every file: File { not result.has_file(file) }
+  claim result.last_number() == 0
 
   Volume {
     records: Records(record_size),
@@ -111,6 +115,7 @@ pub fn Volume.create_file(edit self) -> File {
   claim not (old self).has_had(result) and @has_had(result)
   claim @differs_only_in(result, old self) and @used_blocks() == (old self).used_blocks()
   claim @file_count() == (old self).file_count() + 1
+  claim number_of(result) == @last_number() == (old self).last_number() + 1
 
   file = @records.create()
   @files = proof_only(if file.position == @files.size { @files + [no_labels()] } else { @files })
@@ -140,6 +145,38 @@ pub fn Volume.delete_file(edit self, file: File) fails Problem {
 pub fn Volume.has_file(self, file: File) -> Bool { @records.has(file) }
 
 pub fn Volume.file_count(self) -> Size { @records.file_count() }
+
+pub fn Volume.file_number(self, file: File) -> FileNumber fails Problem {
+  claim terminates
+  claim never panics
+  claim if @has_file(file) { succeeds and result == number_of(file) } else { fails :no_such_file }
+
+  if not @has_file(file) { fail :no_such_file }
+  records.serial_of(file)
+}
+
+// Returns the file that has a number, or none if it has been deleted or is yet to be created.
+pub fn Volume.find_file(self, number: FileNumber) -> File? {
+  claim terminates
+  claim never panics
+  claim every file: File {
+    (result == file) == (@has_file(file) and number_of(file) == number)
+  }
+
+  @records.find(number)
+}
+
+// Returns the files in the order of their numbers.
+pub fn Volume.list_files(self) -> List<File> {
+  claim terminates
+  claim never panics
+  claim every file: File { result.has(file) == @has_file(file) }
+  claim every j in 0..result.size {
+    every i in 0..j { number_of(result[i]) < number_of(result[j]) }
+  }
+
+  @records.files()
+}
 
 // Returns a copy of a value, or none if the file has no attribute of that name.
 pub fn Volume.get(self, file: File, name: Str) -> List<u8>? fails Problem {
@@ -255,6 +292,12 @@ pub spec fn Volume.value(self, file: File, name: Str) -> List<u8>? { value_in(@l
 
 // Whether the volume has ever created a file, even if that has been deleted since.
 pub spec fn Volume.has_had(self, file: File) -> Bool { @records.has_issued(file) }
+
+// It depends on the File alone, so no call can change it.
+pub spec fn number_of(file: File) -> FileNumber { records.serial_of(file) }
+
+// The last number that was given out, or 0 if none has been.
+pub spec fn Volume.last_number(self) -> FileNumber { @records.last_serial }
 
 // How many bytes of entries fit in a record, and in a block.
 internal spec fn Volume.room(self) -> Room { room_of(@records, @pool) }

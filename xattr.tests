@@ -50,6 +50,20 @@ test "a deleted file can't read or change the file that takes its record" {
   expect volume.get(file, "a") is some(['1'])
 }
 
+test "files are numbered from 1, and a number isn't given out again" {
+  var volume = Volume(blocks: 0)
+  files = List.filled_by(3, _ => volume.create_file())
+  expect files.map(file => volume.file_number(file)) == [1, 2, 3]
+  volume.delete_file(files[0])
+  volume.delete_file(files[2])
+  expect volume.file_number(files[2]) fails :no_such_file
+
+  fourth = volume.create_file()
+  expect volume.file_number(fourth) == 4 and volume.list_files() == [files[1], fourth]
+  expect volume.find_file(2) == files[1] and volume.find_file(4) == fourth
+  expect volume.find_file(each(0, 1, 3, 5, u64.max_value())) is none
+}
+
 fn filler(size: Size, byte: u8 = 'x') -> List<u8> { List.filled(size, byte) }
 
 // Returns a new file with two labels that are too large for its record.

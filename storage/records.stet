@@ -18,7 +18,7 @@ const header_size = 14
 pub type RecordSize = Int where 16 <= it <= 65_536
 
 // Serial numbers are never reused, so a deleted file can't be mistaken for the one that takes its
-// record.
+// record. Callers know a file's serial as its number.
 pub type File { pub readonly position: Size, serial: u64 } where serial > 0
 
 File is Equal
@@ -30,7 +30,10 @@ pub type Records {
   record_size: RecordSize,
   bytes: List<u8> = [],
   vacant: List<Size> = [],
-  last_serial: u64 = 0,
+  pub readonly last_serial: u64 = 0,
+
+  // The files in the order of their serials. Deleted ones stay here until the next sweep.
+  by_serial: List<File> = [],
   pub readonly all: ProofOnly<List<Record>> = proof_only([]),
 }
   claim @bytes.size == @all.size * @record_size
@@ -45,6 +48,20 @@ pub type Records {
     every i in 0..j { @vacant[i] != @vacant[j] }
   }
   claim @all.count(record => record.serial > 0) + @vacant.size == @all.size
+
+  // Every file is in by_serial, so no two have the same serial.
+  claim are_in_order(@by_serial) and every file in @by_serial { file.serial <= @last_serial }
+  claim every position, record in @all {
+    record.serial == 0 or @by_serial.has(File { position, serial: record.serial })
+  }
+
+pub fn serial_of(file: File) -> u64 { file.serial }
+
+pub spec fn are_in_order(files: [File]) -> Bool {
+  every j in 0..files.size {
+    every i in 0..j { files[i].serial < files[j].serial }
+  }
+}
 
 pub fn Records.new(record_size: RecordSize) -> Records { Records { record_size } }
 
@@ -69,9 +86,25 @@ pub spec fn Records.lists(self, file: File) -> Bool {
 // Whether a file has been created, even if it has been deleted since.
 pub spec fn Records.has_issued(self, file: File) -> Bool { file.serial <= @last_serial }
 
+pub fn Records.find(self, serial: u64) -> File? {
+  claim if result is some(file) { @lists(file) and file.serial == serial }
+  claim every file: File {
+    if @lists(file) and file.serial == serial { result == file }
+  }
+
+  file = try @by_serial.get(@by_serial.partition_point(each => each.serial < serial))
+  if file.serial == serial and @has(file) { file } else { none }
+}
+
+pub fn Records.files(self) -> List<File> {
+  claim are_in_order(result) and every file: File { result.has(file) == @lists(file) }
+
+  @by_serial.filter(file => @has(file))
+}
+
 pub fn Records.create(edit self) -> File {
   claim @lists(result) and not (old self).has_issued(result)
-  claim @last_serial == old @last_serial + 1
+  claim result.serial == @last_serial == old @last_serial + 1
   claim every file: File {
     if (old self).has_issued(file) { @has_issued(file) }
   }
@@ -84,12 +117,16 @@ pub fn Records.create(edit self) -> File {
   }
 
   if @vacant.is_empty() { @add_vacant_record() }
+
+  // At least half of what a sweep visits has been deleted, so it adds little to each call's time.
+  if @by_serial.size >= 2 * @record_count() { @by_serial = @files() }
   spec before = self
   position = @vacant.pop() else never
   @last_serial = @last_serial.checked_add(1) else serials_ran_out(proof_only(@last_serial))
   file = File { position, serial: @last_serial }
   proof chunks.chunk_is_inside(position, @all.size, @record_size)
   write_serial(edit @bytes.chunk(position, @record_size), file.serial)
+  @by_serial.push(file)
   @all = proof_only(@all.with_item_at(position, Record { serial: file.serial }))
   proof chunks.other_chunks_stay(before.bytes, @bytes, @all.size, position, @record_size)
   file

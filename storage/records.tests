@@ -41,3 +41,10 @@ test "a splice moves the later entries, and leaves nothing of what it removes" {
   records.splice(file, 1, 7, none)
   expect records.bytes[used_offset..] == [3, 0, 'a', 'c', 'd', 0, 0, 0, 0, 0, 0, 0]
 }
+
+test "deleted files don't pile up in the list by serial" {
+  var records = Records(16)
+  kept = records.create()
+  for _ in 0..100 { records.delete(records.create()) }
+  expect records.by_serial.size <= 4 and records.files() == [kept]
+}

@@ -128,13 +128,17 @@ type Pair {
   volume: Volume,
   files: List<File>,
   model: List<Labels>,
+  numbers: List<u64>,
+  last_number: u64,
   refusals: Set<Problem> = Set(),
 }
 
 fn Pair.new(shape: Shape, choices: Choices) -> Pair {
   var volume = Volume(shape.blocks, shape.block_size, shape.record_size)
   files = List.filled_by(choices.file_count, _ => volume.create_file())
-  Pair { shape, choices, volume, files, model: List.filled(choices.file_count, Labels()) }
+  model = List.filled(files.size, Labels())
+  numbers = List.filled_by(files.size, i => u64(i + 1))
+  Pair { shape, choices, volume, files, model, numbers, last_number: u64(files.size) }
 }
 
 fn Pair.step(edit self, step: Step) {
@@ -180,6 +184,9 @@ fn Pair.recreate(edit self, file: Int) {
   @volume.delete_file(@files[file])
   @files[file] = @volume.create_file()
   @model[file].clear()
+  expect @volume.find_file(@numbers[file]) is none
+  @last_number += 1
+  @numbers[file] = @last_number
   @compare()
 }
 
@@ -217,7 +224,9 @@ fn Pair.refusal_of(edit self, file: Int, name: Text, value: List<u8>?) -> Proble
 fn Pair.compare(self) {
   expect @volume.used_blocks() == blocks_for(@shape, @model)
   expect @volume.free_blocks() == @shape.blocks - @volume.used_blocks()
+  expect @volume.list_files().map(file => @volume.file_number(file)) == @numbers.sorted()
   for i, file in @files {
+    expect @volume.find_file(@numbers[i]) == file
     labels = @model[i]
     layout = layout_of(@shape, labels) else panic("the model only keeps what fits")
     expect @volume.names(file) == labels.keys().sorted()
