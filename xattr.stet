@@ -11,7 +11,7 @@ import ./storage/chunks { padded }
 import ./storage/disk { BlockNumber, Disk }
 import ./storage/draft { Draft }
 import ./storage/entries { Entry, Merged, Reader }
-import ./storage/image { block_of, bytes_in, long_count, needs, place_named }
+import ./storage/footprint { block_of, bytes_in, long_count, needs, place_named }
 import ./storage/labels { changed, is_ordered, span_of, value_in }
 import ./storage/layout { Attribute }
 import ./storage/long_values { Exchange, LongValues, long_value, losses }
@@ -204,7 +204,7 @@ pub fn Volume.names(self, file: File) -> List<Text> fails Problem {
   if not @has_file(file) { fail :no_such_file }
   var found = List<Text>()
   for entry in @all_entries(file) {
-    invariant _rest.remaining() == image.entries_of(@places(file))[found.size..]
+    invariant _rest.remaining() == footprint.entries_of(@places(file))[found.size..]
 
     prove entry.name == @labels(file)[found.size].name
     found.push(entry.name.utf8() else never)
@@ -222,7 +222,7 @@ pub fn Volume.place_of(self, file: File, name: Str) -> Place? fails Problem {
 
   if not @has_file(file) { fail :no_such_file }
   proof a_file_reads_back(self, file)
-  proof image.a_name_has_one_entry(@labels(file), @room(), name, true)
+  proof footprint.a_name_has_one_entry(@labels(file), @room(), name, true)
   if (try @find(file, name)).is_reference { return :own_blocks }
   in_record = Reader(@records.entries(file)).find(name) is not none
   if in_record { :record } else { :attribute_block }
@@ -360,15 +360,15 @@ fn Volume.find(self, file: File, name: Str) -> Entry? {
   claim result == place_named(@labels(file), @room(), name)?.entry()
 
   proof a_file_reads_back(self, file)
-  proof image.a_name_has_one_entry(@labels(file), @room(), name, true)
-  proof image.a_name_has_one_entry(@labels(file), @room(), name, false)
+  proof footprint.a_name_has_one_entry(@labels(file), @room(), name, true)
+  proof footprint.a_name_has_one_entry(@labels(file), @room(), name, false)
   Reader(@records.entries(file)).find(name)
     else Reader(block_entries(@records, @pool, file)).find(name)
 }
 
 fn Volume.all_entries(self, file: File) -> Merged {
   proved require @records.lists(file)
-  claim result.remaining() == image.entries_of(@places(file))
+  claim result.remaining() == footprint.entries_of(@places(file))
 
   proof a_file_reads_back(self, file)
   entries.merge(@records.entries(file), block_entries(@records, @pool, file))
@@ -391,7 +391,7 @@ fn Volume.long_values_of(self, file: File) -> List<BlockNumber> {
   var firsts = List<BlockNumber>()
   spec var done = 0
   for entry in @all_entries(file) {
-    invariant _rest.remaining() == image.entries_of(@places(file))[done..]
+    invariant _rest.remaining() == footprint.entries_of(@places(file))[done..]
     invariant are_the_long_values_of(firsts, @places(file)[..done], @pool)
 
     prove entry == @places(file)[done].entry()
@@ -443,7 +443,7 @@ fn Volume.change_within_record(edit self, file: File, name: Str, value: [u8]?) -
 
   spec wanted = changed(@labels(file), name, value)
   proof labels.a_change_affects_one_name(@labels(file), name, value)
-  proof image.a_splice_gives_the_full_layout(@labels(file), @room(), name, value)
+  proof footprint.a_splice_gives_the_full_layout(@labels(file), @room(), name, value)
   @records.splice(file, start, end, entry)
   @files = proof_only(@files.with_item_at(file.position, wanted))
   proof the_same_needs_take_the_same_blocks(old self, file, wanted)
@@ -471,7 +471,7 @@ fn Volume.rearrange(edit self, file: File, name: Str, value: [u8]?) fails Proble
   spec was = @places(file)
   spec wanted = changed(@labels(file), name, value)
   proof a_file_reads_back(self, file)
-  proof image.labels_are_few(@labels(file), @room(), name, value)
+  proof footprint.labels_are_few(@labels(file), @room(), name, value)
 
   in_record = @records.entries(file).size
   @old_entries.clear()

@@ -125,18 +125,18 @@ proof fn a_file_reads_back(volume: Volume, file: File) {
     and block_entries(volume.records, volume.pool, file) == bytes_in(list, false)
   claim every in_record: Bool {
     entries.is_readable(bytes_in(list, in_record))
-      and entries.decoded(bytes_in(list, in_record)) == image.entries_in(list, in_record)
+      and entries.decoded(bytes_in(list, in_record)) == footprint.entries_in(list, in_record)
   }
 
-  claim entries.interleaved(image.entries_in(list, true), image.entries_in(list, false))
-    == image.entries_of(list)
+  claim entries.interleaved(footprint.entries_in(list, true), footprint.entries_in(list, false))
+    == footprint.entries_of(list)
   claim every each in list {
     if each.is_long { volume.can_follow(each.label) }
   }
 
   a_file_is_stored(volume, file)
   references_can_be_followed(volume, file)
-  image.labels_read_back(volume.labels(file), volume.room())
+  footprint.labels_read_back(volume.labels(file), volume.room())
   if block_of(volume.places(file)) is some(block) {
     entries.block_reads_back(
       bytes_in(volume.places(file), false),
@@ -255,8 +255,8 @@ proof fn a_trade_is_for(volume: Volume, file: File, wanted: [Label], deal: Trade
     == blocks.disk.used + deal.exact_growth(blocks)
 
   a_file_is_stored(volume, file)
-  image.labels_are_few(volume.labels(file), volume.room(), "", none)
-  image.labels_are_few(wanted, volume.room(), "", none)
+  footprint.labels_are_few(volume.labels(file), volume.room(), "", none)
+  footprint.labels_are_few(wanted, volume.room(), "", none)
 
   needs_follow_the_change(volume, file, wanted)
   trade.growth_is_exact(
@@ -354,7 +354,7 @@ proof fn a_new_record_keeps_the_claims(
   claim are_stored(files, table, before.pool, before.room()) and files[position].size == 0
   claim all_needs(files, before.room()) == all_needs(before.files, before.room())
 
-  image.small_labels_need_no_blocks([], before.room())
+  footprint.small_labels_need_no_blocks([], before.room())
 }
 
 internal proof fn one_file_needs_it_all(volume: Volume, one: File) {
@@ -366,7 +366,7 @@ internal proof fn one_file_needs_it_all(volume: Volume, one: File) {
   claim if volume.labels(one).size == 0 { volume.used_blocks() == 0 }
 
   (all, room) = (volume.labels(one), volume.room())
-  image.small_labels_need_no_blocks([], room)
+  footprint.small_labels_need_no_blocks([], room)
   prove every i in 0..volume.files.size {
     volume.files[i] == no_labels() or volume.files[i] == all
   } by {
@@ -404,7 +404,7 @@ proof fn copies_need_nothing_more(
   decreases files.size
   claim if all_needs(files, room).has(contents) { needs(placed(all, room)).has(contents) }
 
-  image.small_labels_need_no_blocks([], room)
+  footprint.small_labels_need_no_blocks([], room)
   if files.size > 0 {
     copies_need_nothing_more(files[..files.size - 1], all, room, contents)
   }

@@ -3,7 +3,7 @@
 
 import ./disk { BlockSize }
 import ./entries { Entry, block_header_size, with_block_header }
-import ./image { bytes_in, long_count }
+import ./footprint { bytes_in, long_count }
 import ./layout { Attribute, places_of }
 import ./long_values { Exchange, LongValues, long_value, losses }
 import ./placement { size_in }
@@ -57,7 +57,7 @@ pub fn Draft.write(edit self, attributes: [Attribute], values: LongValues, pool:
   }
 
   claim @record_entries() == bytes_in(places, in_record: true)
-  claim @block_bytes() == image.block_of(places)?.bytes
+  claim @block_bytes() == footprint.block_of(places)?.bytes
   claim is_exchange_for(result, attributes, pool) and @block_size() == (old self).block_size()
 
   @record_used = 0
@@ -69,8 +69,8 @@ pub fn Draft.write(edit self, attributes: [Attribute], values: LongValues, pool:
     invariant @written(false) == bytes_in(places_of(attributes)[..i], false)
     invariant is_exchange_for(exchange, attributes[..i], pool)
 
-    proof image.one_more_is_written(places_of(attributes), i, true)
-    proof image.one_more_is_written(places_of(attributes), i, false)
+    proof footprint.one_more_is_written(places_of(attributes), i, true)
+    proof footprint.one_more_is_written(places_of(attributes), i, false)
     entry = attribute.entry
     if attribute.is_long == entry.is_reference {
       @add(entry, attribute.in_record)
