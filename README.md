@@ -30,6 +30,7 @@ demo/main.stet goes on to sharing and running out of room. Build it with `stet b
 | `place_of(file, name)` | Returns `:record`, `:attribute_block` or `:own_blocks`, or none. |
 | `attribute_block(file)` | Returns the bytes of the file's attribute block, or none. |
 | `used_blocks()`, `free_blocks()` | Count blocks. Records don't take any. |
+| `save()` | Returns the whole volume as an image, which is just bytes. It always works. |
 
 A call that fails changes nothing. It fails with:
 - `:no_such_file` if the file has been deleted.
@@ -43,6 +44,41 @@ An attribute's entry takes 4 bytes, plus its name and its value. Places depend o
 3. If that block would overflow, values get **their own blocks**, longest first, until it doesn't. Such an entry has 40 bytes in place of its value: the size and the SHA-256 digest. Identical long values are stored once too.
 
 Ties go to the earlier name. No other placing is tried, so a change can be refused although a tighter packing would have had room for it. The byte formats are at the top of storage/entries.stet and storage/records.stet.
+
+## The format of an image
+An image depends only on the volume's three sizes, the last number given out, and each file's number and attributes. Numbers are unsigned and little-endian. It starts with 56 bytes:
+
+| Offset | Bytes | What |
+|-:|-:|-|
+| 0 | 8 | The letters `xattrvol` |
+| 8 | 4 | The CRC-32, as in gzip, of everything from offset 12 to the end |
+| 12 | 4 | The format's version, which is 1 |
+| 16 | 8 | The size of the whole image |
+| 24 | 4 | How many blocks the volume has |
+| 28 | 4 | The size of a block |
+| 32 | 4 | The size of a record |
+| 36 | 8 | The last file number that was given out, or 0 |
+| 44 | 4 | How many copies follow |
+| 48 | 8 | How many files follow those |
+
+A **copy** is an attribute block or a long value. Each that's in use is there once, in the order of first use. For that, take the files in order of number, and for each, its long values in the order of their names, and then its attribute block.
+
+| Bytes | What |
+|-:|-|
+| 1 | 0 for an attribute block, or 1 for a long value |
+| 8 | Its size. That of an attribute block leaves out the zeros after its entries. |
+| whole blocks | Its bytes, and then zeros |
+
+The **files** come in order of number, and each takes a record's size.
+
+| Bytes | What |
+|-:|-|
+| 8 | Its number |
+| 4 | Which copy is its attribute block, counting from 1, or 0 if it has none |
+| 2 | The size of the entries in its record |
+| the rest | Those entries, and then zeros |
+
+An attribute block has 2 bytes for the size of its entries, and then the entries. There and in a record, entries are in the order of their names' bytes. Each has 2 bytes for the size of its name, 2 for the size of its value, and then the name and the value. For a long value, the second size is 0xffff, and in place of the value are 8 bytes for its size, and its SHA-256 digest.
 
 ## Limits
 - A `File` belongs to the volume that gave it, and nothing checks that. Another volume may take it for one of its own files, with no warning.

@@ -2,7 +2,7 @@
 
 pub module
 
-part proofs/xattr
+part saving, proofs/xattr
 
 // This covers the modules in storage/ too.
 must only panic explicitly
@@ -12,12 +12,14 @@ import ./storage/disk { BlockNumber, Disk }
 import ./storage/draft { Draft }
 import ./storage/entries { Entry, Merged, Reader }
 import ./storage/footprint { block_of, bytes_in, long_count, needs, place_named }
+import ./storage/image { Header, SavedRecord }
 import ./storage/labels { changed, is_ordered, span_of, value_in }
 import ./storage/layout { Attribute }
 import ./storage/long_values { Exchange, LongValues, long_value, losses }
 import ./storage/placement { Placed, Room, fits, placed }
 import ./storage/pool { Contents, Pool }
 import ./storage/records { Record, Records }
+import ./storage/seal
 import ./storage/space
 import ./storage/trade { Trade, serves }
 

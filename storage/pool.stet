@@ -134,6 +134,20 @@ pub fn Pool.users(self, first: BlockNumber) -> Size {
   @stored[first].users
 }
 
+pub fn Pool.kind_of(self, first: BlockNumber) -> Kind {
+  proved require @user_count(first) > 0
+  claim result == @contents(first).kind
+
+  @stored[first].kind
+}
+
+pub fn Pool.size_of(self, first: BlockNumber) -> Size {
+  proved require @user_count(first) > 0
+  claim result == @contents(first).bytes.size <= 1 << 48
+
+  @stored[first].size
+}
+
 pub fn Pool.block_count(self, first: BlockNumber) -> Size {
   proved require @user_count(first) > 0
   claim result == @contents(first).bytes.size.ceil_div(@disk.block_size) <= 1 << 42

@@ -27,7 +27,7 @@ File is Equal
 pub spec data Record { serial: u64 = 0, block: BlockNumber? = none, entries: List<u8> = [] }
 
 pub type Records {
-  record_size: RecordSize,
+  pub readonly record_size: RecordSize,
   bytes: List<u8> = [],
   vacant: List<Size> = [],
   pub readonly last_serial: u64 = 0,

@@ -1,6 +1,7 @@
 // Compares a Volume with a plain version, which keeps a Map for each file and works out the whole
 // layout from scratch. It calls none of the package's code.
 
+import crc
 import random
 import sha256
 import xattr { File, Place, Problem, Volume }
@@ -81,6 +82,40 @@ fn blocks_for(shape: Shape, files: [Labels]) -> Int? {
   blocks.size + values.keys().sum(value => value.size.ceil_div(shape.block_size))
 }
 
+// Returns the image of files that are given in order of number, by the format in README.md.
+fn image_of(shape: Shape, last_number: u64, files: [(u64, Labels)]) -> List<u8> {
+  var copies = List<(u8, List<u8>)>(), records = List<u8>()
+  for (number, labels) in files {
+    layout = layout_of(shape, labels) else panic("the model only keeps what fits")
+    for name in layout.long.sorted() { copies.push_unique((1, labels[name])) }
+    block = layout.block(shape).map(bytes => (u8(0), copy bytes[..2 + layout.block_entries.size]))
+    if block is some(item) { copies.push_unique(item) }
+    entries = layout.in_record.sorted()
+      .flat_map(name => entry_bytes(name, labels[name], layout.long.has(name)))
+
+    records.put_le64(number)
+    records.put_le32(u32(copies.find_where(item => item == block).map(at => at + 1) else 0))
+    records.put_le16(u16(entries.size))
+    records.extend(entries)
+    records.grow_to(records.size.round_up(shape.record_size), 0)
+  }
+
+  var body = List<u8>()
+  for size in [shape.blocks, shape.block_size, shape.record_size] { body.put_le32(u32(size)) }
+  body.put_le64(last_number)
+  body.put_le32(u32(copies.size))
+  body.put_le64(u64(files.size))
+  for (kind, bytes) in copies {
+    body.push(kind)
+    body.put_le64(u64(bytes.size))
+    body.extend(bytes)
+    body.grow_by(bytes.size.round_up(shape.block_size) - bytes.size, 0)
+  }
+
+  checked = concat([[1, 0, 0, 0], u64(24 + body.size + records.size).le_bytes(), body, records])
+  concat(["xattrvol", crc.crc32(0, checked).le_bytes(), checked])
+}
+
 // What a run's steps pick from.
 data Choices { file_count: Int, names: List<Text>, value_sizes: List<Int> }
 
@@ -120,6 +155,7 @@ type Step =
   | remove(FilePick, NamePick)
   | recreate(FilePick)
   | copy_labels(FilePick, FilePick)
+  | save
 
 // A Volume and its model, side by side.
 type Pair {
@@ -148,6 +184,14 @@ fn Pair.step(edit self, step: Step) {
     :remove(file, name) => @change(file, @choices.names[name], none)
     :recreate(file) => @recreate(file)
     :copy_labels(source, file) => @copy_labels(source, file)
+    :save => @save()
+  }
+}
+
+fn Pair.random_steps(edit self, edit rng: random.Rng, count: Int, fills: (Fill, Fill)) {
+  for step in 0..count {
+    @random_step(edit rng, fills)
+    if step % 5 == 0 { @save() }
   }
 }
 
@@ -171,6 +215,14 @@ fn Pair.copy_labels(edit self, source: Int, file: Int) {
   labels = copy @model[source]
   @recreate(file)
   for name in reverse labels.keys() { @change(file, name, labels[name]) }
+}
+
+fn Pair.save(edit self) {
+  saved = @volume.save()
+  files = List.filled_by(@files.size, i => (@numbers[i], @model[i])).sorted_by(file => file.0)
+  expect saved == image_of(@shape, @last_number, files)
+  expect saved.size
+    <= 1000 + files.size * @shape.record_size + @volume.used_blocks() * (@shape.block_size + 64)
 }
 
 // Checks that a run was crowded enough to meet both refusals, and that it leaked nothing.
@@ -253,7 +305,7 @@ test "a crowded volume agrees with the model over a long run" {
   (blocks, block_size, record_size) = each((4, 128, 32), (7, 128, 64), (9, 128, 128), (12, 64, 64))
   (choices, fills) = each((few_names, counting), (odd_names, mostly_zeros))
   var pair = Pair(Shape { blocks, block_size, record_size }, choices), rng = random.new(blocks)
-  for _ in 0..1500 { pair.random_step(edit rng, fills) }
+  pair.random_steps(edit rng, 1500, fills)
   pair.finish()
 }
 
@@ -273,7 +325,7 @@ test "a volume agrees with the model at the default sizes, odd ones and the larg
 
   var pair = Pair(Shape { blocks: 6, block_size, record_size }, choices)
   var rng = random.new(block_size)
-  for _ in 0..steps { pair.random_step(edit rng, fills) }
+  pair.random_steps(edit rng, steps, fills)
   pair.finish()
 }
 
@@ -292,6 +344,7 @@ test "files with hundreds of attributes agree with the model" {
   }
 
   expect pair.model[0].size > 250
+  pair.save()
   for _ in 0..100 { pair.random_change(edit rng, rng.below(2), (:zeros, :marks)) }
   pair.finish()
 }
