@@ -4,9 +4,11 @@
 // Copies and records are padded to the size that they have on a volume. Otherwise a small image
 // could ask for a great deal of memory.
 
+import cursor { Cursor }
 import ./disk { BlockCount, BlockNumber, BlockSize }
-import ./pool { Pool }
+import ./pool { Kind, Pool }
 import ./records { RecordSize }
+import ./seal { ImageProblem }
 
 const record_header_size = 14
 
@@ -19,8 +21,12 @@ pub data Header {
   file_count: u64,
 }
 
+pub data SavedCopy { kind: Kind, bytes: [u8] }
+
 // The block is a copy's number in the image, counting from 1, or 0 if the file has none.
 pub data SavedRecord { number: u64, block: u32, entries: [u8] }
+
+pub data Body { header: Header, copies: List<SavedCopy>, records: List<SavedRecord> }
 
 pub fn put_header(edit out: List<u8>, header: Header) {
   out.put_le32(u32(header.blocks))
@@ -50,4 +56,51 @@ pub fn put_record(edit out: List<u8>, record: SavedRecord, record_size: RecordSi
   out.put_le16(u16(record.entries.size))
   out.extend(record.entries)
   out.grow_by(record_size - record_header_size - record.entries.size, 0)
+}
+
+// Takes a body apart. It only checks what it needs to for that, so it doesn't look at padding, or
+// at bytes that are left over.
+pub fn read(bytes: [u8]) -> Body fails ImageProblem {
+  var input = cursor.new(bytes)
+  read_body(edit input) catch cursor.Error(_) { fail :invalid }
+}
+
+// The lists only grow as their items are read, so a false count takes no memory.
+fn read_body(edit input: Cursor) -> Body fails ImageProblem | cursor.Error {
+  header = read_header(edit input)
+  var copies = List<SavedCopy>(), saved = List<SavedRecord>()
+  for _ in 0..header.copy_count { copies.push(read_copy(edit input, header.block_size)) }
+  for _ in 0..header.file_count { saved.push(read_record(edit input, header.record_size)) }
+  Body { header, copies, records: saved }
+}
+
+fn read_header(edit input: Cursor) -> Header fails ImageProblem | cursor.Error {
+  blocks = Int(input.le32())
+  block_size = BlockSize.of(input.le32()) else fail :invalid
+  record_size = RecordSize.of(input.le32()) else fail :invalid
+  if record_size > block_size { fail :invalid }
+  last_number = input.le64()
+  copy_count = input.le32()
+  Header { blocks, block_size, record_size, last_number, copy_count, file_count: input.le64() }
+}
+
+fn read_copy(edit input: Cursor, block_size: BlockSize) -> SavedCopy
+    fails ImageProblem | cursor.Error {
+  kind: Kind = match input.u8() {
+    0 => :attribute_block
+    1 => :long_value
+    else => fail :invalid
+  }
+
+  size = Size.of(input.le64()) else fail :invalid
+  SavedCopy { kind, bytes: input.bytes(size.round_up(block_size))[..size] }
+}
+
+fn read_record(edit input: Cursor, record_size: RecordSize) -> SavedRecord
+    fails ImageProblem | cursor.Error {
+  number = input.le64()
+  block = input.le32()
+  used = Int(input.le16())
+  entries = input.bytes(record_size - record_header_size).slice(0, used) else fail :invalid
+  SavedRecord { number, block, entries }
 }

@@ -13,6 +13,19 @@ const seal_size = 24
 
 const version: u32 = 1
 
+// Why an image is refused.
+pub type ImageProblem = damaged | unknown_version | invalid
+
+ImageProblem is Shown {
+  fn text(self) -> Text {
+    match self {
+      :damaged => "the bytes aren't an image, or are one that has been damaged"
+      :unknown_version => "the image is in an unknown version of the format"
+      :invalid => "the image's checksum is right, but no volume would be saved that way"
+    }
+  }
+}
+
 // Starts an image, with room for its seal.
 pub fn blank() -> List<u8> { List.filled(seal_size, u8(0)) }
 
@@ -24,4 +37,18 @@ pub fn write(edit image: [u8]) {
   image.store_le32(version_offset, version)
   image.store_le64(size_offset, u64(image.size))
   image.store_le32(checksum_offset, crc.crc32(0, image[version_offset..]))
+}
+
+// Returns what follows an image's seal, if that's intact.
+pub fn body_of(image: [u8]) -> [u8] fails ImageProblem {
+  if not is_intact(image) { fail :damaged }
+  if image.load_le32(version_offset) != version { fail :unknown_version }
+  image[seal_size..]
+}
+
+fn is_intact(image: [u8]) -> Bool {
+  image.size >= seal_size
+    and image[..checksum_offset] == magic
+    and image.load_le64(size_offset) == u64(image.size)
+    and image.load_le32(checksum_offset) == crc.crc32(0, image[version_offset..])
 }
