@@ -31,6 +31,7 @@ demo/main.stet goes on to sharing and running out of room. Build it with `stet b
 | `attribute_block(file)` | Returns the bytes of the file's attribute block, or none. |
 | `used_blocks()`, `free_blocks()` | Count blocks. Records don't take any. |
 | `save()` | Returns the whole volume as an image, which is just bytes. It always works. |
+| `Volume.open(image)` | Returns the volume that was saved as these bytes, as a volume of its own. Find its files by number. |
 
 A call that fails changes nothing. It fails with:
 - `:no_such_file` if the file has been deleted.

@@ -2,7 +2,7 @@
 
 pub module
 
-part saving, proofs/xattr
+part opening, saving, proofs/xattr
 
 // This covers the modules in storage/ too.
 must only panic explicitly
@@ -12,7 +12,7 @@ import ./storage/disk { BlockNumber, Disk }
 import ./storage/draft { Draft }
 import ./storage/entries { Entry, Merged, Reader }
 import ./storage/footprint { block_of, bytes_in, long_count, needs, place_named }
-import ./storage/image { Header, SavedRecord }
+import ./storage/image { Header, SavedCopy, SavedRecord }
 import ./storage/labels { changed, is_ordered, span_of, value_in }
 import ./storage/layout { Attribute }
 import ./storage/long_values { Exchange, LongValues, long_value, losses }
@@ -38,6 +38,9 @@ pub type Label = labels.Label
 
 // Where a value is kept.
 pub type Place = record | attribute_block | own_blocks
+
+// Why bytes can't be opened: :damaged, :unknown_version or :invalid.
+pub type ImageProblem = seal.ImageProblem
 
 pub type Problem = no_such_file | no_space | too_many_attributes
 

@@ -115,8 +115,24 @@ pub fn Entry.write(self, edit out: [u8]) -> Int {
   @size()
 }
 
-// Goes through entries that Entry.write wrote. A volume is never loaded from outside, so it doesn't
-// look for damage.
+// Whether bytes from outside are whole entries, which a Reader can go through.
+pub fn can_read(bytes: [u8]) -> Bool {
+  claim result == is_readable(bytes)
+
+  var rest = bytes
+  while rest.size >= header_size {
+    body_start = header_size + Int(rest.load_le16(0))
+    is_reference = rest.load_le16(2) == reference_mark
+    end = body_start + if is_reference { reference_size } else { Int(rest.load_le16(2)) }
+    if end > rest.size or (is_reference and rest.load_le64(body_start) > 1 << 48) { return false }
+    rest = rest[end..]
+  }
+
+  rest.is_empty()
+}
+
+// Goes through entries that Entry.write wrote or can_read has passed, so it doesn't look for
+// damage.
 pub type Reader { pub readonly rest: [u8] }
   claim is_readable(@rest)
 

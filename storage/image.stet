@@ -6,6 +6,7 @@
 
 import cursor { Cursor }
 import ./disk { BlockCount, BlockNumber, BlockSize }
+import ./entries { Merged }
 import ./pool { Kind, Pool }
 import ./records { RecordSize }
 import ./seal { ImageProblem }
@@ -101,6 +102,21 @@ fn read_record(edit input: Cursor, record_size: RecordSize) -> SavedRecord
   number = input.le64()
   block = input.le32()
   used = Int(input.le16())
-  entries = input.bytes(record_size - record_header_size).slice(0, used) else fail :invalid
-  SavedRecord { number, block, entries }
+  spare = input.bytes(record_size - record_header_size)
+  SavedRecord { number, block, entries: spare.slice(0, used) else fail :invalid }
+}
+
+// Returns the entries of a record and its block, or none if they can't be read.
+pub fn SavedRecord.entries_with(self, copies: [SavedCopy]) -> Merged? {
+  proved require @block <= copies.size
+
+  in_block: [u8] = if @block == 0 {
+    []
+  } else {
+    bytes = copies[@block - 1].bytes
+    try bytes.slice(entries.block_header_size, bytes.size)
+  }
+
+  if not entries.can_read(@entries) or not entries.can_read(in_block) { return none }
+  entries.merge(@entries, in_block)
 }

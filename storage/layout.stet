@@ -26,7 +26,7 @@ pub type Attribute {
 }
   claim @entry == entry_for(@label, @entry.is_reference) and @size == entry_size(@label, @is_long)
 
-fn Attribute.new(entry: Entry, label: ProofOnly<Label>) -> Attribute {
+pub fn Attribute.new(entry: Entry, label: ProofOnly<Label>) -> Attribute {
   proved require entry == entry_for(label, entry.is_reference)
 
   Attribute { entry, label, size: entries.header_size + entry.name.size + entry.value_size() }

@@ -146,6 +146,18 @@ pub fn LongValues.first_block(self, reference: Entry) -> BlockNumber {
   @first_blocks[reference.digest()]
 }
 
+// Whether a reference from outside has the digest and the size of a value that's stored.
+pub fn LongValues.has_value_for(self, reference: Entry, blocks: Pool) -> Bool {
+  proved require @agrees_with(blocks), reference.is_reference
+
+  @first_blocks.get(reference.digest()) is some(first)
+    and blocks.size_of(first) == reference.value_size()
+}
+
+pub spec fn LongValues.value_of(self, entry: Entry, blocks: Pool) -> [u8] {
+  if @target_of(entry) is some(first) { blocks.contents(first).bytes } else { entry.body }
+}
+
 pub fn LongValues.read(self, blocks: Pool, reference: Entry) -> List<u8> {
   proved require @target_of(reference) is some(first)
     and blocks.contents(first).bytes.size == reference.value_size()
@@ -272,9 +284,21 @@ fn LongValues.add(edit self, edit blocks: Pool, value: Gained) {
     return
   }
 
+  _ = @insert(edit blocks, value)
+}
+
+// Stores a value that has no copy yet, for one user. Returns none if another value has its digest.
+pub fn LongValues.add_if_distinct(edit self, edit blocks: Pool, lookup: Lookup) -> BlockNumber? {
+  digest = sha256.sha256(lookup.bytes)
+  if @first_blocks.has(digest) { return none }
+  @insert(edit blocks, Gained { digest, lookup })
+}
+
+fn LongValues.insert(edit self, edit blocks: Pool, value: Gained) -> BlockNumber {
   first = blocks.add(value.lookup)
   @first_blocks[value.digest] = first
   @digests[first] = value.digest
+  first
 }
 
 // No such values are known. Carrying on would give one attribute another's value.

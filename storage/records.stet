@@ -132,6 +132,14 @@ pub fn Records.create(edit self) -> File {
   file
 }
 
+// Treats every serial up to this one as given out.
+pub fn Records.skip_to(edit self, serial: u64) {
+  proved require serial >= @last_serial
+  claim identical(self, Records { ..old self, last_serial: serial })
+
+  @last_serial = serial
+}
+
 pub fn serials_ran_out(last_serial: ProofOnly<u64>) -> never {
   proved require last_serial == u64.max_value()
 

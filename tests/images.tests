@@ -9,7 +9,7 @@ fn le32(number: u32) -> [u8; 4] { number.le_bytes() }
 
 fn le64(number: u64) -> [u8; 8] { number.le_bytes() }
 
-fn three_labels() -> List<(Text, List<u8>)> {
+fn three_labels() -> List<(Str, List<u8>)> {
   [("enc", copy "utf-8".bytes), ("note", filler(200, 'n')), ("icon", filler(10_000, 'i'))]
 }
 
@@ -21,7 +21,7 @@ fn create_files(edit volume: Volume, count: Int) {
   for _ in 0..count { _ = volume.create_file() }
 }
 
-fn label(edit volume: Volume, number: u64, labels: [(Text, List<u8>)]) {
+fn label(edit volume: Volume, number: u64, labels: [(Str, List<u8>)]) {
   for (name, value) in labels { volume.set(numbered(volume, number), name, value) }
 }
 
@@ -56,4 +56,86 @@ test "order and history leave no trace in an image, but the last number does" {
   second.delete_file(second.create_file())
   expect first.save() != second.save()
   expect crc.crc32(0, first.save()) != crc.crc32(0, second.save())
+}
+
+// Files 1 and 3 have the three labels, and file 2 has none.
+fn sample() -> Volume {
+  var volume = Volume(blocks: 10)
+  create_files(edit volume, 3)
+  for number in [1, 3] { label(edit volume, u64(number), three_labels()) }
+  volume
+}
+
+fn numbers_in(volume: Volume) -> List<u64> {
+  volume.list_files().map(file => volume.file_number(file))
+}
+
+test "an image opens with the same files, values, places and counts" {
+  saved = sample().save()
+  opened = Volume.open(saved)
+  expect numbers_in(opened) == [1, 2, 3] and opened.used_blocks() == 4 and opened.free_blocks() == 6
+  expect opened.names(numbered(opened, 2)).is_empty()
+
+  file = numbered(opened, each(1, 3))
+  for (name, value) in three_labels() { expect opened.get(file, name) == value }
+  expect opened.place_of(file, "enc") == :record
+  expect opened.place_of(file, "note") == :attribute_block
+  expect opened.place_of(file, "icon") == :own_blocks
+  expect opened.save() == saved
+}
+
+test "an opened volume shares and frees blocks, and leaves the saved one alone" {
+  original = sample()
+  var opened = Volume.open(original.save())
+  (first, third) = (numbered(opened, 1), numbered(opened, 3))
+  opened.set(third, "note", filler(200, 'm'))
+  expect opened.used_blocks() == 5 and opened.get(first, "note") == filler(200, 'n')
+  opened.set(third, "note", filler(200, 'n'))
+  expect opened.used_blocks() == 4
+  opened.delete_file(first)
+  expect opened.used_blocks() == 4 and opened.get(third, "icon") == filler(10_000, 'i')
+  opened.delete_file(third)
+  expect opened.used_blocks() == 0
+  expect original.file_count() == 3 and original.used_blocks() == 4
+}
+
+test "numbers carry on from where they were, with or without a save and an open" {
+  var volume = Volume(blocks: 0)
+  create_files(edit volume, 3)
+  for number in [1, 3] { volume.delete_file(numbered(volume, u64(number))) }
+  if each(true, false) { volume = Volume.open(volume.save()) }
+  file = volume.create_file()
+  expect volume.file_number(file) == 4 and numbers_in(volume) == [2, 4]
+  expect volume.find_file(each(0, 1, 3, 5)) is none
+}
+
+test "a full volume opens, though its labels couldn't be set in order of number" {
+  shared_labels = [("a", filler(200, 'a')), ("b", filler(200, 'b'))]
+  var volume = Volume(blocks: 2)
+  create_files(edit volume, 3)
+  for number in [2, 3] { label(edit volume, u64(number), shared_labels) }
+  label(edit volume, 1, [("c", filler(200, 'c'))])
+  expect volume.free_blocks() == 0
+
+  var opened = Volume.open(volume.save())
+  expect opened.set(numbered(opened, 3), "a", filler(200, 'z')) fails :no_space
+  expect opened.free_blocks() == 0 and opened.get(numbered(opened, 1), "c") == filler(200, 'c')
+  file = numbered(opened, each(2, 3))
+  for (name, value) in shared_labels { expect opened.get(file, name) == value }
+}
+
+test "a long value with the bytes of an attribute block stays apart from it" {
+  var volume = Volume(blocks: 3, block_size: 64, record_size: 64)
+  create_files(edit volume, 2)
+  label(edit volume, 1, [("a", filler(57, 'a'))])
+  block = (try volume.attribute_block(numbered(volume, 1))).list()
+  label(edit volume, 2, [("b", copy block)])
+  opened = Volume.open(volume.save())
+  expect opened.used_blocks() == 2 and opened.get(numbered(opened, 2), "b") == block
+}
+
+test "a volume with no files opens, at the smallest sizes and the largest" {
+  (blocks, block_size, record_size) = each((0, 64, 16), ((1 << 32) - 1, 65_536, 65_536))
+  opened = Volume.open(Volume(blocks, block_size, record_size).save())
+  expect opened.file_count() == 0 and opened.free_blocks() == blocks
 }

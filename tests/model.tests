@@ -156,6 +156,7 @@ type Step =
   | recreate(FilePick)
   | copy_labels(FilePick, FilePick)
   | save
+  | reopen
 
 // A Volume and its model, side by side.
 type Pair {
@@ -185,6 +186,7 @@ fn Pair.step(edit self, step: Step) {
     :recreate(file) => @recreate(file)
     :copy_labels(source, file) => @copy_labels(source, file)
     :save => @save()
+    :reopen => @reopen()
   }
 }
 
@@ -192,6 +194,7 @@ fn Pair.random_steps(edit self, edit rng: random.Rng, count: Int, fills: (Fill, 
   for step in 0..count {
     @random_step(edit rng, fills)
     if step % 5 == 0 { @save() }
+    if step % 25 == 0 { @reopen() }
   }
 }
 
@@ -217,12 +220,19 @@ fn Pair.copy_labels(edit self, source: Int, file: Int) {
   for name in reverse labels.keys() { @change(file, name, labels[name]) }
 }
 
-fn Pair.save(edit self) {
+fn Pair.save(self) {
   saved = @volume.save()
   files = List.filled_by(@files.size, i => (@numbers[i], @model[i])).sorted_by(file => file.0)
   expect saved == image_of(@shape, @last_number, files)
   expect saved.size
     <= 1000 + files.size * @shape.record_size + @volume.used_blocks() * (@shape.block_size + 64)
+}
+
+// The model stays as it is, so every later step checks that the volume does too.
+fn Pair.reopen(edit self) {
+  @volume = Volume.open(@volume.save())
+  @files = @numbers.map(number => @volume.find_file(number) else panic("file {number} is lost"))
+  @compare()
 }
 
 // Checks that a run was crowded enough to meet both refusals, and that it leaked nothing.
@@ -345,6 +355,7 @@ test "files with hundreds of attributes agree with the model" {
 
   expect pair.model[0].size > 250
   pair.save()
+  pair.reopen()
   for _ in 0..100 { pair.random_change(edit rng, rng.below(2), (:zeros, :marks)) }
   pair.finish()
 }
