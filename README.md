@@ -46,6 +46,38 @@ An attribute's entry takes 4 bytes, plus its name and its value. Places depend o
 
 Ties go to the earlier name. No other placing is tried, so a change can be refused although a tighter packing would have had room for it. The byte formats are at the top of storage/entries.stet and storage/records.stet.
 
+## Saving and opening
+You store the image, so the package needs no permissions. This program, which is demo/later_run.stet, saves a volume when it's first run, and finds a file's labels in later runs. A `File` only works with the volume that gave it, so keep its number.
+
+```stet
+import io
+import local/xattr { Volume }
+
+fn main() {
+  if io.exists("labels.image") {
+    volume = Volume.open(io.read("labels.image"))
+    if volume.find_file(1) is some(file) and volume.get(file, "user.encoding") is some(value) {
+      Console.print("File 1 is in {value.utf8_lossy()}.")
+    }
+  } else {
+    var volume = Volume(blocks: 1000)
+    file = volume.create_file()
+    volume.set(file, "user.encoding", "utf-8")
+    io.save("labels.image", volume.save())
+    Console.print("Saved file {volume.file_number(file)}.")
+  }
+}
+```
+
+An image takes 56 bytes, a record's size for each file, a block's size for each block in use, and 9 bytes for each attribute block or long value. What's shared is saved once.
+
+`Volume.open` refuses any bytes that saving wouldn't give, and takes memory in proportion to their size. It fails with an `ImageProblem`:
+- `:damaged` if the bytes don't start as an image does, or don't have the size or the checksum that they state.
+- `:unknown_version` if they do, but the version isn't 1.
+- `:invalid` for anything else, such as two files with one number, or a block that no file uses.
+
+The checksum is for accidents. Anyone can make a valid image with other labels in it.
+
 ## The format of an image
 An image depends only on the volume's three sizes, the last number given out, and each file's number and attributes. Numbers are unsigned and little-endian. It starts with 56 bytes:
 

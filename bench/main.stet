@@ -41,15 +41,26 @@ fn measure(title: Str, take labels: List<Label>, blocks: Int, is_numbered: Bool 
   get_time = nanoseconds_each(start, calls)
 
   start = Clock.monotonic()
+  image = volume.save()
+  save_time = nanoseconds_each(start, file_count)
+
+  start = Clock.monotonic()
+  if Volume.open(image).used_blocks() != blocks { panic("{title} opened wrong") }
+  open_time = nanoseconds_each(start, file_count)
+
+  start = Clock.monotonic()
   for file in files { volume.delete_file(file) }
   delete_time = nanoseconds_each(start, file_count)
   if volume.used_blocks() != 0 { panic("{title} leaked blocks") }
 
-  Console.print("{title.pad_end(34)}{"{blocks}".pad_start(8)}{set_time}{get_time}{delete_time}")
+  times = "{set_time}{get_time}{delete_time}{save_time}{open_time}"
+  Console.print("{title.pad_end(34)}{"{blocks}".pad_start(8)}{times}")
 }
 
 fn main() {
-  Console.print("A million files, each with          blocks       set       get    delete")
+  Console.print(
+    "A million files, each with          blocks       set       get    delete      save      open"
+  )
   small = [label("user.encoding", 5), label("user.mime_type", 10), label("user.origin", 24)].list()
   medium = [label("user.license", 300), label("user.comment", 120), label("user.acl", 80)].list()
   measure("3 small labels", small, blocks: 0)

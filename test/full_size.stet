@@ -1,5 +1,6 @@
 // Tries the package at sizes that are too large for its ordinary tests.
 
+import crc
 import xattr { Volume }
 
 fn check_that(is_true: Bool, what: Str) {
@@ -35,12 +36,57 @@ fn a_million_files_share_their_labels() {
   check_that(volume.used_blocks() == 3, "only the first file's blocks are left")
 }
 
+fn a_million_files_are_saved_and_opened() {
+  var volume = Volume(blocks: (1 << 32) - 1)
+  (note, icon) = ("n".repeat(200), "i".repeat(10_000))
+  for _ in 0..1_000_000 {
+    file = volume.create_file()
+    volume.set(file, "enc", "utf-8")
+    volume.set(file, "note", note)
+    volume.set(file, "icon", icon)
+  }
+
+  start = Clock.monotonic()
+  image = volume.save()
+  opened = Volume.open(image)
+  for number in u64(1)..=1_000_000 {
+    file = opened.find_file(number) else panic("file {number} is lost")
+    check_that(opened.file_number(file) == number, "a number finds its own file")
+  }
+
+  check_that(Clock.monotonic() - start < 10s, "saving, opening and finding take under 10 s")
+  check_that(image.size <= 128_017_640 and opened.used_blocks() == 4, "the labels are saved once")
+}
+
+// The image has 17 MB, but its files' values add up to 16 TB. So opening can't afford to read a
+// value for each attribute that has it.
+fn one_value_has_a_million_users() {
+  var volume = Volume(blocks: 5000, record_size: 16)
+  value = List.filled_by(1 << 24, i => u8(i % 251))
+  first = volume.create_file()
+  for i in 0..80 { volume.set(first, "{i}", value) }
+
+  // Setting them would take too long, so the other files are copies of the first one's record.
+  var image = volume.save()
+  record = copy image[image.size - 16..]
+  for number in u64(2)..=12_500 { image.extend(concat([number.le_bytes(), record[8..]])) }
+  image.store_le64(16, u64(image.size))
+  for offset in [36, 48] { image.store_le64(offset, 12_500) }
+  image.store_le32(8, crc.crc32(0, image[12..]))
+
+  opened = Volume.open(image)
+  last = opened.find_file(12_500) else panic("the last file is lost")
+  check_that(opened.get(last, "79") == value and opened.used_blocks() == 4097, "it's stored once")
+}
+
 fn one_value_fills_the_volume() {
   var volume = Volume(blocks: 1 << 14)
   file = volume.create_file()
   value = List.filled_by(1 << 26, i => u8(i % 251))
   volume.set(file, "a", value)
   check_that(volume.free_blocks() == 0 and volume.get(file, "a") == value, "64 MiB reads back")
+  opened = Volume.open(volume.save())
+  check_that(opened.get(opened.list_files()[0], "a") == value, "it's saved and opened")
 }
 
 fn names_fill_the_largest_block() {
@@ -54,10 +100,14 @@ fn names_fill_the_largest_block() {
 
   // Each entry takes 16 bytes, so the record and the block hold 4,095 each.
   check_that(count == 8190 and volume.names(file).size == count, "8,190 names fit")
+  opened = Volume.open(volume.save())
+  check_that(opened.names(opened.list_files()[0]) == volume.names(file), "they're saved and opened")
 }
 
 fn main() {
   a_million_files_share_their_labels()
+  a_million_files_are_saved_and_opened()
+  one_value_has_a_million_users()
   one_value_fills_the_volume()
   names_fill_the_largest_block()
 }
