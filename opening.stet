@@ -4,16 +4,29 @@ part of xattr
 
 // Returns the volume that was saved as these bytes. It refuses any that saving wouldn't give.
 pub fn Volume.open(bytes: [u8]) -> Volume fails ImageProblem {
-  body = image.read(seal.body_of(bytes))
-  var loader = Loader(body.header)
-  for saved in body.copies { loader.add_copy(saved) }
-  for saved in body.records { loader.add_file(saved, body.copies) }
-  volume = loader.finish(body.header.last_number)
+  claim terminates
+  claim never panics
+  claim if succeeds { result.has_image(bytes) }
 
-  // The loader only makes sure that the volume keeps its rules. This catches every other way of
+  volume = load(image.read(seal.body_of(bytes)))
+
+  // Loading only makes sure that the volume keeps its rules. This catches every other way of
   // writing the same volume, such as with its copies in another order, or with data in its padding.
   if volume.save() != bytes { fail :invalid }
   volume
+}
+
+fn load(body: Body) -> Volume fails ImageProblem {
+  proved require body.header.record_size <= body.header.block_size
+
+  var loader = Loader(body.header, body.copies)
+  for saved in body.records {
+    invariant loader.copies == contents_of(body.copies)
+
+    loader.add_file(saved, body.copies)
+  }
+
+  loader.finish(body.header.last_number)
 }
 
 // A volume that's partly loaded. Setting its labels one at a time could run out of room on the way,
@@ -26,88 +39,253 @@ type Loader {
   draft: Draft,
 
   // The first block of each of the image's copies.
-  held: List<BlockNumber> = [],
+  held: List<BlockNumber>,
+  copies: ProofOnly<List<Contents>>,
   files: ProofOnly<List<List<Label>>> = proof_only([]),
 }
+  claim @draft.block_size() == @pool.disk.block_size
+  claim @records.spare_size() + entries.block_header_size <= @pool.disk.block_size
+  claim @long_values.agrees_with(@pool)
+  claim @files.size == @records.all.size and every record in @records.all { record.serial > 0 }
+  claim are_stored(@files, @records.all, @pool, room_of(@records, @pool))
+  claim are_copies_of(@held, @copies, @pool) and space.has_no_repeats(@copies)
+  claim is_holding(@pool, @copies, all_needs(@files, room_of(@records, @pool)))
 
-fn Loader.new(header: Header) -> Loader {
+fn Loader.new(header: Header, copies: [SavedCopy]) -> Loader fails ImageProblem {
+  spec list = contents_of(copies)
+  proved require header.record_size <= header.block_size
+  claim if succeeds {
+    result.copies == list
+      and result.files.size == 0
+      and result.records.last_serial == 0
+      and result.has_the_sizes_in(header)
+  }
+
+  var blocks = Pool(Disk(header.blocks, header.block_size)), values = LongValues()
+  var held = List<BlockNumber>()
+  for i, saved in copies {
+    invariant blocks.disk.capacity == header.blocks and blocks.disk.block_size == header.block_size
+    invariant values.agrees_with(blocks) and is_holding(blocks, list[..i], [])
+    invariant are_copies_of(held, list[..i], blocks) and space.has_no_repeats(list[..i])
+
+    prove list[..i + 1] == list[..i] + [saved.contents()] and list[..i + 1][..i] == list[..i]
+    held.push(store_copy(edit blocks, edit values, saved))
+  }
+
   Loader {
     records: Records(header.record_size),
-    pool: Pool(Disk(header.blocks, header.block_size)),
-    long_values: LongValues(),
+    pool: blocks,
+    long_values: values,
     draft: Draft(header.block_size),
+    held,
+    copies: proof_only(list),
   }
 }
 
-fn Loader.add_copy(edit self, saved: SavedCopy) fails ImageProblem {
-  lookup = @pool.look_up(saved.kind, saved.bytes)
-  if saved.bytes.is_empty() or lookup.found is not none { fail :invalid }
-  if @pool.disk.blocks_for(saved.bytes.size) > @pool.disk.free() { fail :invalid }
-  first = match saved.kind {
-    :attribute_block => @pool.add(lookup)
-    :long_value => @long_values.add_if_distinct(edit @pool, lookup) else fail :invalid
+fn store_copy(edit blocks: Pool, edit values: LongValues, saved: SavedCopy) -> BlockNumber
+    fails ImageProblem {
+  spec contents = saved.contents()
+  proved require values.agrees_with(blocks)
+  claim if succeeds {
+    values.agrees_with(blocks) and blocks.has_added(contents, result, old blocks)
   }
 
-  @held.push(first)
+  lookup = blocks.look_up(saved.kind, saved.bytes)
+  if saved.bytes.is_empty() or lookup.found is not none { fail :invalid }
+  if blocks.disk.blocks_for(saved.bytes.size) > blocks.disk.free() { fail :invalid }
+  match saved.kind {
+    :attribute_block => blocks.add(lookup)
+    :long_value => values.add_if_distinct(edit blocks, lookup) else fail :invalid
+  }
 }
 
 fn Loader.add_file(edit self, saved: SavedRecord, copies: [SavedCopy]) fails ImageProblem {
+  proved require contents_of(copies) == @copies
+  claim @copies == old @copies and @records.record_size == old @records.record_size
+  claim @pool.has_the_sizes_of(old @pool)
+
   if saved.number <= @records.last_serial or saved.block > copies.size { fail :invalid }
   block = if saved.block == 0 { none } else { some(@held[saved.block - 1]) }
-  merged = saved.entries_with(copies) else fail :invalid
-  var attributes = attributes_of(merged, @long_values, @pool) else fail :invalid
+  room = room_of(@records, @pool)
+  merged = saved.entries_with(copies, room) else fail :invalid
 
   // The file is laid out afresh, and has to come out with the long values and the block it names.
-  if not layout.arrange(edit attributes, room_of(@records, @pool)) { fail :invalid }
-  if attributes.any(each => each.is_long != each.entry.is_reference) { fail :invalid }
+  attributes = laid_out(merged, room, @long_values, @pool) else fail :invalid
   _ = @draft.write(attributes, @long_values, @pool)
   if not is_block_for(@draft, block, @pool) { fail :invalid }
 
+  spec all = layout.labels_of(attributes)
+  proof users_are_few(self, all)
   use_copies(edit @pool, @long_values, attributes, block)
-  @records.skip_to(saved.number - 1)
-  file = @records.create()
-  @records.set_block(file, block)
-  @records.set_entries(file, @draft.record_entries())
-  @files = proof_only(@files + [layout.labels_of(attributes)])
+  @records.append(saved.number, block, @draft.record_entries())
+  @files = proof_only(@files + [all])
+  proof one_more_file_keeps_the_claims(old self, all, @records.all, @pool)
 }
 
 fn Loader.finish(take self, last_number: FileNumber) -> Volume fails ImageProblem {
-  var Loader { records: table, pool: blocks, long_values: values, draft: scratch, held, files } =
-    take self
-  if last_number < table.last_serial { fail :invalid }
+  spec wanted = all_needs(old @files, room_of(old @records, old @pool))
+  claim succeeds
+    == (last_number >= old @records.last_serial and every each in old @copies { wanted.has(each) })
+  claim if succeeds {
+    result.files == old @files
+      and result.records.all == old @records.all
+      and result.last_number() == last_number
+      and result.records.record_size == old @records.record_size
+      and result.pool.has_the_sizes_of(old @pool)
+  }
+
+  if last_number < @records.last_serial { fail :invalid }
+  if @held.any(first => @pool.users(first) == 1) { fail :invalid }
+  var Loader {
+    records: table,
+    pool: blocks,
+    long_values: values,
+    draft: scratch,
+    held,
+    copies,
+    files,
+  } = take self
+
   table.skip_to(last_number)
-  if held.any(first => blocks.users(first) == 1) { fail :invalid }
-  for first in held { blocks.release(first) }
+  let_go(edit blocks, held, copies, proof_only(wanted))
+  proof letting_go_leaves_a_volume(old self, blocks)
   Volume { records: table, pool: blocks, long_values: values, draft: scratch, files }
 }
 
-// Returns none unless the names are text and in order, and each reference leads to a value. It
-// reads no long value, since a small block can refer to a large one many times.
+// Places the attributes that these entries describe. Returns none unless they fit, with just the
+// same values in their own blocks.
+fn laid_out(merged: Merged, room: Room, values: LongValues, blocks: Pool) -> List<Attribute>? {
+  from merged
+  proved require values.agrees_with(blocks),
+    merged.remaining().sum(entry => entry.size()) <= 1 << 17
+  claim if result is some(attributes) {
+    all = layout.labels_of(attributes)
+    is_ordered(all)
+      and fits(placed(all, room), room)
+      and layout.places_of(attributes) == placed(all, room)
+      and every each in attributes {
+        each.is_long == each.entry.is_reference
+          and is_resolved(each.entry, each.label, values, blocks)
+      }
+  }
+
+  var attributes = attributes_of(merged, values, blocks) else return none
+  proof entries_are_summable(attributes, merged.remaining())
+  if not layout.arrange(edit attributes, room) { return none }
+  if attributes.all(each => each.is_long == each.entry.is_reference) { attributes } else { none }
+}
+
+// Returns none unless each entry has a label, and they're in order.
 fn attributes_of(merged: Merged, values: LongValues, blocks: Pool) -> List<Attribute>? {
   from merged
+  spec list = merged.remaining()
+  proved require values.agrees_with(blocks)
+  claim if result is some(attributes) {
+    attributes.size == list.size and are_read_from(attributes, list, values, blocks)
+  }
 
   var attributes = List<Attribute>()
   for entry in copy merged {
-    name = try entry.name.utf8()
-    if attributes.last() is some(last) and not last.entry.name.less(name) { return none }
-    if entry.is_reference and not values.has_value_for(entry, blocks) { return none }
-    attributes.push(
-      Attribute(entry, proof_only(Label { name, value: values.value_of(entry, blocks) }))
-    )
+    invariant attributes.size <= list.size and _rest.remaining() == list[attributes.size..]
+    invariant are_read_from(attributes, list, values, blocks)
+
+    prove entry == list[attributes.size]
+    if attributes.last() is some(last) and not last.entry.name.less(entry.name) { return none }
+    attributes.push(try attribute_for(entry, values, blocks))
   }
 
   attributes
 }
 
-fn is_block_for(laid_out: Draft, block: BlockNumber?, blocks: Pool) -> Bool {
-  first = block else return laid_out.block_bytes() is none
-  laid_out.block_bytes() is some(bytes) and blocks.holds(first, :attribute_block, bytes)
+// Returns none if the name isn't text, or a reference leads to no value. It doesn't read a long
+// value, since a small block can refer to a large one many times.
+fn attribute_for(entry: Entry, values: LongValues, blocks: Pool) -> Attribute? {
+  from entry
+  proved require values.agrees_with(blocks)
+  claim if result is some(each) {
+    each.entry == entry and not each.is_long and is_resolved(entry, each.label, values, blocks)
+  }
+
+  name = try entry.name.utf8()
+  if entry.is_reference and not values.has_value_for(entry, blocks) { return none }
+  proof if entry.is_reference { entries.a_reference_is_its_parts(entry) }
+  Attribute(entry, proof_only(Label { name, value: values.value_of(entry, blocks) }))
 }
 
+fn is_block_for(wanted: Draft, block: BlockNumber?, blocks: Pool) -> Bool {
+  proved require if block is some(first) { blocks.user_count(first) > 0 }
+  claim result
+    == if wanted.block_bytes() is some(bytes) {
+      block is not none and block == blocks.copy_of(Contents { kind: :attribute_block, bytes })
+    } else {
+      block is none
+    }
+
+  first = block else return wanted.block_bytes() is none
+  wanted.block_bytes() is some(bytes) and blocks.holds(first, :attribute_block, bytes)
+}
+
+// Makes a file a user of its long values and its block.
 fn use_copies(edit blocks: Pool, values: LongValues, attributes: [Attribute], block: BlockNumber?) {
-  for attribute in attributes {
+  spec list = layout.places_of(attributes)
+  proved require values.agrees_with(blocks)
+  proved require every each in attributes {
+    each.is_long == each.entry.is_reference and is_resolved(each.entry, each.label, values, blocks)
+  }
+
+  proved require if block_of(list) is some(contents) {
+    block is not none and block == blocks.copy_of(contents)
+  } else {
+    block is none
+  }
+
+  proved require every contents: Contents {
+    blocks.users_of(contents) + needs(list).count_of(contents) <= 1 << 56
+  }
+
+  claim never panics
+  claim has_the_same_copies(blocks, old blocks)
+  claim every contents: Contents {
+    blocks.users_of(contents) == (old blocks).users_of(contents) + needs(list).count_of(contents)
+      and ((old blocks).users_of(contents) > 0 or not needs(list).has(contents))
+  }
+
+  for i, attribute in attributes {
+    invariant has_the_same_copies(blocks, old blocks)
+    invariant every contents: Contents {
+      blocks.users_of(contents) == (old blocks).users_of(contents) + long_count(list[..i], contents)
+        and ((old blocks).users_of(contents) > 0 or long_count(list[..i], contents) == 0)
+    }
+
+    prove list[..i + 1] == list[..i] + [attribute.place()]
+    spec value = long_value(attribute.label.value)
+    prove long_count(list[..i + 1], value) <= long_count(list, value)
     if attribute.is_long { blocks.retain(values.first_block(attribute.entry)) }
   }
 
   if block is some(first) { blocks.retain(first) }
+}
+
+// Takes the loader's own user from each copy. They all have others, so none is freed.
+fn let_go(
+  edit blocks: Pool,
+  held: [BlockNumber],
+  copies: ProofOnly<List<Contents>>,
+  wanted: ProofOnly<List<Contents>>,
+) {
+  proved require are_copies_of(held, copies, blocks), space.has_no_repeats(copies)
+  proved require is_holding(blocks, copies, wanted), every each in copies { wanted.has(each) }
+  claim has_the_same_copies(blocks, old blocks)
+  claim every contents: Contents { blocks.users_of(contents) == wanted.count_of(contents) }
+
+  for i, first in held {
+    invariant has_the_same_copies(blocks, old blocks)
+    invariant every contents: Contents {
+      blocks.users_of(contents) == Int(copies[i..].has(contents)) + wanted.count_of(contents)
+    }
+
+    prove blocks.copy_of(copies[i]) == first and not copies[i + 1..].has(copies[i])
+    prove copies[i..] == [copies[i]] + copies[i + 1..]
+    blocks.release(first)
+  }
 }

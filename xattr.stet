@@ -2,7 +2,7 @@
 
 pub module
 
-part opening, saving, proofs/xattr
+part opening, saving, proofs/opening, proofs/saving, proofs/xattr
 
 // This covers the modules in storage/ too.
 must only panic explicitly
@@ -12,7 +12,7 @@ import ./storage/disk { BlockNumber, Disk }
 import ./storage/draft { Draft }
 import ./storage/entries { Entry, Merged, Reader }
 import ./storage/footprint { block_of, bytes_in, long_count, needs, place_named }
-import ./storage/image { Header, SavedCopy, SavedRecord }
+import ./storage/image { Body, Header, SavedCopy, SavedRecord, contents_of }
 import ./storage/labels { changed, is_ordered, span_of, value_in }
 import ./storage/layout { Attribute }
 import ./storage/long_values { Exchange, LongValues, long_value, losses }
@@ -20,7 +20,8 @@ import ./storage/placement { Placed, Room, fits, placed }
 import ./storage/pool { Contents, Pool }
 import ./storage/records { Record, Records }
 import ./storage/seal
-import ./storage/space
+import ./storage/snapshot { NumberedFile, Snapshot, needs_of }
+import ./storage/space { distinct }
 import ./storage/trade { Trade, serves }
 
 // Refers to a file. Use it only with the volume that created it.
@@ -304,6 +305,22 @@ pub spec fn number_of(file: File) -> FileNumber { records.serial_of(file) }
 // The last number that was given out, or 0 if none has been.
 pub spec fn Volume.last_number(self) -> FileNumber { @records.last_serial }
 
+// The volume's three sizes, its last number, and each file's number and labels.
+internal spec fn Volume.snapshot(self) -> Snapshot {
+  Snapshot {
+    blocks: @pool.disk.capacity,
+    block_size: @pool.disk.block_size,
+    record_size: @records.record_size,
+    last_number: @last_number(),
+    files: @numbered_files(),
+  }
+}
+
+// Whether these bytes are the volume's image. That depends on its snapshot alone.
+pub spec fn Volume.has_image(self, bytes: [u8]) -> Bool {
+  seal.seals(bytes, @snapshot().outline().bytes())
+}
+
 // How many bytes of entries fit in a record, and in a block.
 internal spec fn Volume.room(self) -> Room { room_of(@records, @pool) }
 
@@ -391,6 +408,7 @@ fn block_entries(table: Records, blocks: Pool, file: File) -> [u8] {
 fn Volume.long_values_of(self, file: File) -> List<BlockNumber> {
   proved require @records.lists(file)
   claim are_the_long_values_of(result, @places(file), @pool)
+  claim are_copies_of(result, footprint.long_values_in(@places(file)), @pool)
 
   proof a_file_reads_back(self, file)
   var firsts = List<BlockNumber>()
@@ -398,6 +416,7 @@ fn Volume.long_values_of(self, file: File) -> List<BlockNumber> {
   for entry in @all_entries(file) {
     invariant _rest.remaining() == footprint.entries_of(@places(file))[done..]
     invariant are_the_long_values_of(firsts, @places(file)[..done], @pool)
+    invariant are_copies_of(firsts, footprint.long_values_in(@places(file)[..done]), @pool)
 
     prove entry == @places(file)[done].entry()
     if entry.is_reference { firsts.push(@long_values.first_block(entry)) }

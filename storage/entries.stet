@@ -121,6 +121,8 @@ pub fn can_read(bytes: [u8]) -> Bool {
 
   var rest = bytes
   while rest.size >= header_size {
+    invariant is_readable(rest) == is_readable(bytes)
+
     body_start = header_size + Int(rest.load_le16(0))
     is_reference = rest.load_le16(2) == reference_mark
     end = body_start + if is_reference { reference_size } else { Int(rest.load_le16(2)) }

@@ -38,9 +38,13 @@ pub spec fn needs(list: [Placed]) -> [Contents] {
     result.count_of(contents) == Int(block_of(list) == contents) + long_count(list, contents)
   }
 
-  values = list.filter(each => each.is_long).map(each => long_value(each.label.value))
+  values = long_values_in(list)
   prove every contents: Contents { values.count_of(contents) == long_count(list, contents) }
   if block_of(list) is some(block) { values + [block] } else { values }
+}
+
+pub spec fn long_values_in(list: [Placed]) -> [Contents] {
+  list.filter(each => each.is_long).map(each => long_value(each.label.value))
 }
 
 pub spec fn long_count(list: [Placed], contents: Contents) -> Int {

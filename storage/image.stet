@@ -4,12 +4,17 @@
 // Copies and records are padded to the size that they have on a volume. Otherwise a small image
 // could ask for a great deal of memory.
 
+part proofs/image
+
 import cursor { Cursor }
+import ./chunks { padded }
 import ./disk { BlockCount, BlockNumber, BlockSize }
 import ./entries { Merged }
-import ./pool { Kind, Pool }
+import ./placement { Room }
+import ./pool { Contents, Kind, Pool }
 import ./records { RecordSize }
 import ./seal { ImageProblem }
+import ./space { blocks_of }
 
 const record_header_size = 14
 
@@ -30,6 +35,8 @@ pub data SavedRecord { number: u64, block: u32, entries: [u8] }
 pub data Body { header: Header, copies: List<SavedCopy>, records: List<SavedRecord> }
 
 pub fn put_header(edit out: List<u8>, header: Header) {
+  claim out == old out + header.bytes()
+
   out.put_le32(u32(header.blocks))
   out.put_le32(u32(header.block_size))
   out.put_le32(u32(header.record_size))
@@ -40,6 +47,7 @@ pub fn put_header(edit out: List<u8>, header: Header) {
 
 pub fn put_copy(edit out: List<u8>, blocks: Pool, first: BlockNumber) {
   proved require blocks.user_count(first) > 0
+  claim out == old out + copy_bytes(blocks.contents(first), blocks.disk.block_size)
 
   size = blocks.size_of(first)
   out.push(if blocks.kind_of(first) == :attribute_block { 0 } else { 1 })
@@ -51,6 +59,7 @@ pub fn put_copy(edit out: List<u8>, blocks: Pool, first: BlockNumber) {
 
 pub fn put_record(edit out: List<u8>, record: SavedRecord, record_size: RecordSize) {
   proved require record_header_size + record.entries.size <= record_size
+  claim out == old out + record.row().bytes(record_size)
 
   out.put_le64(record.number)
   out.put_le32(record.block)
@@ -62,6 +71,8 @@ pub fn put_record(edit out: List<u8>, record: SavedRecord, record_size: RecordSi
 // Takes a body apart. It only checks what it needs to for that, so it doesn't look at padding, or
 // at bytes that are left over.
 pub fn read(bytes: [u8]) -> Body fails ImageProblem {
+  claim if succeeds { result.header.record_size <= result.header.block_size }
+
   var input = cursor.new(bytes)
   read_body(edit input) catch cursor.Error(_) { fail :invalid }
 }
@@ -106,17 +117,33 @@ fn read_record(edit input: Cursor, record_size: RecordSize) -> SavedRecord
   SavedRecord { number, block, entries: spare.slice(0, used) else fail :invalid }
 }
 
-// Returns the entries of a record and its block, or none if they can't be read.
-pub fn SavedRecord.entries_with(self, copies: [SavedCopy]) -> Merged? {
-  proved require @block <= copies.size
-
-  in_block: [u8] = if @block == 0 {
-    []
-  } else {
-    bytes = copies[@block - 1].bytes
-    try bytes.slice(entries.block_header_size, bytes.size)
+// Returns the entries of a record and its block, or none if they can't be read or are too large.
+pub fn SavedRecord.entries_with(self, copies: [SavedCopy], room: Room) -> Merged? {
+  spec block = block_entries(self, copies)
+  claim (result is not none)
+    == (block is some(bytes)
+      and @entries.size <= room.record
+      and bytes.size <= room.block
+      and entries.is_readable(@entries)
+      and entries.is_readable(bytes))
+  claim if result is some(merged) {
+    merged.remaining().sum(entry => entry.size()) <= 1 << 17
+      and block is some(bytes)
+      and merged.remaining()
+        == entries.interleaved(entries.decoded(@entries), entries.decoded(bytes))
   }
 
+  in_block = try block_entries(self, copies)
+  if @entries.size > room.record or in_block.size > room.block { return none }
   if not entries.can_read(@entries) or not entries.can_read(in_block) { return none }
+  proof entries.interleaving_keeps_the_sizes(entries.decoded(@entries), entries.decoded(in_block))
   entries.merge(@entries, in_block)
+}
+
+pub fn block_entries(record: SavedRecord, copies: [SavedCopy]) -> [u8]? {
+  from copies
+
+  if record.block == 0 { return some([]) }
+  bytes = (try copies.get(record.block - 1)).bytes
+  bytes.slice(entries.block_header_size, bytes.size)
 }

@@ -31,6 +31,13 @@ pub spec fn Gained.is_current(self, blocks: Pool) -> Bool {
     and @digest == digest_of(@lookup.bytes)
 }
 
+pub spec fn can_be_stored(lookup: Lookup, blocks: Pool) -> Bool {
+  lookup.kind == :long_value
+    and lookup.can_be_added()
+    and blocks.copy_of(lookup.contents()) is none
+    and blocks_of(lookup.contents(), blocks.disk.block_size) <= blocks.disk.free()
+}
+
 pub spec fn gains(gained: [Gained], contents: Contents) -> Int {
   gained.count(value => value.lookup.contents() == contents)
 }
@@ -289,12 +296,27 @@ fn LongValues.add(edit self, edit blocks: Pool, value: Gained) {
 
 // Stores a value that has no copy yet, for one user. Returns none if another value has its digest.
 pub fn LongValues.add_if_distinct(edit self, edit blocks: Pool, lookup: Lookup) -> BlockNumber? {
+  proved require @agrees_with(blocks), can_be_stored(lookup, blocks)
+  claim if result is some(first) {
+    @agrees_with(blocks) and blocks.has_added(lookup.contents(), first, old blocks)
+  } else {
+    any other: Contents {
+      other.kind == :long_value
+        and (old blocks).users_of(other) > 0
+        and digest_of(other.bytes) == digest_of(lookup.bytes)
+    }
+  }
+
   digest = sha256.sha256(lookup.bytes)
   if @first_blocks.has(digest) { return none }
   @insert(edit blocks, Gained { digest, lookup })
 }
 
 fn LongValues.insert(edit self, edit blocks: Pool, value: Gained) -> BlockNumber {
+  proved require @agrees_with(blocks), can_be_stored(value.lookup, blocks)
+  proved require value.digest == digest_of(value.lookup.bytes), not @first_blocks.has(value.digest)
+  claim @agrees_with(blocks) and blocks.has_added(value.lookup.contents(), result, old blocks)
+
   first = blocks.add(value.lookup)
   @first_blocks[value.digest] = first
   @digests[first] = value.digest

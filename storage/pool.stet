@@ -107,6 +107,16 @@ pub spec fn Pool.differs_only_for(self, changed: Contents, other: Pool) -> Bool 
   }
 }
 
+// Whether some contents have been stored at a block, for one user, and nothing else has changed.
+pub spec fn Pool.has_added(self, contents: Contents, first: BlockNumber, before: Pool) -> Bool {
+  before.users_of(contents) == 0
+    and @users_of(contents) == 1
+    and @copy_of(contents) == first
+    and @has_the_sizes_of(before)
+    and @differs_only_for(contents, before)
+    and @disk.used == before.disk.used + contents.bytes.size.ceil_div(@disk.block_size)
+}
+
 pub fn Pool.look_up(self, kind: Kind, bytes: [u8]) -> Lookup {
   from bytes
   claim result.kind == kind

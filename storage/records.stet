@@ -96,8 +96,16 @@ pub fn Records.find(self, serial: u64) -> File? {
   if file.serial == serial and @has(file) { file } else { none }
 }
 
-pub fn Records.files(self) -> List<File> {
+pub spec fn Records.listed(self) -> [File] {
+  opaque
+
   claim are_in_order(result) and every file: File { result.has(file) == @lists(file) }
+
+  @by_serial.filter(file => @lists(file))
+}
+
+pub fn Records.files(self) -> List<File> {
+  claim result == @listed()
 
   @by_serial.filter(file => @has(file))
 }
@@ -138,6 +146,20 @@ pub fn Records.skip_to(edit self, serial: u64) {
   claim identical(self, Records { ..old self, last_serial: serial })
 
   @last_serial = serial
+}
+
+// Adds a file with a later serial than any so far, to a table that has no vacant record.
+pub fn Records.append(edit self, serial: u64, block: BlockNumber?, entries: [u8]) {
+  proved require serial > @last_serial, block != no_block, entries.size <= @spare_size()
+  proved require every record in @all { record.serial > 0 }
+  claim never panics
+  claim @all == old @all + [Record { serial, block, entries }]
+  claim @last_serial == serial and @record_size == old @record_size
+
+  @skip_to(serial - 1)
+  file = @create()
+  @set_block(file, block)
+  @set_entries(file, entries)
 }
 
 pub fn serials_ran_out(last_serial: ProofOnly<u64>) -> never {

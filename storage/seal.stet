@@ -9,7 +9,7 @@ const magic = "xattrvol"
 const checksum_offset = 8
 const version_offset = 12
 const size_offset = 16
-const seal_size = 24
+pub const seal_size = 24
 
 const version: u32 = 1
 
@@ -26,12 +26,27 @@ ImageProblem is Shown {
   }
 }
 
+// Whether an image is this body under its seal.
+pub spec fn seals(image: [u8], body: [u8]) -> Bool {
+  opaque
+
+  claim if result { image.size == seal_size + body.size }
+
+  image.size >= seal_size
+    and image[..checksum_offset] == magic
+    and image.load_le32(checksum_offset) == crc.crc32_of(0, image[version_offset..])
+    and image.load_le32(version_offset) == version
+    and image.load_le64(size_offset) == image.size
+    and image[seal_size..] == body
+}
+
 // Starts an image, with room for its seal.
 pub fn blank() -> List<u8> { List.filled(seal_size, u8(0)) }
 
 // Seals an image, once all of its body has been added.
 pub fn write(edit image: [u8]) {
   proved require image.size >= seal_size
+  claim seals(image, (old image)[seal_size..])
 
   image[..checksum_offset].copy_from(magic)
   image.store_le32(version_offset, version)
@@ -41,6 +56,11 @@ pub fn write(edit image: [u8]) {
 
 // Returns what follows an image's seal, if that's intact.
 pub fn body_of(image: [u8]) -> [u8] fails ImageProblem {
+  claim if succeeds { seals(image, result) }
+  claim every body: List<u8> {
+    if seals(image, body) { succeeds and result == body }
+  }
+
   if not is_intact(image) { fail :damaged }
   if image.load_le32(version_offset) != version { fail :unknown_version }
   image[seal_size..]
@@ -51,4 +71,13 @@ fn is_intact(image: [u8]) -> Bool {
     and image[..checksum_offset] == magic
     and image.load_le64(size_offset) == u64(image.size)
     and image.load_le32(checksum_offset) == crc.crc32(0, image[version_offset..])
+}
+
+pub proof fn a_body_has_one_seal(a: [u8], b: [u8], body: [u8]) {
+  require seals(a, body), seals(b, body)
+  claim a == b
+
+  unfold seals(a, body)
+  unfold seals(b, body)
+  prove a[version_offset..] == b[version_offset..]
 }

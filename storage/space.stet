@@ -49,3 +49,27 @@ proof fn one_leaves(list: [Contents], gone: Contents, block_size: BlockSize) {
 
   if list.size > 0 { one_leaves(list[..list.size - 1], gone, block_size) }
 }
+
+// The first of each, in order.
+pub spec fn distinct(list: [Contents]) -> [Contents] {
+  decreases list.size
+  claim every each: Contents { result.has(each) == list.has(each) }
+  claim has_no_repeats(result)
+
+  last = list.last() else return []
+  earlier = list[..list.size - 1]
+  if earlier.has(last) { distinct(earlier) } else { distinct(earlier) + [last] }
+}
+
+pub spec fn has_no_repeats(list: [Contents]) -> Bool {
+  every j in 0..list.size {
+    every i in 0..j { list[i] != list[j] }
+  }
+}
+
+pub proof fn distinct_blocks_add_up(list: [Contents], block_size: BlockSize) {
+  decreases list.size
+  claim blocks_for(list, block_size) == distinct(list).sum(each => blocks_of(each, block_size))
+
+  if list.size > 0 { distinct_blocks_add_up(list[..list.size - 1], block_size) }
+}

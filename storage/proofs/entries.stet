@@ -80,3 +80,20 @@ pub spec fn interleaved(left: [Entry], right: [Entry]) -> [Entry] {
 spec fn followed_by(first: Entry?, reader: Reader) -> [Entry] {
   if first is some(entry) { [entry] + reader.remaining() } else { [] }
 }
+
+pub proof fn interleaving_keeps_the_sizes(left: [Entry], right: [Entry]) {
+  decreases left.size + right.size
+  claim interleaved(left, right).sum(entry => entry.size())
+    == left.sum(entry => entry.size()) + right.sum(entry => entry.size())
+
+  if left.size > 0 { interleaving_keeps_the_sizes(left[1..], right) }
+  if right.size > 0 { interleaving_keeps_the_sizes(left, right[1..]) }
+}
+
+pub proof fn a_reference_is_its_parts(entry: Entry) {
+  require entry.is_reference
+  claim entry.body == reference_bytes(entry.value_size(), entry.digest())
+
+  built = reference_bytes(entry.value_size(), entry.digest())
+  prove built[..8] == entry.body[..8]
+}

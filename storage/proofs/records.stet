@@ -24,3 +24,10 @@ pub spec fn Records.file_at(self, position: Int) -> File? {
   serial = @all[position].serial
   if serial > 0 { File { position, serial } } else { none }
 }
+
+// No list is longer than 1 << 48.
+pub proof fn records_are_few(table: Records) {
+  claim table.all.size <= 1 << 44
+
+  prove table.all.size * 16 <= table.all.size * table.record_size
+}

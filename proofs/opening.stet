@@ -1,0 +1,176 @@
+// Why whatever is loaded keeps a Volume's claims.
+
+part of xattr
+
+// Whether a pool has just these copies, each with one user more than is wanted.
+spec fn is_holding(blocks: Pool, copies: [Contents], wanted: [Contents]) -> Bool {
+  blocks.disk.used == space.blocks_for(copies, blocks.disk.block_size)
+    and every contents: Contents {
+      blocks.users_of(contents) == Int(copies.has(contents)) + wanted.count_of(contents)
+        and (copies.has(contents) or not wanted.has(contents))
+    }
+}
+
+// Whether two pools differ only in how many users their copies have.
+spec fn has_the_same_copies(blocks: Pool, before: Pool) -> Bool {
+  blocks.has_the_sizes_of(before)
+    and blocks.disk.used == before.disk.used
+    and (every contents: Contents { blocks.copy_of(contents) == before.copy_of(contents) })
+}
+
+spec fn Loader.has_the_sizes_in(self, header: Header) -> Bool {
+  @pool.disk.capacity == header.blocks
+    and @pool.disk.block_size == header.block_size
+    and @records.record_size == header.record_size
+}
+
+// Whether an entry, if it's a reference, leads to the stored copy of a label's value.
+spec fn is_resolved(entry: Entry, label: Label, values: LongValues, blocks: Pool) -> Bool {
+  not entry.is_reference
+    or (values.target_of(entry) is some(first) and blocks.copy_of(long_value(label.value)) == first)
+}
+
+// Whether some attributes stand for the first entries in a list.
+spec fn are_read_from(
+  attributes: [Attribute],
+  list: [Entry],
+  values: LongValues,
+  blocks: Pool,
+) -> Bool {
+  attributes.size <= list.size
+    and is_ordered(layout.labels_of(attributes))
+    and every i, each in attributes {
+      each.entry == list[i]
+        and not each.is_long
+        and is_resolved(each.entry, each.label, values, blocks)
+    }
+}
+
+proof fn entries_are_summable(attributes: [Attribute], list: [Entry]) {
+  require attributes.size == list.size, every i, each in attributes { each.entry == list[i] }
+  require list.sum(entry => entry.size()) <= 1 << 17
+  claim layout.is_summable(layout.labels_of(attributes))
+
+  all = layout.labels_of(attributes)
+  prove 4 * list.size <= list.sum(entry => entry.size())
+  prove every i in 0..all.size { all[i].name.size <= list[i].size() <= 1 << 17 }
+  sum_bounds(all, label => label.name.size + 0x2_0000, 0, 1 << 18)
+}
+
+// A reference takes 44 bytes or more, so a record and a block hold under 3,000 of them.
+proof fn a_file_needs_little(all: [Label], room: Room, contents: Contents) {
+  require fits(placed(all, room), room)
+  claim needs(placed(all, room)).count_of(contents) <= 3000
+
+  list = placed(all, room)
+  prove 44 * long_count(list, contents)
+    <= placement.size_in(list, true) + placement.size_in(list, false)
+}
+
+proof fn files_need_little(files: [List<Label>], room: Room, contents: Contents) {
+  require every all in files { fits(placed(all, room), room) }
+  decreases files.size
+  claim all_needs(files, room).count_of(contents) <= 3000 * files.size
+
+  if files.last() is some(last) {
+    a_file_needs_little(last, room, contents)
+    files_need_little(files[..files.size - 1], room, contents)
+  }
+}
+
+// A table of records has at most 2^44, so no image can make a count of users overflow.
+proof fn users_are_few(loader: Loader, all: [Label]) {
+  spec room = room_of(loader.records, loader.pool)
+
+  require fits(placed(all, room), room)
+
+  claim every contents: Contents {
+    loader.pool.users_of(contents) + needs(placed(all, room)).count_of(contents) <= 1 << 56
+  } by {
+    prove every i in 0..loader.files.size { fits(placed(loader.files[i], room), room) } by {
+      unfold is_stored(loader.files[i], loader.records.all[i], loader.pool, room)
+    }
+
+    records.records_are_few(loader.records)
+    a_file_needs_little(all, room, contents)
+    files_need_little(loader.files, room, contents)
+  }
+}
+
+proof fn files_stay_stored(
+  files: [List<Label>],
+  table: [Record],
+  before: Pool,
+  blocks: Pool,
+  room: Room,
+) {
+  require are_stored(files, table, before, room), has_the_same_copies(blocks, before)
+  claim are_stored(files, table, blocks, room)
+
+  prove every i in 0..files.size { is_stored(files[i], table[i], blocks, room) } by {
+    unfold is_stored(files[i], table[i], before, room)
+    unfold is_stored(files[i], table[i], blocks, room)
+  }
+}
+
+proof fn values_still_agree(values: LongValues, before: Pool, blocks: Pool) {
+  require values.agrees_with(before), has_the_same_copies(blocks, before)
+  claim values.agrees_with(blocks)
+
+  prove every first: BlockNumber {
+    (blocks.user_count(first) > 0) == (before.user_count(first) > 0)
+      and if blocks.user_count(first) > 0 { blocks.contents(first) == before.contents(first) }
+  } by {
+    prove blocks.copy_of(before.contents(first)) == before.copy_of(before.contents(first))
+    prove blocks.copy_of(blocks.contents(first)) == before.copy_of(blocks.contents(first))
+  }
+}
+
+proof fn one_more_file_keeps_the_claims(
+  before: Loader,
+  all: [Label],
+  table: [Record],
+  blocks: Pool,
+) {
+  spec room = room_of(before.records, before.pool)
+  spec wanted = needs(placed(all, room))
+
+  require table.size == before.files.size + 1, table[..before.files.size] == before.records.all
+  require is_ordered(all), is_stored(all, table[before.files.size], blocks, room)
+  require has_the_same_copies(blocks, before.pool)
+  require every contents: Contents {
+    blocks.users_of(contents) == before.pool.users_of(contents) + wanted.count_of(contents)
+      and (before.pool.users_of(contents) > 0 or not wanted.has(contents))
+  }
+
+  claim before.long_values.agrees_with(blocks)
+    and are_stored(before.files + [all], table, blocks, room)
+  claim is_holding(blocks, before.copies, all_needs(before.files + [all], room))
+
+  files = before.files + [all]
+  values_still_agree(before.long_values, before.pool, blocks)
+  files_stay_stored(
+    before.files,
+    before.records.all,
+    before.pool,
+    blocks,
+    room_of(before.records, before.pool),
+  )
+  prove files[..files.size - 1] == before.files
+  prove all_needs(files, room) == all_needs(before.files, room) + wanted
+}
+
+proof fn letting_go_leaves_a_volume(before: Loader, blocks: Pool) {
+  spec room = room_of(before.records, before.pool)
+  spec wanted = all_needs(before.files, room)
+
+  require has_the_same_copies(blocks, before.pool), every each in before.copies { wanted.has(each) }
+  require every contents: Contents { blocks.users_of(contents) == wanted.count_of(contents) }
+
+  claim before.long_values.agrees_with(blocks) and serves(blocks, wanted)
+  claim are_stored(before.files, before.records.all, blocks, room)
+
+  values_still_agree(before.long_values, before.pool, blocks)
+  files_stay_stored(before.files, before.records.all, before.pool, blocks, room)
+  space.parts_add_up(before.copies, wanted, [], blocks.disk.block_size)
+}

@@ -1,0 +1,95 @@
+// Why the image that's written from a volume's bytes is the one that its snapshot decides.
+
+part of xattr
+
+// Whether these are the first blocks of those contents, in the same order.
+spec fn are_copies_of(firsts: [BlockNumber], list: [Contents], blocks: Pool) -> Bool {
+  firsts.size == list.size and every i in 0..list.size { blocks.copy_of(list[i]) == firsts[i] }
+}
+
+spec fn Volume.numbered_files(self) -> [NumberedFile] {
+  opaque
+
+  claim result.size == @records.listed().size and every i, file in @records.listed() {
+    result[i] == NumberedFile { number: number_of(file), labels: @labels(file) }
+  }
+
+  @records.listed().map(file => NumberedFile { number: number_of(file), labels: @labels(file) })
+}
+
+proof fn some_file_needs_it(files: [List<Label>], room: Room, contents: Contents) {
+  decreases files.size
+  claim all_needs(files, room).has(contents)
+    == files.any(all => needs(placed(all, room)).has(contents))
+
+  if files.size > 0 { some_file_needs_it(files[..files.size - 1], room, contents) }
+}
+
+// It doesn't matter which record each file has.
+proof fn the_copies_are_what_is_stored(volume: Volume) {
+  spec copies = volume.snapshot().copies()
+  spec size = volume.pool.disk.block_size
+  claim every contents: Contents { copies.has(contents) == (volume.pool.users_of(contents) > 0) }
+  claim copies.size <= copies.sum(each => space.blocks_of(each, size)) == volume.pool.disk.used
+  claim space.blocks_for(needs_of(volume.numbered_files(), volume.room()), size)
+    == volume.pool.disk.used
+
+  (files, room) = (volume.numbered_files(), volume.room())
+  prove volume.snapshot().room() == room and copies == distinct(needs_of(files, room))
+  prove every contents: Contents {
+    needs_of(files, room).has(contents) == all_needs(volume.files, room).has(contents)
+  } by {
+    the_same_files_need_it(volume, contents)
+  }
+
+  space.parts_add_up(
+    needs_of(files, room),
+    all_needs(volume.files, room),
+    [],
+    volume.pool.disk.block_size,
+  )
+  prove every contents: Contents {
+    copies.has(contents) == (volume.pool.users_of(contents) > 0)
+  } by {
+    prove copies.has(contents) == needs_of(files, room).has(contents)
+    prove volume.pool.users_of(contents) == all_needs(volume.files, room).count_of(contents)
+  }
+
+  prove every each in copies { space.blocks_of(each, size) >= 1 } by {
+    prove volume.pool.copy_of(each) is some(first) and volume.pool.contents(first).bytes.size > 0
+  }
+
+  space.distinct_blocks_add_up(needs_of(files, room), volume.pool.disk.block_size)
+}
+
+proof fn the_same_files_need_it(volume: Volume, contents: Contents) {
+  claim needs_of(volume.numbered_files(), volume.room()).has(contents)
+    == all_needs(volume.files, volume.room()).has(contents)
+
+  (files, room) = (volume.numbered_files(), volume.room())
+  some_file_needs_it(volume.files, room, contents)
+  snapshot.some_file_needs_it(files, room, contents)
+  footprint.small_labels_need_no_blocks([], room)
+  if volume.files.find_where(all => needs(placed(all, room)).has(contents)) is some(i) {
+    unfold is_stored(volume.files[i], volume.records.all[i], volume.pool, room)
+    prove volume.files[i] != no_labels()
+    prove volume.records.file_at(i) is some(file) and volume.records.listed().has(file)
+    prove files.any(file => needs(placed(file.labels, room)).has(contents))
+  }
+}
+
+proof fn one_more_copy(
+  firsts: [BlockNumber],
+  list: [Contents],
+  first: BlockNumber,
+  contents: Contents,
+  blocks: Pool,
+) {
+  require are_copies_of(firsts, distinct(list), blocks), blocks.copy_of(contents) == first
+
+  spec after = if firsts.has(first) { firsts } else { firsts + [first] }
+  claim are_copies_of(after, distinct(list + [contents]), blocks)
+
+  prove firsts.has(first) == distinct(list).has(contents)
+  prove (list + [contents])[..list.size] == list
+}
