@@ -7,6 +7,7 @@ pub fn Volume.open(bytes: [u8]) -> Volume fails ImageProblem {
   claim terminates
   claim never panics
   claim if succeeds { result.has_image(bytes) }
+  claim if not seal.is_intact(bytes) { fails :damaged }
 
   volume = load(image.read(seal.body_of(bytes)))
 

@@ -2,6 +2,7 @@
 
 import ./storage/labels
 import ./storage/layout
+import ./storage/seal
 import ./xattr { File, FileNumber, Volume }
 
 // A call that changes a volume.
@@ -131,6 +132,44 @@ pub proof fn no_labels_take_no_blocks(volume: Volume, any_file: File) {
   claim volume.used_blocks() == 0
 
   xattr.one_file_needs_it_all(volume, any_file)
+}
+
+// Order and history leave no trace in an image.
+pub proof fn equivalent_volumes_have_one_image(a: Volume, b: Volume) {
+  require a.is_equivalent_to(b)
+  claim a.save() == b.save()
+
+  xattr.equivalence_is_the_same_snapshot(a, b)
+  if a.save() returns first and b.save() returns second {
+    seal.a_body_has_one_seal(first, second, a.snapshot().outline().bytes())
+  }
+}
+
+// Any bytes that open are saved as the same bytes.
+pub proof fn what_opens_saves_the_same(bytes: [u8]) {
+  claim if Volume.open(bytes) returns volume { volume.save() == bytes }
+
+  if Volume.open(bytes) returns volume and volume.save() returns again {
+    seal.a_body_has_one_seal(again, bytes, volume.snapshot().outline().bytes())
+  }
+}
+
+// What's shared is saved once, and free blocks aren't saved.
+pub proof fn an_image_is_small(volume: Volume) {
+  spec (record_size, block_size) = (volume.room().record + 14, volume.room().block + 2)
+  claim volume.save().size
+    <= 56 + volume.file_count() * record_size + volume.used_blocks() * (block_size + 9)
+
+  if volume.save() returns bytes { xattr.the_size_of_an_image(volume, bytes) }
+}
+
+// An image with one byte changed, or with bytes missing or added at its end, is refused.
+pub proof fn a_damaged_image_is_refused(volume: Volume, bytes: [u8]) {
+  claim if seal.is_damaged_from(bytes, volume.save()) { Volume.open(bytes) fails :damaged }
+
+  if volume.save() returns saved and seal.is_damaged_from(bytes, saved) {
+    seal.damage_breaks_the_seal(bytes, saved, volume.snapshot().outline().bytes())
+  }
 }
 
 fn make(edit volume: Volume, file: File, call: Call) {

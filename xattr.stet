@@ -305,6 +305,20 @@ pub spec fn number_of(file: File) -> FileNumber { records.serial_of(file) }
 // The last number that was given out, or 0 if none has been.
 pub spec fn Volume.last_number(self) -> FileNumber { @records.last_serial }
 
+// The attributes of the file that has a number, or none if no file has it.
+pub spec fn Volume.labels_at(self, number: FileNumber) -> [Label]? {
+  @labels(try @find_file(number))
+}
+
+// Whether two volumes have the same sizes, the same last number, and the same attributes under each
+// number. proved.stet shows that no call can tell them apart.
+pub spec fn Volume.is_equivalent_to(self, other: Volume) -> Bool {
+  @pool.has_the_sizes_of(other.pool)
+    and @room() == other.room()
+    and @last_number() == other.last_number()
+    and every number: FileNumber { @labels_at(number) == other.labels_at(number) }
+}
+
 // The volume's three sizes, its last number, and each file's number and labels.
 internal spec fn Volume.snapshot(self) -> Snapshot {
   Snapshot {

@@ -93,3 +93,64 @@ proof fn one_more_copy(
   prove firsts.has(first) == distinct(list).has(contents)
   prove (list + [contents])[..list.size] == list
 }
+
+// The list has each file once, so the files decide it.
+proof fn the_numbered_files_are_the_files(volume: Volume) {
+  claim snapshot.are_in_order(volume.numbered_files())
+  claim every each: NumberedFile {
+    volume.numbered_files().has(each) == (volume.labels_at(each.number) == each.labels)
+  } by {
+    if volume.find_file(each.number) is some(file) { prove volume.records.listed().has(file) }
+  }
+}
+
+internal proof fn equivalence_is_the_same_snapshot(a: Volume, b: Volume) {
+  claim a.is_equivalent_to(b) == (a.snapshot() == b.snapshot())
+
+  the_numbered_files_are_the_files(a)
+  the_numbered_files_are_the_files(b)
+  if a.is_equivalent_to(b) {
+    same_members_sorted(a.numbered_files(), b.numbered_files(), (x, y) => x.number < y.number)
+  }
+
+  if a.snapshot() == b.snapshot() {
+    prove every number: FileNumber { a.labels_at(number) == b.labels_at(number) } by {
+      if a.labels_at(number) is some(all) {
+        prove a.numbered_files().has(NumberedFile { number, labels: all })
+      }
+
+      if b.labels_at(number) is some(all) {
+        prove b.numbered_files().has(NumberedFile { number, labels: all })
+      }
+    }
+  }
+}
+
+internal proof fn the_size_of_an_image(volume: Volume, bytes: [u8]) {
+  spec whole = volume.snapshot()
+
+  require volume.has_image(bytes)
+
+  claim bytes.size
+    == 56
+      + volume.file_count() * whole.record_size
+      + volume.used_blocks() * whole.block_size
+      + 9 * whole.copies().size
+  claim whole.copies().size <= volume.used_blocks()
+
+  the_copies_are_what_is_stored(volume)
+  records.each_file_is_listed_once(volume.records)
+  the_files_are_possible(volume)
+  image.size_of_copies(whole.copies(), whole.block_size)
+  image.size_of_rows(whole.outline().rows, whole.record_size)
+}
+
+proof fn the_files_are_possible(volume: Volume) {
+  claim every each in volume.numbered_files() {
+    each.is_possible(volume.room()) and each.number <= volume.last_number()
+  }
+
+  prove every file in volume.records.listed() { fits(volume.places(file), volume.room()) } by {
+    a_file_is_stored(volume, file)
+  }
+}

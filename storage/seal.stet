@@ -57,6 +57,7 @@ pub fn write(edit image: [u8]) {
 // Returns what follows an image's seal, if that's intact.
 pub fn body_of(image: [u8]) -> [u8] fails ImageProblem {
   claim if succeeds { seals(image, result) }
+  claim if not is_intact(image) { fails :damaged }
   claim every body: List<u8> {
     if seals(image, body) { succeeds and result == body }
   }
@@ -66,7 +67,7 @@ pub fn body_of(image: [u8]) -> [u8] fails ImageProblem {
   image[seal_size..]
 }
 
-fn is_intact(image: [u8]) -> Bool {
+pub fn is_intact(image: [u8]) -> Bool {
   image.size >= seal_size
     and image[..checksum_offset] == magic
     and image.load_le64(size_offset) == u64(image.size)
@@ -80,4 +81,37 @@ pub proof fn a_body_has_one_seal(a: [u8], b: [u8], body: [u8]) {
   unfold seals(a, body)
   unfold seals(b, body)
   prove a[version_offset..] == b[version_offset..]
+}
+
+// Whether bytes are an image with one byte changed, or with bytes missing or added at its end.
+pub spec fn is_damaged_from(bytes: [u8], image: [u8]) -> Bool {
+  if bytes.size != image.size {
+    return bytes.is_prefix_of(image) or image.is_prefix_of(bytes)
+  }
+
+  any at in 0..image.size {
+    bytes[at] != image[at] and bytes == image.with_item_at(at, bytes[at])
+  }
+}
+
+pub proof fn damage_breaks_the_seal(bytes: [u8], image: [u8], body: [u8]) {
+  require seals(image, body), is_damaged_from(bytes, image)
+  claim not is_intact(bytes)
+
+  unfold seals(image, body)
+  if bytes.size == image.size {
+    prove every at in 0..image.size {
+      if bytes[at] != image[at] and bytes == image.with_item_at(at, bytes[at]) {
+        not is_intact(bytes)
+      }
+    } by {
+      if at >= version_offset {
+        crc.crc32_shows_change(0, image[version_offset..], at - version_offset, bytes[at])
+        prove bytes[version_offset..]
+          == image[version_offset..].with_item_at(at - version_offset, bytes[at])
+      } else {
+        prove bytes[version_offset..] == image[version_offset..]
+      }
+    }
+  }
 }

@@ -3,13 +3,23 @@
 import ./disk { BlockCount, BlockSize }
 import ./footprint { block_of, bytes_in, needs }
 import ./image { Header, Outline, Row }
-import ./labels { Label }
-import ./placement { Room, placed }
+import ./labels { Label, is_ordered }
+import ./placement { Room, fits, placed }
 import ./pool { Contents }
 import ./records { RecordSize }
 import ./space { distinct }
 
 pub spec data NumberedFile { number: u64, labels: List<Label> }
+
+pub spec fn NumberedFile.is_possible(self, room: Room) -> Bool {
+  @number > 0 and is_ordered(@labels) and fits(placed(@labels, room), room)
+}
+
+pub spec fn are_in_order(files: [NumberedFile]) -> Bool {
+  every j in 0..files.size {
+    every i in 0..j { files[i].number < files[j].number }
+  }
+}
 
 // The files are in order of number.
 pub spec data Snapshot {

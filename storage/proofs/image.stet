@@ -82,3 +82,19 @@ spec fn eight_bytes(number: Int) -> [u8] {
 pub spec fn SavedCopy.contents(self) -> Contents { Contents { kind: @kind, bytes: @bytes } }
 
 pub spec fn contents_of(copies: [SavedCopy]) -> [Contents] { copies.map(each => each.contents()) }
+
+pub proof fn size_of_copies(copies: [Contents], block_size: BlockSize) {
+  decreases copies.size
+  claim copies_bytes(copies, block_size).size
+    == 9 * copies.size + copies.sum(each => blocks_of(each, block_size)) * block_size
+
+  if copies.size > 0 { size_of_copies(copies[..copies.size - 1], block_size) }
+}
+
+pub proof fn size_of_rows(rows: [Row], record_size: RecordSize) {
+  require every row in rows { record_header_size + row.entries.size <= record_size }
+  decreases rows.size
+  claim rows_bytes(rows, record_size).size == rows.size * record_size
+
+  if rows.size > 0 { size_of_rows(rows[..rows.size - 1], record_size) }
+}

@@ -31,3 +31,24 @@ pub proof fn records_are_few(table: Records) {
 
   prove table.all.size * 16 <= table.all.size * table.record_size
 }
+
+pub proof fn each_file_is_listed_once(table: Records) {
+  claim table.listed().size == table.file_count()
+
+  positions_are_counted(table.listed().map(file => Int(file.position)), table.all)
+}
+
+proof fn positions_are_counted(positions: [Int], all: [Record]) {
+  require every j in 0..positions.size {
+    every i in 0..j { positions[i] != positions[j] }
+  }
+
+  require every position in positions { 0 <= position < all.size and all[position].serial > 0 }
+  require every position, record in all { record.serial == 0 or positions.has(position) }
+  decreases positions.size
+  claim positions.size == all.count(record => record.serial > 0)
+
+  if positions.last() is some(last) {
+    positions_are_counted(positions[..positions.size - 1], all.with_item_at(last, Record {}))
+  }
+}
