@@ -72,21 +72,111 @@ pub fn put_record(edit out: List<u8>, record: SavedRecord, record_size: RecordSi
 // at bytes that are left over.
 pub fn read(bytes: [u8]) -> Body fails ImageProblem {
   claim if succeeds { result.header.record_size <= result.header.block_size }
+  claim every outline: Outline {
+    if outline.is_writable() and bytes == outline.bytes() {
+      succeeds and result.outline() == outline
+    }
+  }
 
   var input = cursor.new(bytes)
   read_body(edit input) catch cursor.Error(_) { fail :invalid }
 }
 
-// The lists only grow as their items are read, so a false count takes no memory.
 fn read_body(edit input: Cursor) -> Body fails ImageProblem | cursor.Error {
+  claim if succeeds { result.header.record_size <= result.header.block_size }
+  claim every outline: Outline {
+    if outline.is_writable() and old input.rest == outline.bytes() {
+      succeeds and result.outline() == outline
+    }
+  }
+
   header = read_header(edit input)
-  var copies = List<SavedCopy>(), saved = List<SavedRecord>()
-  for _ in 0..header.copy_count { copies.push(read_copy(edit input, header.block_size)) }
-  for _ in 0..header.file_count { saved.push(read_record(edit input, header.record_size)) }
-  Body { header, copies, records: saved }
+  copies = read_copies(edit input, header)
+  Body { header, copies, records: read_records(edit input, header) }
+}
+
+// The lists only grow as their items are read, so a false count takes no memory.
+fn read_copies(edit input: Cursor, header: Header) -> List<SavedCopy>
+    fails ImageProblem | cursor.Error {
+  claim every outline: Outline {
+    if outline.is_writable()
+        and outline.header == header
+        and old input.rest == outline.after_copies(0) {
+      succeeds
+        and contents_of(result) == outline.copies
+        and input.rest == rows_bytes(outline.rows, header.record_size)
+    }
+  }
+
+  var copies = List<SavedCopy>()
+  for i in 0..header.copy_count {
+    invariant every outline: Outline {
+      if outline.is_writable()
+          and outline.header == header
+          and old input.rest == outline.after_copies(0) {
+        contents_of(copies) == outline.copies[..i] and input.rest == outline.after_copies(i)
+      }
+    }
+
+    prove every outline: Outline {
+      if i < outline.copies.size {
+        outline.after_copies(i)
+          == copy_bytes(outline.copies[i], outline.header.block_size) + outline.after_copies(i + 1)
+      }
+    } by {
+      the_next_copy(outline.copies, i, outline.header.block_size)
+    }
+
+    copies.push(read_copy(edit input, header.block_size))
+  }
+
+  copies
+}
+
+fn read_records(edit input: Cursor, header: Header) -> List<SavedRecord>
+    fails ImageProblem | cursor.Error {
+  spec size = header.record_size
+  claim every outline: Outline {
+    if outline.is_writable()
+        and outline.header == header
+        and old input.rest == rows_bytes(outline.rows, size) {
+      succeeds and rows_of(result) == outline.rows
+    }
+  }
+
+  var saved = List<SavedRecord>()
+  for i in 0..header.file_count {
+    invariant every outline: Outline {
+      if outline.is_writable()
+          and outline.header == header
+          and old input.rest == rows_bytes(outline.rows, size) {
+        rows_of(saved) == outline.rows[..i] and input.rest == rows_bytes(outline.rows[i..], size)
+      }
+    }
+
+    prove every outline: Outline {
+      if i < outline.rows.size {
+        rows_bytes(outline.rows[i..], size)
+          == outline.rows[i].bytes(size) + rows_bytes(outline.rows[i + 1..], size)
+      }
+    } by {
+      the_next_row(outline.rows, i, size)
+    }
+
+    saved.push(read_record(edit input, header.record_size))
+  }
+
+  saved
 }
 
 fn read_header(edit input: Cursor) -> Header fails ImageProblem | cursor.Error {
+  claim if succeeds { result.record_size <= result.block_size }
+  claim every header: Header {
+    if header.record_size <= header.block_size and (old input.rest).starts_with(header.bytes()) {
+      succeeds and result == header and old input.rest == header.bytes() + input.rest
+    }
+  }
+
   blocks = Int(input.le32())
   block_size = BlockSize.of(input.le32()) else fail :invalid
   record_size = RecordSize.of(input.le32()) else fail :invalid
@@ -98,6 +188,13 @@ fn read_header(edit input: Cursor) -> Header fails ImageProblem | cursor.Error {
 
 fn read_copy(edit input: Cursor, block_size: BlockSize) -> SavedCopy
     fails ImageProblem | cursor.Error {
+  claim every contents: Contents {
+    bytes = copy_bytes(contents, block_size)
+    if contents.bytes.size <= 1 << 48 and (old input.rest).starts_with(bytes) {
+      succeeds and result.contents() == contents and old input.rest == bytes + input.rest
+    }
+  }
+
   kind: Kind = match input.u8() {
     0 => :attribute_block
     1 => :long_value
@@ -110,6 +207,12 @@ fn read_copy(edit input: Cursor, block_size: BlockSize) -> SavedCopy
 
 fn read_record(edit input: Cursor, record_size: RecordSize) -> SavedRecord
     fails ImageProblem | cursor.Error {
+  claim every row: Row {
+    if row.is_writable(record_size) and (old input.rest).starts_with(row.bytes(record_size)) {
+      succeeds and result.row() == row and old input.rest == row.bytes(record_size) + input.rest
+    }
+  }
+
   number = input.le64()
   block = input.le32()
   used = Int(input.le16())

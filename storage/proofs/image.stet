@@ -98,3 +98,45 @@ pub proof fn size_of_rows(rows: [Row], record_size: RecordSize) {
 
   if rows.size > 0 { size_of_rows(rows[..rows.size - 1], record_size) }
 }
+
+pub spec fn rows_of(saved: [SavedRecord]) -> [Row] { saved.map(each => each.row()) }
+
+pub spec fn Body.outline(self) -> Outline {
+  Outline { header: @header, copies: contents_of(@copies), rows: rows_of(@records) }
+}
+
+// Whether every number fits in its field, so that the bytes can be read back.
+pub spec fn Outline.is_writable(self) -> Bool {
+  @header.record_size <= @header.block_size
+    and @header.copy_count == @copies.size
+    and @header.file_count == @rows.size
+    and (every each in @copies { each.bytes.size <= 1 << 48 })
+    and every row in @rows { row.is_writable(@header.record_size) }
+}
+
+pub spec fn Row.is_writable(self, record_size: RecordSize) -> Bool {
+  0 <= @block < 1 << 32 and record_header_size + @entries.size <= record_size
+}
+
+proof fn the_next_copy(copies: [Contents], i: Int, block_size: BlockSize) {
+  require 0 <= i < copies.size
+  claim copies_bytes(copies[i..], block_size)
+    == copy_bytes(copies[i], block_size) + copies_bytes(copies[i + 1..], block_size)
+
+  prove copies[i..] == [copies[i]] + copies[i + 1..]
+}
+
+proof fn the_next_row(rows: [Row], i: Int, record_size: RecordSize) {
+  require 0 <= i < rows.size
+  claim rows_bytes(rows[i..], record_size)
+    == rows[i].bytes(record_size) + rows_bytes(rows[i + 1..], record_size)
+
+  prove rows[i..] == [rows[i]] + rows[i + 1..]
+}
+
+// The bytes that are left once a header and some copies have been read.
+spec fn Outline.after_copies(self, count: Int) -> [u8] {
+  require 0 <= count <= @copies.size
+
+  copies_bytes(@copies[count..], @header.block_size) + rows_bytes(@rows, @header.record_size)
+}
