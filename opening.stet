@@ -8,26 +8,70 @@ pub fn Volume.open(bytes: [u8]) -> Volume fails ImageProblem {
   claim never panics
   claim if succeeds { result.has_image(bytes) }
   claim if not seal.is_intact(bytes) { fails :damaged }
+  claim every saved: Volume {
+    if saved.has_image(bytes) { succeeds and result.is_equivalent_to(saved) }
+  }
+
+  prove every saved: Volume {
+    saved.snapshot().is_possible() and saved.snapshot().outline().is_writable()
+  } by {
+    every_volume_is_possible(saved)
+  }
 
   volume = load(image.read(seal.body_of(bytes)))
+  again = volume.save()
+  prove every saved: Volume {
+    if saved.has_image(bytes) { again == bytes and volume.is_equivalent_to(saved) }
+  } by {
+    equivalence_is_the_same_snapshot(volume, saved)
+    seal.a_body_has_one_seal(again, bytes, saved.snapshot().outline().bytes())
+  }
 
   // Loading only makes sure that the volume keeps its rules. This catches every other way of
   // writing the same volume, such as with its copies in another order, or with data in its padding.
-  if volume.save() != bytes { fail :invalid }
+  if again != bytes { fail :invalid }
   volume
 }
 
 fn load(body: Body) -> Volume fails ImageProblem {
   proved require body.header.record_size <= body.header.block_size
+  claim every whole: Snapshot {
+    if is_image_body(body, whole) { succeeds and result.snapshot() == whole }
+  }
 
   var loader = Loader(body.header, body.copies)
-  for saved in body.records {
-    invariant loader.copies == contents_of(body.copies)
+  for i, saved in body.records {
+    invariant loader.copies == contents_of(body.copies) and loader.has_the_sizes_in(body.header)
+    invariant every whole: Snapshot {
+      if is_image_body(body, whole) { loader.has_loaded(whole.files[..i]) }
+    }
+
+    prove every whole: Snapshot {
+      if is_image_body(body, whole) { loader.is_ready_for(saved, whole.files[i]) }
+    } by {
+      the_next_record_is_ready(loader, body, whole, i)
+    }
 
     loader.add_file(saved, body.copies)
   }
 
-  loader.finish(body.header.last_number)
+  spec wanted = all_needs(loader.files, room_of(loader.records, loader.pool))
+  prove every whole: Snapshot {
+    if is_image_body(body, whole) {
+      every each in loader.copies { wanted.has(each) }
+    }
+  } by {
+    every_copy_is_used(loader, whole)
+  }
+
+  volume = loader.finish(body.header.last_number)
+  prove every whole: Snapshot {
+    if is_image_body(body, whole) { volume.numbered_files() == whole.files }
+  } by {
+    the_positions_are_in_order(volume, whole.files)
+  }
+
+  volume
 }
 
 // A volume that's partly loaded. Setting its labels one at a time could run out of room on the way,
@@ -45,7 +89,7 @@ type Loader {
   files: ProofOnly<List<List<Label>>> = proof_only([]),
 }
   claim @draft.block_size() == @pool.disk.block_size
-  claim @records.spare_size() + entries.block_header_size <= @pool.disk.block_size
+  claim @records.record_size <= @pool.disk.block_size
   claim @long_values.agrees_with(@pool)
   claim @files.size == @records.all.size and every record in @records.all { record.serial > 0 }
   claim are_stored(@files, @records.all, @pool, room_of(@records, @pool))
@@ -62,6 +106,8 @@ fn Loader.new(header: Header, copies: [SavedCopy]) -> Loader fails ImageProblem 
       and result.has_the_sizes_in(header)
   }
 
+  claim if snapshot.can_all_be_stored(list, header.blocks, header.block_size) { succeeds }
+
   var blocks = Pool(Disk(header.blocks, header.block_size)), values = LongValues()
   var held = List<BlockNumber>()
   for i, saved in copies {
@@ -70,6 +116,7 @@ fn Loader.new(header: Header, copies: [SavedCopy]) -> Loader fails ImageProblem 
     invariant are_copies_of(held, list[..i], blocks) and space.has_no_repeats(list[..i])
 
     prove list[..i + 1] == list[..i] + [saved.contents()] and list[..i + 1][..i] == list[..i]
+    proof space.a_beginning_takes_no_more(list, i + 1, header.block_size)
     held.push(store_copy(edit blocks, edit values, saved))
   }
 
@@ -91,6 +138,15 @@ fn store_copy(edit blocks: Pool, edit values: LongValues, saved: SavedCopy) -> B
     values.agrees_with(blocks) and blocks.has_added(contents, result, old blocks)
   }
 
+  claim if contents.bytes.size > 0
+      and (old blocks).users_of(contents) == 0
+      and space.blocks_of(contents, old blocks.disk.block_size) <= (old blocks).disk.free()
+      and (every other: Contents {
+        (old blocks).users_of(other) == 0 or not snapshot.collide(other, contents)
+      }) {
+    succeeds
+  }
+
   lookup = blocks.look_up(saved.kind, saved.bytes)
   if saved.bytes.is_empty() or lookup.found is not none { fail :invalid }
   if blocks.disk.blocks_for(saved.bytes.size) > blocks.disk.free() { fail :invalid }
@@ -104,10 +160,27 @@ fn Loader.add_file(edit self, saved: SavedRecord, copies: [SavedCopy]) fails Ima
   proved require contents_of(copies) == @copies
   claim @copies == old @copies and @records.record_size == old @records.record_size
   claim @pool.has_the_sizes_of(old @pool)
+  claim if succeeds {
+    @records.last_serial == saved.number
+      and @records.all.last()?.serial == saved.number
+      and (old @records.all).is_prefix_of(@records.all)
+  }
+
+  claim every file: NumberedFile {
+    if (old self).is_ready_for(saved, file) {
+      succeeds and saved.number == file.number and @files == old @files + [file.labels]
+    }
+  }
+
+  room = room_of(@records, @pool)
+  prove every file: NumberedFile {
+    if @is_ready_for(saved, file) { @reads_back(saved, copies, file) }
+  } by {
+    a_record_reads_back(self, saved, copies, file)
+  }
 
   if saved.number <= @records.last_serial or saved.block > copies.size { fail :invalid }
   block = if saved.block == 0 { none } else { some(@held[saved.block - 1]) }
-  room = room_of(@records, @pool)
   merged = saved.entries_with(copies, room) else fail :invalid
 
   // The file is laid out afresh, and has to come out with the long values and the block it names.
@@ -170,6 +243,12 @@ fn laid_out(merged: Merged, room: Room, values: LongValues, blocks: Pool) -> Lis
       }
   }
 
+  claim every file: NumberedFile {
+    if are_entries_of(merged.remaining(), file, room, blocks) {
+      result is some(attributes) and layout.labels_of(attributes) == file.labels
+    }
+  }
+
   var attributes = attributes_of(merged, values, blocks) else return none
   proof entries_are_summable(attributes, merged.remaining())
   if not layout.arrange(edit attributes, room) { return none }
@@ -185,10 +264,21 @@ fn attributes_of(merged: Merged, values: LongValues, blocks: Pool) -> List<Attri
     attributes.size == list.size and are_read_from(attributes, list, values, blocks)
   }
 
+  claim every file: NumberedFile {
+    if all_stand_for(list, file.labels, blocks) {
+      result is some(attributes) and layout.labels_of(attributes) == file.labels
+    }
+  }
+
   var attributes = List<Attribute>()
   for entry in copy merged {
     invariant attributes.size <= list.size and _rest.remaining() == list[attributes.size..]
     invariant are_read_from(attributes, list, values, blocks)
+    invariant every file: NumberedFile {
+      if all_stand_for(list, file.labels, blocks) {
+        every i, each in attributes { each.label == file.labels[i] }
+      }
+    }
 
     prove entry == list[attributes.size]
     if attributes.last() is some(last) and not last.entry.name.less(entry.name) { return none }
@@ -205,6 +295,18 @@ fn attribute_for(entry: Entry, values: LongValues, blocks: Pool) -> Attribute? {
   proved require values.agrees_with(blocks)
   claim if result is some(each) {
     each.entry == entry and not each.is_long and is_resolved(entry, each.label, values, blocks)
+  }
+
+  claim every label: Label {
+    if stands_for(entry, label, blocks) { result is some(each) and each.label == label }
+  }
+
+  prove every label: Label {
+    if stands_for(entry, label, blocks) and entry.is_reference {
+      is_resolved(entry, label, values, blocks)
+    }
+  } by {
+    long_values.a_reference_leads_to_its_value(values, blocks, label)
   }
 
   name = try entry.name.utf8()

@@ -2,7 +2,7 @@
 
 pub module
 
-part opening, saving, proofs/opening, proofs/saving, proofs/xattr
+part opening, saving, proofs/opening, proofs/reopening, proofs/saving, proofs/xattr
 
 // This covers the modules in storage/ too.
 must only panic explicitly
@@ -70,7 +70,7 @@ pub type Volume {
   files: ProofOnly<List<List<Label>>> = proof_only([]),
 }
   claim @draft.block_size() == @pool.disk.block_size
-  claim @records.spare_size() + entries.block_header_size <= @pool.disk.block_size
+  claim @records.record_size <= @pool.disk.block_size
   claim @long_values.agrees_with(@pool)
 
   // Each file's record and block have the bytes that its labels alone decide.

@@ -4,7 +4,7 @@ import ./disk { BlockCount, BlockSize }
 import ./footprint { block_of, bytes_in, needs }
 import ./image { Header, Outline, Row }
 import ./labels { Label, is_ordered }
-import ./placement { Room, fits, placed }
+import ./placement { Room, digest_of, fits, placed }
 import ./pool { Contents }
 import ./records { RecordSize }
 import ./space { distinct }
@@ -79,4 +79,37 @@ pub spec fn number_among(copies: [Contents], contents: Contents) -> Int {
 pub proof fn some_file_needs_it(files: [NumberedFile], room: Room, contents: Contents) {
   claim needs_of(files, room).has(contents)
     == files.any(file => needs(placed(file.labels, room)).has(contents))
+}
+
+// Whether it keeps the rules that every volume's snapshot does.
+pub spec fn Snapshot.is_possible(self) -> Bool {
+  @record_size <= @block_size
+    and are_in_order(@files)
+    and (every file in @files { file.is_possible(@room()) and file.number <= @last_number })
+    and can_all_be_stored(@copies(), @blocks, @block_size)
+}
+
+pub spec fn can_all_be_stored(copies: [Contents], blocks: Int, block_size: BlockSize) -> Bool {
+  space.has_no_repeats(copies)
+    and space.blocks_for(copies, block_size) <= blocks
+    and (every each in copies { each.bytes.size > 0 })
+    and every a in copies {
+      every b in copies { not collide(a, b) }
+    }
+}
+
+pub spec fn collide(a: Contents, b: Contents) -> Bool {
+  a != b
+    and a.kind == :long_value
+    and b.kind == :long_value
+    and digest_of(a.bytes) == digest_of(b.bytes)
+}
+
+pub proof fn a_file_has_its_copies(whole: Snapshot, i: Int) {
+  require 0 <= i < whole.files.size
+  claim every each in needs(placed(whole.files[i].labels, whole.room())) {
+    whole.copies().has(each)
+  } by {
+    some_file_needs_it(whole.files, whole.room(), each)
+  }
 }

@@ -73,3 +73,13 @@ pub proof fn distinct_blocks_add_up(list: [Contents], block_size: BlockSize) {
 
   if list.size > 0 { distinct_blocks_add_up(list[..list.size - 1], block_size) }
 }
+
+pub proof fn a_beginning_takes_no_more(list: [Contents], count: Int, block_size: BlockSize) {
+  require 0 <= count <= list.size
+  decreases list.size
+  claim blocks_for(list[..count], block_size) <= blocks_for(list, block_size)
+
+  if count < list.size {
+    a_beginning_takes_no_more(list[..list.size - 1], count, block_size)
+  }
+}
