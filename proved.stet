@@ -3,7 +3,7 @@
 import ./storage/labels
 import ./storage/layout
 import ./storage/seal
-import ./xattr { File, FileNumber, Volume }
+import ./xattr { File, FileNumber, Problem, Volume, number_of }
 
 // A call that changes a volume.
 pub type Call = set(Text, List<u8>) | remove(Text) | delete_file | create_file
@@ -134,6 +134,72 @@ pub proof fn no_labels_take_no_blocks(volume: Volume, any_file: File) {
   xattr.one_file_needs_it_all(volume, any_file)
 }
 
+// Whatever is saved opens, as an equivalent volume. The next four laws say what that's worth.
+pub proof fn what_is_saved_opens(volume: Volume) {
+  claim Volume.open(volume.save()).is_equivalent_to(volume)
+}
+
+// Equivalent volumes give the same answer to every call that only reads.
+pub proof fn equivalent_volumes_read_the_same(a: Volume, b: Volume, number: FileNumber, name: Str) {
+  require a.is_equivalent_to(b)
+  claim a.used_blocks() == b.used_blocks() and a.free_blocks() == b.free_blocks()
+  claim a.file_count() == b.file_count()
+  claim a.list_files().map(file => number_of(file)) == b.list_files().map(file => number_of(file))
+  claim (a.find_file(number) is none) == (b.find_file(number) is none)
+  claim if a.find_file(number) is some(in_a) and b.find_file(number) is some(in_b) {
+    a.names(in_a) == b.names(in_b)
+      and a.get(in_a, name) == b.get(in_b, name)
+      and a.place_of(in_a, name) == b.place_of(in_b, name)
+      and a.attribute_block(in_a) == b.attribute_block(in_b)
+  }
+
+  xattr.counts_are_the_same(a, b)
+  prove a.labels_at(number) == b.labels_at(number)
+}
+
+// They give a new file the same number, and stay equivalent.
+pub fn create_on_both(edit a: Volume, edit b: Volume) -> (File, File) {
+  proved require a.is_equivalent_to(b)
+  claim number_of(result.0) == number_of(result.1) and a.is_equivalent_to(b)
+
+  (in_a, in_b) = (a.create_file(), b.create_file())
+  proof xattr.one_number_changes(a, in_a, old a)
+  proof xattr.one_number_changes(b, in_b, old b)
+  (in_a, in_b)
+}
+
+// They stay equivalent when the same file is deleted from each.
+pub fn delete_on_both(edit a: Volume, in_a: File, edit b: Volume, in_b: File) {
+  proved require are_twins(a, in_a, b, in_b)
+  claim succeeds and a.is_equivalent_to(b)
+
+  a.delete_file(in_a)
+  b.delete_file(in_b)
+  proof xattr.one_number_changes(a, in_a, old a)
+  proof xattr.one_number_changes(b, in_b, old b)
+}
+
+// A set or a remove is refused on both for the same reason, or on neither, and they stay
+// equivalent.
+pub fn change_on_both(
+  edit a: Volume,
+  in_a: File,
+  edit b: Volume,
+  in_b: File,
+  name: Str,
+  value: [u8]?,
+) -> (Problem?, Problem?) {
+  proved require are_twins(a, in_a, b, in_b)
+  claim result.0 == result.1 and a.is_equivalent_to(b)
+
+  proof xattr.refusals_are_the_same(a, in_a, b, in_b, name, value)
+  refusals = (change(edit a, in_a, name, value), change(edit b, in_b, name, value))
+  proof labels.the_values_decide_the_list(a.labels(in_a), b.labels(in_b))
+  proof xattr.one_number_changes(a, in_a, old a)
+  proof xattr.one_number_changes(b, in_b, old b)
+  refusals
+}
+
 // Order and history leave no trace in an image.
 pub proof fn equivalent_volumes_have_one_image(a: Volume, b: Volume) {
   require a.is_equivalent_to(b)
@@ -170,6 +236,35 @@ pub proof fn a_damaged_image_is_refused(volume: Volume, bytes: [u8]) {
   if volume.save() returns saved and seal.is_damaged_from(bytes, saved) {
     seal.damage_breaks_the_seal(bytes, saved, volume.snapshot().outline().bytes())
   }
+}
+
+// Whether two files have the same number, on equivalent volumes.
+pub spec fn are_twins(a: Volume, in_a: File, b: Volume, in_b: File) -> Bool {
+  a.is_equivalent_to(b)
+    and a.has_file(in_a)
+    and b.has_file(in_b)
+    and number_of(in_a) == number_of(in_b)
+}
+
+// Sets a value, or with none, removes it. Returns why that's refused, if it is.
+fn change(edit volume: Volume, file: File, name: Str, value: [u8]?) -> Problem? {
+  proved require volume.has_file(file)
+  claim result == (old volume).refusal(file, name, value)
+  claim volume.has_file(file) and volume.differs_only_in(file, old volume)
+  claim volume.last_number() == (old volume).last_number()
+  claim if result is none {
+    volume.has_changed(file, name, value, old volume)
+  } else {
+    volume.labels(file) == (old volume).labels(file)
+  }
+
+  if value is some(bytes) {
+    volume.set(file, name, bytes) catch problem { return problem }
+  } else {
+    _ = volume.remove(file, name) catch problem { return problem }
+  }
+
+  none
 }
 
 fn make(edit volume: Volume, file: File, call: Call) {

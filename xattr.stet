@@ -2,7 +2,13 @@
 
 pub module
 
-part opening, saving, proofs/opening, proofs/reopening, proofs/saving, proofs/xattr
+part opening
+part saving
+part proofs/equivalence
+part proofs/opening
+part proofs/reopening
+part proofs/saving
+part proofs/xattr
 
 // This covers the modules in storage/ too.
 must only panic explicitly
@@ -176,7 +182,7 @@ pub fn Volume.find_file(self, number: FileNumber) -> File? {
 pub fn Volume.list_files(self) -> List<File> {
   claim terminates
   claim never panics
-  claim every file: File { result.has(file) == @has_file(file) }
+  claim result == @records.listed() and every file: File { result.has(file) == @has_file(file) }
   claim every j in 0..result.size {
     every i in 0..j { number_of(result[i]) < number_of(result[j]) }
   }
