@@ -41,7 +41,6 @@ fn load(body: Body) -> Volume fails ImageProblem {
 
   var loader = Loader(body.header, body.copies)
   for i, saved in body.records {
-    invariant loader.copies == contents_of(body.copies) and loader.has_the_sizes_in(body.header)
     invariant every whole: Snapshot {
       if is_image_body(body, whole) { loader.has_loaded(whole.files[..i]) }
     }
@@ -113,9 +112,7 @@ fn Loader.new(header: Header, copies: [SavedCopy]) -> Loader fails ImageProblem 
   for i, saved in copies {
     invariant blocks.disk.capacity == header.blocks and blocks.disk.block_size == header.block_size
     invariant values.agrees_with(blocks) and is_holding(blocks, list[..i], [])
-    invariant are_copies_of(held, list[..i], blocks) and space.has_no_repeats(list[..i])
 
-    prove list[..i + 1] == list[..i] + [saved.contents()] and list[..i + 1][..i] == list[..i]
     proof space.a_beginning_takes_no_more(list, i + 1, header.block_size)
     held.push(store_copy(edit blocks, edit values, saved))
   }

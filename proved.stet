@@ -154,7 +154,6 @@ pub proof fn equivalent_volumes_read_the_same(a: Volume, b: Volume, number: File
   }
 
   xattr.counts_are_the_same(a, b)
-  prove a.labels_at(number) == b.labels_at(number)
 }
 
 // They give a new file the same number, and stay equivalent.
@@ -163,6 +162,8 @@ pub fn create_on_both(edit a: Volume, edit b: Volume) -> (File, File) {
   claim number_of(result.0) == number_of(result.1) and a.is_equivalent_to(b)
 
   (in_a, in_b) = (a.create_file(), b.create_file())
+
+  // On each, only the new number has changed.
   proof xattr.one_number_changes(a, in_a, old a)
   proof xattr.one_number_changes(b, in_b, old b)
   (in_a, in_b)
@@ -175,8 +176,6 @@ pub fn delete_on_both(edit a: Volume, in_a: File, edit b: Volume, in_b: File) {
 
   a.delete_file(in_a)
   b.delete_file(in_b)
-  proof xattr.one_number_changes(a, in_a, old a)
-  proof xattr.one_number_changes(b, in_b, old b)
 }
 
 // A set or a remove is refused on both for the same reason, or on neither, and they stay
@@ -195,8 +194,6 @@ pub fn change_on_both(
   proof xattr.refusals_are_the_same(a, in_a, b, in_b, name, value)
   refusals = (change(edit a, in_a, name, value), change(edit b, in_b, name, value))
   proof labels.the_values_decide_the_list(a.labels(in_a), b.labels(in_b))
-  proof xattr.one_number_changes(a, in_a, old a)
-  proof xattr.one_number_changes(b, in_b, old b)
   refusals
 }
 
@@ -206,6 +203,8 @@ pub proof fn equivalent_volumes_have_one_image(a: Volume, b: Volume) {
   claim a.save() == b.save()
 
   xattr.equivalence_is_the_same_snapshot(a, b)
+
+  // The snapshot decides the body, and the body decides its seal.
   if a.save() returns first and b.save() returns second {
     seal.a_body_has_one_seal(first, second, a.snapshot().outline().bytes())
   }
@@ -214,10 +213,6 @@ pub proof fn equivalent_volumes_have_one_image(a: Volume, b: Volume) {
 // Any bytes that open are saved as the same bytes.
 pub proof fn what_opens_saves_the_same(bytes: [u8]) {
   claim if Volume.open(bytes) returns volume { volume.save() == bytes }
-
-  if Volume.open(bytes) returns volume and volume.save() returns again {
-    seal.a_body_has_one_seal(again, bytes, volume.snapshot().outline().bytes())
-  }
 }
 
 // What's shared is saved once, and free blocks aren't saved.

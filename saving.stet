@@ -9,7 +9,6 @@ pub fn Volume.save(self) -> List<u8> {
   claim never panics
   claim @has_image(result)
 
-  spec outline = @snapshot().outline()
   proof the_copies_are_what_is_stored(self)
   files = @records.files()
   copies = @copies_used_by(files)
@@ -22,13 +21,10 @@ pub fn Volume.save(self) -> List<u8> {
     file_count: u64(files.size),
   }
 
-  prove header == outline.header
   var out = seal.blank()
-  spec blank = out
   image.put_header(edit out, header)
   @put_copies(edit out, copies)
   @put_records(edit out, files, copies)
-  prove out == blank + outline.bytes()
   seal.write(edit out)
   out
 }
@@ -62,11 +58,8 @@ fn Volume.copies_used_by(self, files: [File]) -> Copies {
       invariant are_copies_of(copies.firsts, distinct(earlier + wanted[..j]), @pool)
 
       proof one_more_copy(copies.firsts, earlier + wanted[..j], first, wanted[j], @pool)
-      prove earlier + wanted[..j + 1] == earlier + wanted[..j] + [wanted[j]]
       copies.add(first)
     }
-
-    prove needs_of(@numbered_files()[..i + 1], @room()) == earlier + wanted
   }
 
   copies

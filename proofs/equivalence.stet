@@ -15,13 +15,11 @@ proof fn another_needs_it_too(
   }
 
   room = a.room()
-  footprint.small_labels_need_no_blocks([], room)
   if a.find_file(number) is some(in_a) and b.find_file(number) is some(in_b) {
     of_a = a.files.with_item_at(in_a.position, wanted)
     of_b = b.files.with_item_at(in_b.position, wanted)
     some_file_needs_it(of_a, room, contents)
     some_file_needs_it(of_b, room, contents)
-    prove of_b[in_b.position] == wanted
     if of_a.find_where(all => needs(placed(all, room)).has(contents)) is some(i)
         and i != in_a.position {
       unfold is_stored(a.files[i], a.records.all[i], a.pool, room)
@@ -79,7 +77,6 @@ internal proof fn counts_are_the_same(a: Volume, b: Volume) {
   the_copies_are_what_is_stored(a)
   the_copies_are_what_is_stored(b)
   records.each_file_is_listed_once(a.records)
-  records.each_file_is_listed_once(b.records)
 }
 
 // What a call that touches one file does to the attributes under each number.
@@ -95,10 +92,6 @@ internal proof fn one_number_changes(after: Volume, file: File, before: Volume) 
         none
       }
   } by {
-    prove if after.find_file(number) is some(other) and other != file {
-      before.find_file(number) == other
-    }
-
     prove if before.find_file(number) is some(other) and other != file {
       after.find_file(number) == other
     }

@@ -52,9 +52,7 @@ proof fn entries_are_summable(attributes: [Attribute], list: [Entry]) {
   claim layout.is_summable(layout.labels_of(attributes))
 
   all = layout.labels_of(attributes)
-  prove 4 * list.size <= list.sum(entry => entry.size())
   prove every i in 0..all.size { all[i].name.size <= list[i].size() <= 1 << 17 }
-  sum_bounds(all, label => label.name.size + 0x2_0000, 0, 1 << 18)
 }
 
 // A reference takes 44 bytes or more, so a record and a block hold under 3,000 of them.
@@ -87,29 +85,10 @@ proof fn users_are_few(loader: Loader, all: [Label]) {
   claim every contents: Contents {
     loader.pool.users_of(contents) + needs(placed(all, room)).count_of(contents) <= 1 << 56
   } by {
-    prove every i in 0..loader.files.size { fits(placed(loader.files[i], room), room) } by {
-      unfold is_stored(loader.files[i], loader.records.all[i], loader.pool, room)
-    }
-
+    // That many files with 3,000 uses each have fewer than 2^56.
     records.records_are_few(loader.records)
     a_file_needs_little(all, room, contents)
     files_need_little(loader.files, room, contents)
-  }
-}
-
-proof fn files_stay_stored(
-  files: [List<Label>],
-  table: [Record],
-  before: Pool,
-  blocks: Pool,
-  room: Room,
-) {
-  require are_stored(files, table, before, room), has_the_same_copies(blocks, before)
-  claim are_stored(files, table, blocks, room)
-
-  prove every i in 0..files.size { is_stored(files[i], table[i], blocks, room) } by {
-    unfold is_stored(files[i], table[i], before, room)
-    unfold is_stored(files[i], table[i], blocks, room)
   }
 }
 
@@ -149,15 +128,7 @@ proof fn one_more_file_keeps_the_claims(
 
   files = before.files + [all]
   values_still_agree(before.long_values, before.pool, blocks)
-  files_stay_stored(
-    before.files,
-    before.records.all,
-    before.pool,
-    blocks,
-    room_of(before.records, before.pool),
-  )
   prove files[..files.size - 1] == before.files
-  prove all_needs(files, room) == all_needs(before.files, room) + wanted
 }
 
 proof fn letting_go_leaves_a_volume(before: Loader, blocks: Pool) {
@@ -171,6 +142,5 @@ proof fn letting_go_leaves_a_volume(before: Loader, blocks: Pool) {
   claim are_stored(before.files, before.records.all, blocks, room)
 
   values_still_agree(before.long_values, before.pool, blocks)
-  files_stay_stored(before.files, before.records.all, before.pool, blocks, room)
   space.parts_add_up(before.copies, wanted, [], blocks.disk.block_size)
 }

@@ -133,9 +133,6 @@ proof fn the_next_record_is_ready(loader: Loader, body: Body, whole: Snapshot, i
   claim loader.is_ready_for(body.records[i], whole.files[i])
 
   snapshot.a_file_has_its_copies(whole, i)
-  prove room_of(loader.records, loader.pool) == whole.room()
-  prove body.records[i].row() == whole.outline().rows[i]
-  unfold loader.is_ready_for(body.records[i], whole.files[i])
 }
 
 proof fn every_copy_is_used(loader: Loader, whole: Snapshot) {
@@ -155,15 +152,6 @@ proof fn the_positions_are_in_order(volume: Volume, list: [NumberedFile]) {
   claim volume.numbered_files() == list
 
   the_numbered_files_are_the_files(volume)
-  prove every i in 0..list.size { volume.numbered_files().has(list[i]) } by {
-    prove volume.records.file_at(i) is some(file)
-      and number_of(file) == list[i].number
-      and volume.find_file(list[i].number) == file
-  }
-
-  prove every file in volume.records.listed() {
-    list[file.position] == NumberedFile { number: number_of(file), labels: volume.labels(file) }
-  }
 
   same_members_sorted(volume.numbered_files(), list, (x, y) => x.number < y.number)
 }

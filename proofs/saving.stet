@@ -35,7 +35,6 @@ proof fn the_copies_are_what_is_stored(volume: Volume) {
     == volume.pool.disk.used
 
   (files, room) = (volume.numbered_files(), volume.room())
-  prove volume.snapshot().room() == room and copies == distinct(needs_of(files, room))
   prove every contents: Contents {
     needs_of(files, room).has(contents) == all_needs(volume.files, room).has(contents)
   } by {
@@ -72,9 +71,7 @@ proof fn the_same_files_need_it(volume: Volume, contents: Contents) {
   footprint.small_labels_need_no_blocks([], room)
   if volume.files.find_where(all => needs(placed(all, room)).has(contents)) is some(i) {
     unfold is_stored(volume.files[i], volume.records.all[i], volume.pool, room)
-    prove volume.files[i] != no_labels()
     prove volume.records.file_at(i) is some(file) and volume.records.listed().has(file)
-    prove files.any(file => needs(placed(file.labels, room)).has(contents))
   }
 }
 
@@ -91,7 +88,6 @@ proof fn one_more_copy(
   claim are_copies_of(after, distinct(list + [contents]), blocks)
 
   prove firsts.has(first) == distinct(list).has(contents)
-  prove (list + [contents])[..list.size] == list
 }
 
 // The list has each file once, so the files decide it.
@@ -148,9 +144,5 @@ internal proof fn the_size_of_an_image(volume: Volume, bytes: [u8]) {
 proof fn the_files_are_possible(volume: Volume) {
   claim every each in volume.numbered_files() {
     each.is_possible(volume.room()) and each.number <= volume.last_number()
-  }
-
-  prove every file in volume.records.listed() { fits(volume.places(file), volume.room()) } by {
-    a_file_is_stored(volume, file)
   }
 }

@@ -353,8 +353,6 @@ proof fn a_new_record_keeps_the_claims(
 
   claim are_stored(files, table, before.pool, before.room()) and files[position].size == 0
   claim all_needs(files, before.room()) == all_needs(before.files, before.room())
-
-  footprint.small_labels_need_no_blocks([], before.room())
 }
 
 internal proof fn one_file_needs_it_all(volume: Volume, one: File) {

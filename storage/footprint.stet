@@ -162,7 +162,6 @@ proof fn all_short_and_in_the_record(all: [Label], room: Room) {
 
   filter_all(placed(all, room), each => each.in_record == true)
   prove size_in(placed(all, room), false) == 0
-  unfold needs(placed(all, room))
 }
 
 // Editing a record in place gives what laying out all of its labels again would.

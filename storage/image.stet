@@ -118,15 +118,6 @@ fn read_copies(edit input: Cursor, header: Header) -> List<SavedCopy>
       }
     }
 
-    prove every outline: Outline {
-      if i < outline.copies.size {
-        outline.after_copies(i)
-          == copy_bytes(outline.copies[i], outline.header.block_size) + outline.after_copies(i + 1)
-      }
-    } by {
-      the_next_copy(outline.copies, i, outline.header.block_size)
-    }
-
     copies.push(read_copy(edit input, header.block_size))
   }
 
@@ -152,15 +143,6 @@ fn read_records(edit input: Cursor, header: Header) -> List<SavedRecord>
           and old input.rest == rows_bytes(outline.rows, size) {
         rows_of(saved) == outline.rows[..i] and input.rest == rows_bytes(outline.rows[i..], size)
       }
-    }
-
-    prove every outline: Outline {
-      if i < outline.rows.size {
-        rows_bytes(outline.rows[i..], size)
-          == outline.rows[i].bytes(size) + rows_bytes(outline.rows[i + 1..], size)
-      }
-    } by {
-      the_next_row(outline.rows, i, size)
     }
 
     saved.push(read_record(edit input, header.record_size))

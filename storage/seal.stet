@@ -77,10 +77,6 @@ pub fn is_intact(image: [u8]) -> Bool {
 pub proof fn a_body_has_one_seal(a: [u8], b: [u8], body: [u8]) {
   require seals(a, body), seals(b, body)
   claim a == b
-
-  unfold seals(a, body)
-  unfold seals(b, body)
-  prove a[version_offset..] == b[version_offset..]
 }
 
 // Whether bytes are an image with one byte changed, or with bytes missing or added at its end.
@@ -98,7 +94,6 @@ pub proof fn damage_breaks_the_seal(bytes: [u8], image: [u8], body: [u8]) {
   require seals(image, body), is_damaged_from(bytes, image)
   claim not is_intact(bytes)
 
-  unfold seals(image, body)
   if bytes.size == image.size {
     prove every at in 0..image.size {
       if bytes[at] != image[at] and bytes == image.with_item_at(at, bytes[at]) {
@@ -107,10 +102,6 @@ pub proof fn damage_breaks_the_seal(bytes: [u8], image: [u8], body: [u8]) {
     } by {
       if at >= version_offset {
         crc.crc32_shows_change(0, image[version_offset..], at - version_offset, bytes[at])
-        prove bytes[version_offset..]
-          == image[version_offset..].with_item_at(at - version_offset, bytes[at])
-      } else {
-        prove bytes[version_offset..] == image[version_offset..]
       }
     }
   }

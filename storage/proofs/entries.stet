@@ -93,7 +93,4 @@ pub proof fn interleaving_keeps_the_sizes(left: [Entry], right: [Entry]) {
 pub proof fn a_reference_is_its_parts(entry: Entry) {
   require entry.is_reference
   claim entry.body == reference_bytes(entry.value_size(), entry.digest())
-
-  built = reference_bytes(entry.value_size(), entry.digest())
-  prove built[..8] == entry.body[..8]
 }

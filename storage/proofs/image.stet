@@ -118,22 +118,6 @@ pub spec fn Row.is_writable(self, record_size: RecordSize) -> Bool {
   0 <= @block < 1 << 32 and record_header_size + @entries.size <= record_size
 }
 
-proof fn the_next_copy(copies: [Contents], i: Int, block_size: BlockSize) {
-  require 0 <= i < copies.size
-  claim copies_bytes(copies[i..], block_size)
-    == copy_bytes(copies[i], block_size) + copies_bytes(copies[i + 1..], block_size)
-
-  prove copies[i..] == [copies[i]] + copies[i + 1..]
-}
-
-proof fn the_next_row(rows: [Row], i: Int, record_size: RecordSize) {
-  require 0 <= i < rows.size
-  claim rows_bytes(rows[i..], record_size)
-    == rows[i].bytes(record_size) + rows_bytes(rows[i + 1..], record_size)
-
-  prove rows[i..] == [rows[i]] + rows[i + 1..]
-}
-
 // The bytes that are left once a header and some copies have been read.
 spec fn Outline.after_copies(self, count: Int) -> [u8] {
   require 0 <= count <= @copies.size

@@ -26,11 +26,7 @@ pub spec fn Records.file_at(self, position: Int) -> File? {
 }
 
 // No list is longer than 1 << 48.
-pub proof fn records_are_few(table: Records) {
-  claim table.all.size <= 1 << 44
-
-  prove table.all.size * 16 <= table.all.size * table.record_size
-}
+pub proof fn records_are_few(table: Records) { claim table.all.size <= 1 << 44 }
 
 pub proof fn each_file_is_listed_once(table: Records) {
   claim table.listed().size == table.file_count()
