@@ -2,6 +2,7 @@
 
 ## Open questions about the spec
 - **What should a volume do once it has given out the last file number?** Numbers have 64 bits, and `create_file` panics after 2^64 - 1, as it always has. No program gets that far by creating files, but a stranger's image can say that it did. It's taken that such an image opens, since whatever limit opening set, a volume could open just under it, create a file, and save an image that's refused. The alternative is for `create_file` to fail, which would change a call that today's programs use.
+- **Must opening a stranger's image be quick?** The ticket limits its memory and not its time, so it's taken that it needn't. Each file's placing is checked, so the time grows with the attributes of all the files together, even if they share a block: an image of 1 MB can take 13 s, or longer if it's crafted to. Checking each distinct record and block once would only help until the stranger varied the records. The alternative is a limit on the work, given by the caller.
 
 ## Rules that must always hold
 1. I read back exactly the value that I last set, wherever it's kept.
