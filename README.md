@@ -119,7 +119,8 @@ An attribute block has 2 bytes for the size of its entries, and then the entries
 - There's one fixed placing rule, though a tighter packing might fit.
 - A file has one attribute block at most, with the same bytes on any volume of the same block and record sizes.
 - A removal may run out of room. Deleting a file always works.
-- `create_file` panics once the number 2^64 - 1 has been given out. An image from a stranger can say that it has.
+- `create_file` panics once the number 2^64 - 1 has been given out. An image from a stranger can say that it has, and it still opens. To check first, read the last number given out, which is the 8 little-endian bytes at offset 36: `image.le64(36)`. The volume can create 2^64 - 1 files less that number, so refuse the image unless that's as many as you'll need, as in `image.le64(36) is some(last) and u64.max_value() - last >= new_files`.
+- Opening has a limit on its memory, and none on its time. See Speed.
 
 ## Speed
 These are rough times from bench/main.stet, on one core. They're per call for `set` and `get`, and per file for `save` and `open`. A change usually takes time in proportion to the size of the file's entries, and of any long value that it stores or frees. It's slower when a file is nearly full and many of its values are just over 40 bytes: with the largest blocks, about 1 ms, or 25 ms if it also has names of 32 KB.

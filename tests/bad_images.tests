@@ -3,6 +3,8 @@
 import crc
 import random
 import sha256
+import sim
+import tasks
 import xattr { ImageProblem, Volume }
 
 data Stored { kind: u8, bytes: List<u8> }
@@ -202,6 +204,20 @@ test "an image opens however many numbers it has given out" {
   var volume = Volume.open(Forgery { last_number: last - 1 }.bytes())
   file = volume.create_file()
   expect volume.file_number(file) == last and Volume.open(volume.save()).find_file(last) is not none
+}
+
+fn create_files_on(image: [u8], count: u64) {
+  var volume = Volume.open(image)
+  for _ in 0..count { _ = volume.create_file() }
+}
+
+test "an image's bytes say how many files can be created before it panics" {
+  new_files = u64(each(0, 1, 3))
+  image = Forgery { last_number: u64.max_value() - new_files }.bytes()
+  expect image.le64(36) is some(last) and u64.max_value() - last == new_files
+  create_files_on(image, new_files)
+  sim.allow_panics(1)
+  expect tasks.isolated(() => create_files_on(image, new_files + 1)) fails _
 }
 
 // Builds a volume with the same labels as an opened one, by setting them one at a time.
