@@ -26,6 +26,7 @@ demo/main.stet goes on to sharing and running out of room. Build it with `stet b
 | `set(file, name, value)` | Adds an attribute or replaces its value. A name is any text, and a value any bytes. |
 | `get(file, name)` | Returns a copy of the value, or none. |
 | `remove(file, name)` | Removes an attribute, and returns whether it was there. |
+| `remove_from_all(name)` | Removes an attribute from every file that has it, and returns how many did. The files stay, and so do their numbers and your handles. |
 | `names(file)` | Lists the names, in the order of their bytes. |
 | `place_of(file, name)` | Returns `:record`, `:attribute_block` or `:own_blocks`, or none. |
 | `attribute_block(file)` | Returns the bytes of the file's attribute block, or none. |
@@ -37,6 +38,8 @@ A call on a file that fails changes nothing. It fails with:
 - `:no_such_file` if the file has been deleted.
 - `:no_space` if the result wouldn't fit on the volume, even in the blocks that the change frees. `remove` can fail this way too, since a file that stops sharing a block may need one of its own.
 - `:too_many_attributes` if the file's entries, placed by the rules below, don't fit in its record and one block, even with every value of over 40 bytes moved out. With the default sizes, that's 77 names of 10 bytes with long values, or 174 with values of 10 bytes.
+
+`remove_from_all` changes all of its files or none. It only fails with `:no_space`, if its final result wouldn't fit. That can happen because a record with more room takes entries from its block, so files that shared a block may stop sharing it.
 
 ## Where a value goes
 An attribute's entry takes 4 bytes, plus its name and its value. Places depend only on the file's current attributes, so changing one can move another.

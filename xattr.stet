@@ -3,6 +3,7 @@
 pub module
 
 part opening
+part removing
 part saving
 part proofs/equivalence
 part proofs/opening
@@ -25,6 +26,7 @@ import ./storage/long_values { Exchange, LongValues, long_value, losses }
 import ./storage/placement { Placed, Room, fits, placed }
 import ./storage/pool { Contents, Pool }
 import ./storage/records { Record, Records }
+import ./storage/refill { Refill }
 import ./storage/seal
 import ./storage/snapshot { NumberedFile, Snapshot, needs_of }
 import ./storage/space { distinct }

@@ -312,7 +312,7 @@ pub fn LongValues.add_if_distinct(edit self, edit blocks: Pool, lookup: Lookup) 
   @insert(edit blocks, Gained { digest, lookup })
 }
 
-fn LongValues.insert(edit self, edit blocks: Pool, value: Gained) -> BlockNumber {
+pub fn LongValues.insert(edit self, edit blocks: Pool, value: Gained) -> BlockNumber {
   proved require @agrees_with(blocks), can_be_stored(value.lookup, blocks)
   proved require value.digest == digest_of(value.lookup.bytes), not @first_blocks.has(value.digest)
   claim @agrees_with(blocks) and blocks.has_added(value.lookup.contents(), result, old blocks)

@@ -96,6 +96,19 @@ pub fn Records.find(self, serial: u64) -> File? {
   if file.serial == serial and @has(file) { file } else { none }
 }
 
+// Returns the file that has a record, if any does.
+pub fn Records.file_at(self, position: Size) -> File? {
+  proved require position < @all.size
+  claim if result is some(file) {
+    @lists(file) and file.position == position
+  } else {
+    @all[position].serial == 0
+  }
+
+  serial = @record(position).load_le64(0)
+  if serial > 0 { File { position, serial } } else { none }
+}
+
 pub spec fn Records.listed(self) -> [File] {
   opaque
 
@@ -250,7 +263,7 @@ pub spec fn Records.differs_only_in(self, file: File, other: Records) -> Bool {
     }
 }
 
-fn Records.record_count(self) -> Size {
+pub fn Records.record_count(self) -> Size {
   claim result == @all.size
 
   @bytes.size / @record_size

@@ -12,19 +12,6 @@ spec fn Record.is_written_as(self, bytes: [u8]) -> Bool {
     and bytes[header_size..] == padded(@entries, bytes.size - header_size)
 }
 
-// The file that has a record, if any does.
-pub spec fn Records.file_at(self, position: Int) -> File? {
-  require 0 <= position < @all.size
-  claim if result is some(file) {
-    @lists(file) and file.position == position
-  } else {
-    @all[position].serial == 0
-  }
-
-  serial = @all[position].serial
-  if serial > 0 { File { position, serial } } else { none }
-}
-
 // No list is longer than 1 << 48.
 pub proof fn records_are_few(table: Records) { claim table.all.size <= 1 << 44 }
 

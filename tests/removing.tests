@@ -1,0 +1,138 @@
+// Removes one name from all of a volume's files.
+
+import xattr { File, Volume }
+
+type Labels = List<(Text, Text)>
+
+const three_labels: Labels = [
+  ("enc", "utf-8"),
+  ("note", "n".repeat(200)),
+  ("icon", "i".repeat(10_000)),
+]
+
+fn file_with(edit volume: Volume, labels: Labels) -> File {
+  file = volume.create_file()
+  for (name, value) in labels { volume.set(file, name, value) }
+  file
+}
+
+fn expect_labels(volume: Volume, file: File, labels: Labels) {
+  expect volume.names(file) == labels.map(label => label.0).sorted()
+  for (name, value) in labels { expect volume.get(file, name) == some(copy value.bytes) }
+}
+
+// Three files have the three labels, and the first and the last have an origin too.
+fn sample() -> (Volume, List<File>) {
+  var volume = Volume(blocks: 1000)
+  files = List.filled_by(3, _ => file_with(edit volume, three_labels))
+  for file in [files[0], files[2]] { volume.set(file, "origin", "https://example.org/a") }
+  (volume, files)
+}
+
+test "a name is removed from the files that have it, and leaves no trace" {
+  var (volume, files) = sample()
+  expect volume.remove_from_all("origin") == 2 and volume.used_blocks() == 4
+  for file in files { expect_labels(volume, file, three_labels) }
+
+  var never_had_it = Volume(blocks: 1000)
+  for _ in 0..3 { _ = file_with(edit never_had_it, three_labels) }
+  expect volume.save() == never_had_it.save()
+  expect volume.remove_from_all("origin") == 0
+}
+
+test "files outlast their last name, and it can be set again" {
+  var (volume, files) = sample()
+  volume.remove_from_all("origin")
+  expect volume.remove_from_all("icon") == 3 and volume.used_blocks() == 1
+  expect volume.remove_from_all("note") == 3 and volume.used_blocks() == 0
+  expect volume.remove_from_all("enc") == 3
+  expect volume.list_files() == files and files.map(file => volume.file_number(file)) == [1, 2, 3]
+  for file in files { expect_labels(volume, file, []) }
+
+  fourth = volume.create_file()
+  expect volume.file_number(fourth) == 4
+  volume.set(files[1], "enc", "ascii")
+  expect_labels(volume, files[1], [("enc", "ascii")])
+}
+
+test "an opened volume loses a name, and the one that was saved keeps it" {
+  var volume = Volume(blocks: 1000)
+  files = List.filled_by(50, _ => file_with(edit volume, three_labels))
+  for i, file in files { volume.set(file, "origin", List.filled(150, u8(i + 1))) }
+  expect volume.used_blocks() == 53
+
+  var opened = Volume.open(volume.save())
+  expect opened.remove_from_all("origin") == 50 and opened.used_blocks() == 4
+  expect volume.used_blocks() == 53
+  for i, file in files {
+    expect volume.get(file, "origin") == List.filled(150, u8(i + 1))
+  }
+}
+
+test "only whole names match, empty ones count, and deleted files don't" {
+  var volume = Volume(blocks: 1000)
+  expect volume.remove_from_all("origin") == 0
+
+  others: Labels = [("Origin", "x"), ("origin.url", "x"), ("", "x")]
+  _ = file_with(edit volume, [("origin", "")])
+  second = file_with(edit volume, others)
+  volume.delete_file(file_with(edit volume, [("origin", "x")]))
+  expect volume.remove_from_all("origin") == 1
+  expect_labels(volume, second, others)
+  expect volume.remove_from_all("") == 1
+  expect_labels(volume, second, [("Origin", "x"), ("origin.url", "x")])
+}
+
+test "a long value stays while another name has it" {
+  var volume = Volume(blocks: 1000)
+  value = "i".repeat(10_000)
+  _ = file_with(edit volume, [("icon", value)])
+  second = file_with(edit volume, [("thumb", value)])
+  expect volume.used_blocks() == 3
+  expect volume.remove_from_all("icon") == 1 and volume.used_blocks() == 3
+  expect_labels(volume, second, [("thumb", value)])
+  expect volume.remove_from_all("thumb") == 1 and volume.used_blocks() == 0
+}
+
+test "a value moves into the room that a name leaves" {
+  var volume = Volume(blocks: 1000)
+  file = file_with(edit volume, [("origin", "o".repeat(60)), ("title", "t".repeat(70))])
+  expect volume.place_of(file, "title") == :attribute_block and volume.used_blocks() == 1
+  expect volume.remove_from_all("origin") == 1
+  expect volume.place_of(file, "title") == :record and volume.used_blocks() == 0
+  expect_labels(volume, file, [("title", "t".repeat(70))])
+}
+
+// Returns a file that takes all of the blocks that were free.
+fn fill(edit volume: Volume) -> File {
+  file = file_with(edit volume, [("filler", "f".repeat(volume.free_blocks() * 4096))])
+  expect volume.free_blocks() == 0
+  file
+}
+
+test "a full volume loses a name that no one file could lose" {
+  var volume = Volume(blocks: 3)
+  note = ("note", "n".repeat(200))
+  files = List.filled_by(3, _ => file_with(edit volume, [note, ("origin", "o".repeat(200))]))
+  _ = fill(edit volume)
+  for file in files { expect volume.remove(file, "origin") fails :no_space }
+  expect volume.remove_from_all("origin") == 3 and volume.free_blocks() == 0
+  for file in files { expect_labels(volume, file, [note]) }
+}
+
+test "if the result wouldn't fit, every file keeps the name" {
+  var volume = Volume(blocks: 3)
+  _ = file_with(edit volume, [("origin", "small")])
+
+  // These share a block, until the title moves into the record that had the origin.
+  rest: Labels = [("note", "n".repeat(200)), ("title", "t".repeat(70))]
+  for name in ["origin", "author"] { _ = file_with(edit volume, [(name, "o".repeat(60))] + rest) }
+  filler = fill(edit volume)
+
+  before = volume.save()
+  expect volume.remove_from_all("origin") fails :no_space
+  expect volume.save() == before
+
+  volume.set(filler, "filler", "f".repeat(4096))
+  expect volume.remove_from_all("origin") == 2 and volume.free_blocks() == 0
+}
