@@ -45,21 +45,27 @@ fn measure(title: Str, take labels: List<Label>, blocks: Int, is_numbered: Bool 
   save_time = nanoseconds_each(start, file_count)
 
   start = Clock.monotonic()
-  if Volume.open(image).used_blocks() != blocks { panic("{title} opened wrong") }
+  var opened = Volume.open(image)
+  if opened.used_blocks() != blocks { panic("{title} opened wrong") }
   open_time = nanoseconds_each(start, file_count)
+
+  start = Clock.monotonic()
+  if opened.remove_from_all(labels[0].name) != file_count { panic("{title} missed a file") }
+  remove_time = nanoseconds_each(start, file_count)
 
   start = Clock.monotonic()
   for file in files { volume.delete_file(file) }
   delete_time = nanoseconds_each(start, file_count)
   if volume.used_blocks() != 0 { panic("{title} leaked blocks") }
 
-  times = "{set_time}{get_time}{delete_time}{save_time}{open_time}"
+  times = "{set_time}{get_time}{delete_time}{save_time}{open_time}{remove_time}"
   Console.print("{title.pad_end(34)}{"{blocks}".pad_start(8)}{times}")
 }
 
 fn main() {
   Console.print(
     "A million files, each with          blocks       set       get    delete      save      open"
+      + "    remove"
   )
   small = [label("user.encoding", 5), label("user.mime_type", 10), label("user.origin", 24)].list()
   medium = [label("user.license", 300), label("user.comment", 120), label("user.acl", 80)].list()

@@ -58,8 +58,28 @@ fn a_million_files_are_saved_and_opened() {
   check_that(image.size <= 128_017_640 and opened.used_blocks() == 4, "the labels are saved once")
 }
 
-// The image has 17 MB, but its files' values add up to 16 TB. So opening can't afford to read a
-// value for each attribute that has it.
+fn a_million_files_lose_a_label() {
+  var volume = Volume(blocks: 1000)
+  (note, icon, origin) = ("n".repeat(200), "i".repeat(10_000), "o".repeat(200))
+  files = List.filled_by(1_000_000, _ => volume.create_file())
+  for file in files {
+    volume.set(file, "enc", "utf-8")
+    volume.set(file, "note", note)
+    volume.set(file, "icon", icon)
+    volume.set(file, "origin", origin)
+  }
+
+  start = Clock.monotonic()
+  check_that(volume.remove_from_all("origin") == 1_000_000, "every file had it")
+  check_that(Clock.monotonic() - start < 10s, "removing it takes under 10 s")
+  check_that(volume.used_blocks() == 4, "they still share their blocks")
+  for file in files {
+    check_that(volume.names(file) == ["enc", "icon", "note"], "only the other labels are left")
+  }
+}
+
+// The image has 17 MB, but its files' values add up to 16 TB. So neither opening nor removing a
+// name can afford to read a value for each attribute that has it.
 fn one_value_has_a_million_users() {
   var volume = Volume(blocks: 5000, record_size: 16)
   value = List.filled_by(1 << 24, i => u8(i % 251))
@@ -74,9 +94,11 @@ fn one_value_has_a_million_users() {
   for offset in [36, 48] { image.store_le64(offset, 12_500) }
   image.store_le32(8, crc.crc32(0, image[12..]))
 
-  opened = Volume.open(image)
+  var opened = Volume.open(image)
   last = opened.find_file(12_500) else panic("the last file is lost")
   check_that(opened.get(last, "79") == value and opened.used_blocks() == 4097, "it's stored once")
+  check_that(opened.remove_from_all("0") == 12_500, "every file loses a name")
+  check_that(opened.get(last, "79") == value and opened.used_blocks() == 4097, "the value stays")
 }
 
 fn one_value_fills_the_volume() {
@@ -107,6 +129,7 @@ fn names_fill_the_largest_block() {
 fn main() {
   a_million_files_share_their_labels()
   a_million_files_are_saved_and_opened()
+  a_million_files_lose_a_label()
   one_value_has_a_million_users()
   one_value_fills_the_volume()
   names_fill_the_largest_block()

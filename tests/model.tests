@@ -153,6 +153,7 @@ fn value_of(size: Int, fill: Fill) -> List<u8> {
 type Step =
   | set(FilePick, NamePick, SizePick, Fill)
   | remove(FilePick, NamePick)
+  | remove_from_all(NamePick)
   | recreate(FilePick)
   | copy_labels(FilePick, FilePick)
   | save
@@ -183,6 +184,7 @@ fn Pair.step(edit self, step: Step) {
     :set(file, name, size, fill) =>
       @change(file, @choices.names[name], value_of(@choices.value_sizes[size], fill))
     :remove(file, name) => @change(file, @choices.names[name], none)
+    :remove_from_all(name) => { _ = @remove_from_all(@choices.names[name]) }
     :recreate(file) => @recreate(file)
     :copy_labels(source, file) => @copy_labels(source, file)
     :save => @save()
@@ -220,12 +222,16 @@ fn Pair.copy_labels(edit self, source: Int, file: Int) {
   for name in reverse labels.keys() { @change(file, name, labels[name]) }
 }
 
+fn Pair.image(self) -> List<u8> {
+  files = List.filled_by(@files.size, i => (@numbers[i], @model[i])).sorted_by(file => file.0)
+  image_of(@shape, @last_number, files)
+}
+
 fn Pair.save(self) {
   saved = @volume.save()
-  files = List.filled_by(@files.size, i => (@numbers[i], @model[i])).sorted_by(file => file.0)
-  expect saved == image_of(@shape, @last_number, files)
+  expect saved == @image()
   expect saved.size
-    <= 1000 + files.size * @shape.record_size + @volume.used_blocks() * (@shape.block_size + 64)
+    <= 1000 + @files.size * @shape.record_size + @volume.used_blocks() * (@shape.block_size + 64)
 }
 
 // The model stays as it is, so every later step checks that the volume does too.
@@ -233,6 +239,13 @@ fn Pair.reopen(edit self) {
   @volume = Volume.open(@volume.save())
   @files = @numbers.map(number => @volume.find_file(number) else panic("file {number} is lost"))
   @compare()
+}
+
+// Carries on with the same files on a volume that's just large enough for them.
+fn Pair.drop_free_blocks(edit self) {
+  @shape.blocks = @volume.used_blocks()
+  @volume = Volume.open(@image())
+  @reopen()
 }
 
 // Checks that a run was crowded enough to meet both refusals, and that it leaked nothing.
@@ -270,6 +283,23 @@ fn Pair.change(edit self, file: Int, name: Text, value: List<u8>?) {
 
   if refusal is some(problem) { @refusals.add(problem) } else { @model = wanted }
   @compare()
+}
+
+// Returns whether there was room.
+fn Pair.remove_from_all(edit self, name: Text) -> Bool {
+  wanted = @model.map(labels => labels.filter((other, _) => other != name))
+  blocks = blocks_for(@shape, wanted) else panic("fewer labels still fit")
+  has_room = blocks <= @shape.blocks
+  if has_room {
+    expect @volume.remove_from_all(name) == @model.count(labels => labels.has(name))
+    @model = wanted
+  } else {
+    expect @volume.remove_from_all(name) fails :no_space
+  }
+
+  @compare()
+  @save()
+  has_room
 }
 
 fn Pair.refusal_of(edit self, file: Int, name: Text, value: List<u8>?) -> Problem? {
@@ -339,6 +369,29 @@ test "a volume agrees with the model at the default sizes, odd ones and the larg
   pair.finish()
 }
 
+// Files that differ only in their records share a block, which a removal may split. The other runs
+// seldom have such files on a full volume.
+test "removing names from files that are nearly alike agrees with the model" {
+  set_time_limit(120s)
+  var rng = random.new(1), refused = 0
+  for _ in 0..600 {
+    shape = Shape { blocks: 50, block_size: 128, record_size: 16 + rng.below(64) }
+    var pair = Pair(shape, few_names)
+    for _ in 0..5 { pair.random_change(edit rng, 0, counting) }
+    for file in 1..3 { pair.copy_labels(0, file) }
+    for file in 0..3 {
+      pair.change(file, few_names.names[rng.below(3)], value_of(rng.below(20), :from_one))
+    }
+
+    for name in few_names.names {
+      pair.drop_free_blocks()
+      if not pair.remove_from_all(name) { refused += 1 }
+    }
+  }
+
+  expect refused >= 10
+}
+
 test "files with hundreds of attributes agree with the model" {
   set_time_limit(120s)
   choices = Choices {
@@ -357,5 +410,6 @@ test "files with hundreds of attributes agree with the model" {
   pair.save()
   pair.reopen()
   for _ in 0..100 { pair.random_change(edit rng, rng.below(2), (:zeros, :marks)) }
+  for name in choices.names[..30] { _ = pair.remove_from_all(name) }
   pair.finish()
 }
