@@ -5,47 +5,108 @@ part of xattr
 // Removes an attribute from every file that has it, and returns how many did. It can fail with
 // :no_space, since files that shared a block may stop sharing it, and then nothing has changed.
 pub fn Volume.remove_from_all(edit self, name: Str) -> ignorable Size fails Problem {
+  claim terminates
+  claim never panics except [pool.too_many_users]
+  claim if (old self).has_room_without(name) { succeeds } else { fails :no_space }
+  claim if fails { identical(self, old self) } else { @has_lost(name, old self) }
+  claim if succeeds {
+    result == (old self).records.listed().count(file => (old self).value(file, name) is not none)
+  }
+
+  claim @has_the_files_of(old self)
+
   count = @records.files().count(file => @find(file, name) is not none)
+  prove count == @records.listed().count(file => @value(file, name) is not none)
+  proof if count == 0 { no_file_changes(self, name) }
   if count > 0 {
     self = @without(name) catch _ { fail :no_space }
+    proof only_the_name_is_lost(self, name, old self)
   }
 
   count
 }
 
+// Whether the files would fit on the volume if none of them had a name.
+pub spec fn Volume.has_room_without(self, name: Str) -> Bool {
+  @blocks_for(files_without(@files, name)) <= @pool.disk.capacity
+}
+
+// Whether no file has a name now, and every other name has the value that it had.
+pub spec fn Volume.has_lost(self, name: Str, before: Volume) -> Bool {
+  every file: File {
+    @value(file, name) is none and every other: Text {
+      other == name or @value(file, other) == before.value(file, other)
+    }
+  }
+}
+
+// Whether two volumes have the same sizes, the same last number and the same handles.
+pub spec fn Volume.has_the_files_of(self, other: Volume) -> Bool {
+  @room() == other.room()
+    and @pool.has_the_sizes_of(other.pool)
+    and @last_number() == other.last_number()
+    and every file: File { @records.lists(file) == other.records.lists(file) }
+}
+
 // Removing a name from one file at a time could run out of room halfway, even if the result would
 // fit. So this stores every file afresh, with the record that it had, so that handles still work.
 fn Volume.without(self, name: Str) -> Volume fails refill.NoRoom {
+  spec wanted = files_without(@files, name)
+  claim succeeds == @has_room_without(name)
+  claim if succeeds { result.files == wanted and result.has_the_files_of(self) }
+
   var table = copy @records, scratch = copy @draft, store = Refill(@pool, @long_values)
   for position in 0..@records.record_count() {
-    file = @records.file_at(position) else continue
-    attributes = @attributes_without(file, name)
-    _ = scratch.write(attributes, @long_values, @pool)
-    for attribute in attributes {
-      if attribute.is_long { store.use_value(attribute.entry) }
-    }
+    invariant scratch.block_size() == @pool.disk.block_size and identical(store.old_pool, @pool)
+    invariant table.record_size == @records.record_size
+      and table.last_serial == @records.last_serial
+    invariant is_refilled_up_to(position, table.all, store, wanted, self)
 
-    table.set_block(file, scratch.block_bytes().map(bytes => store.use_block(bytes)))
-    table.set_entries(file, scratch.record_entries())
+    proof the_next_file_needs(wanted, position, @room(), @pool.disk.block_size)
+    spec (earlier_table, earlier_store) = (table.all, store)
+    if @records.file_at(position) is some(file) {
+      attributes = @attributes_without(file, name)
+      _ = scratch.write(attributes, @long_values, @pool)
+      table.set_block(file, store.add_file(attributes, scratch.block_bytes()))
+      table.set_entries(file, scratch.record_entries())
+      proof one_more_is_refilled(
+        position, table.all, store, earlier_table, earlier_store, wanted, self,
+      )
+    } else {
+      proof a_vacant_record_is_refilled(position, table.all, store, name, self)
+    }
   }
 
-  spec files = @files.map(all => changed(all, name, none))
+  prove wanted[..wanted.size] == wanted
   (blocks, values) = store.finish()
   Volume {
     records: table,
     pool: blocks,
     long_values: values,
     draft: scratch,
-    files: proof_only(files),
+    files: proof_only(wanted),
   }
 }
 
 // Places a file's other attributes. They always fit, and each that's long was long already.
 fn Volume.attributes_without(self, file: File, name: Str) -> List<Attribute> {
   from self, name
+  spec list = placed(changed(@labels(file), name, none), @room())
+  proved require @records.lists(file)
+  claim layout.places_of(result) == list and fits(list, @room())
+  claim every each in result {
+    (each.entry.is_reference or not each.is_long)
+      and (not each.entry.is_reference or @pool.users_of(long_value(each.label.value)) > 0)
+  }
 
-  var (attributes, _) =
+  proof a_file_reads_back(self, file)
+  proof footprint.labels_are_few(@labels(file), @room(), name, none)
+  proof layout.fewer_bytes_still_fit(@labels(file), @room(), name, none)
+  var (attributes, replaced) =
     layout.with_change(@all_entries(file), name, none, proof_only(@places(file)))
+  spec unplaced = attributes
   _ = layout.arrange(edit attributes, room_of(@records, @pool))
+  proof references_are_kept(self, file, name, none, unplaced, attributes, replaced)
+  proof long_values_were_long(@labels(file), @room(), name)
   attributes
 }

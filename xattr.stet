@@ -7,6 +7,7 @@ part removing
 part saving
 part proofs/equivalence
 part proofs/opening
+part proofs/removing
 part proofs/reopening
 part proofs/saving
 part proofs/xattr

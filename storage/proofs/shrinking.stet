@@ -18,14 +18,72 @@ pub proof fn fewer_bytes_still_fit(all: [Label], room: Room, name: Str, value: [
   values_move_until_the_rest_fit(fewer, fewer.map(_ => false), room)
   if not fits(after, room) {
     (old_cut, new_cut) = (cut_of(before, room.record), cut_of(after, room.record))
-    the_record_is_full(all, room)
+    the_record_is_full(all, range_list(0, all.size).map(i => placement.is_long(all, i, room)), room)
 
     // The record is filled by the same rule afterward, though its cut may differ.
-    the_record_is_full(fewer, room)
+    the_record_is_full(
+      fewer,
+      range_list(0, fewer.size).map(i => placement.is_long(fewer, i, room)),
+      room,
+    )
     sizes_shrink(all, room, name, value, old_cut)
     sizes_shrink(all, room, name, value, new_cut)
     the_block_shrinks(before, after, room.record, old_cut, new_cut)
   }
+}
+
+// A value that's long once another label has gone was long before.
+pub proof fn a_removal_makes_nothing_long(all: [Label], gone: Int, i: Int, room: Room) {
+  require 0 <= gone < all.size, 0 <= i < all.size - 1
+
+  spec fewer = all[..gone] + all[gone + 1..]
+  spec was = i + Int(i >= gone)
+  claim if placed(fewer, room)[i].is_long { placed(all, room)[was].is_long }
+
+  // Whenever all the labels fit with this one still in place, so do the fewer.
+  prove every j in 0..all.size {
+    if not moves_before(all, was, j) and placement.fits_by_the_turn_of(all, j, room) {
+      not placement.is_long(fewer, i, room)
+    }
+  } by {
+    moved = range_list(0, all.size).map(k => moves_before(all, k, j))
+    still_moved = moved[..gone] + moved[gone + 1..]
+    one_entry_fewer_still_fits(all, moved, gone, room)
+    prove not still_moved[i]
+    if next_to_move(fewer, still_moved, fewer.size) is some(next) {
+      prove still_moved == range_list(0, fewer.size).map(k => moves_before(fewer, k, next))
+      prove placement.fits_by_the_turn_of(fewer, next, room)
+    }
+  }
+}
+
+proof fn one_entry_fewer_still_fits(all: [Label], long: [Bool], gone: Int, room: Room) {
+  require long.size == all.size, 0 <= gone < all.size, fits(placed_with(all, long, room), room)
+
+  spec fewer = all[..gone] + all[gone + 1..]
+  spec still_long = long[..gone] + long[gone + 1..]
+  claim fits(placed_with(fewer, still_long, room), room)
+
+  (before, after) = (placed_with(all, long, room), placed_with(fewer, still_long, room))
+  (old_cut, new_cut) = (cut_of(before, room.record), cut_of(after, room.record))
+  the_record_is_full(all, long, room)
+  the_record_is_full(fewer, still_long, room)
+  totals_shrink(before, after, gone, old_cut)
+  totals_shrink(before, after, gone, new_cut)
+  the_block_shrinks(before, after, room.record, old_cut, new_cut)
+}
+
+proof fn totals_shrink(before: [Placed], after: [Placed], gone: Int, limit: Int) {
+  require 0 <= gone < before.size, after.size == before.size - 1, limit > 0
+  require every i, each in after { each.size() == before[i + Int(i >= gone)].size() }
+  claim total_up_to(after, limit) <= total_up_to(before, limit)
+  claim total_beyond(after, limit) <= total_beyond(before, limit)
+
+  rest = before[..gone] + before[gone + 1..]
+  prove before == before[..gone] + [before[gone]] + before[gone + 1..]
+  prove after.map(each => each.size()) == rest.map(each => each.size())
+  prove total_up_to(after, limit) == total_up_to(rest, limit)
+  prove total_beyond(after, limit) == total_beyond(rest, limit)
 }
 
 spec fn least_size(label: Label) -> Int { entry_size(label, label.value.size > reference_size) }
@@ -76,11 +134,12 @@ proof fn values_move_until_the_rest_fit(all: [Label], long: [Bool], room: Room) 
   }
 }
 
-proof fn the_record_is_full(all: [Label], room: Room) {
-  claim is_cut_at(placed(all, room), room.record, cut_of(placed(all, room), room.record))
+proof fn the_record_is_full(all: [Label], long: [Bool], room: Room) {
+  require long.size == all.size
 
-  list = placed(all, room)
-  long = range_list(0, all.size).map(i => placement.is_long(all, i, room))
+  spec list = placed_with(all, long, room)
+  claim is_cut_at(list, room.record, cut_of(list, room.record))
+
   sizes = list.map(each => each.size())
   cut = cut_of(list, room.record)
   prove sizes == placement.sizes_with(all, long)
