@@ -5,7 +5,7 @@ import ./storage/layout
 import ./storage/seal
 import ./xattr { File, FileNumber, Problem, Volume, number_of }
 
-// A call that changes a volume.
+// A call that changes one of a volume's files.
 pub type Call = set(Text, List<u8>) | remove(Text) | delete_file | create_file
 
 // Returns what an attribute reads as before and after a set that's refused, or none if the set
@@ -56,6 +56,24 @@ pub fn read_around_call_on_another(
   before = volume.get(watched.0, watched.1)
   make(edit volume, changed, call) catch _ {}
   (before, volume.get(watched.0, watched.1))
+}
+
+// Returns what an attribute reads as before and after a name is removed from all files, and whether
+// that worked. Only that name can change, and then it's gone. A handle never stops working.
+pub fn read_around_remove_from_all(
+  edit volume: Volume,
+  name: Str,
+  watched: (File, Str),
+) -> (List<u8>?, List<u8>?, Bool) {
+  claim if succeeds and result is (before, after, has_worked) {
+    after == if has_worked and watched.1 == name { none } else { before }
+  }
+
+  claim fails == not (old volume).has_file(watched.0)
+
+  before = volume.get(watched.0, watched.1)
+  has_worked = remove_from_all(edit volume, name) is not none
+  (before, volume.get(watched.0, watched.1), has_worked)
 }
 
 // No call brings back a deleted file, not even one that reuses its record.
@@ -134,7 +152,7 @@ pub proof fn no_labels_take_no_blocks(volume: Volume, any_file: File) {
   xattr.one_file_needs_it_all(volume, any_file)
 }
 
-// Whatever is saved opens, as an equivalent volume. The next four laws say what that's worth.
+// Whatever is saved opens, as an equivalent volume. The next five laws say what that's worth.
 pub proof fn what_is_saved_opens(volume: Volume) {
   claim Volume.open(volume.save()).is_equivalent_to(volume)
 }
@@ -195,6 +213,18 @@ pub fn change_on_both(
   refusals = (change(edit a, in_a, name, value), change(edit b, in_b, name, value))
   proof labels.the_values_decide_the_list(a.labels(in_a), b.labels(in_b))
   refusals
+}
+
+// Removing a name from all files gives the same count on both, or is refused on both, and they stay
+// equivalent.
+pub fn remove_from_all_on_both(edit a: Volume, edit b: Volume, name: Str) -> (Size?, Size?) {
+  proved require a.is_equivalent_to(b)
+  claim result.0 == result.1 and a.is_equivalent_to(b)
+
+  proof xattr.removals_are_the_same(a, b, name)
+  counts = (remove_from_all(edit a, name), remove_from_all(edit b, name))
+  proof if counts.0 is not none { xattr.a_removal_keeps_equivalence(a, old a, b, old b, name) }
+  counts
 }
 
 // Order and history leave no trace in an image.
@@ -260,6 +290,11 @@ fn change(edit volume: Volume, file: File, name: Str, value: [u8]?) -> Problem? 
   }
 
   none
+}
+
+// Returns how many files had a name, or none if removing it is refused.
+fn remove_from_all(edit volume: Volume, name: Str) -> Size? {
+  volume.remove_from_all(name) catch _ { return none }
 }
 
 fn make(edit volume: Volume, file: File, call: Call) {

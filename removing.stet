@@ -9,14 +9,11 @@ pub fn Volume.remove_from_all(edit self, name: Str) -> ignorable Size fails Prob
   claim never panics except [pool.too_many_users]
   claim if (old self).has_room_without(name) { succeeds } else { fails :no_space }
   claim if fails { identical(self, old self) } else { @has_lost(name, old self) }
-  claim if succeeds {
-    result == (old self).records.listed().count(file => (old self).value(file, name) is not none)
-  }
-
+  claim if succeeds { result == (old self).count_with(name) }
   claim @has_the_files_of(old self)
 
   count = @records.files().count(file => @find(file, name) is not none)
-  prove count == @records.listed().count(file => @value(file, name) is not none)
+  prove count == @count_with(name)
   proof if count == 0 { no_file_changes(self, name) }
   if count > 0 {
     self = @without(name) catch _ { fail :no_space }
@@ -24,6 +21,11 @@ pub fn Volume.remove_from_all(edit self, name: Str) -> ignorable Size fails Prob
   }
 
   count
+}
+
+// How many files have a name.
+pub spec fn Volume.count_with(self, name: Str) -> Int {
+  @records.listed().count(file => @value(file, name) is not none)
 }
 
 // Whether the files would fit on the volume if none of them had a name.

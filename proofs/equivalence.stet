@@ -97,3 +97,68 @@ internal proof fn one_number_changes(after: Volume, file: File, before: Volume) 
     }
   }
 }
+
+internal proof fn removals_are_the_same(a: Volume, b: Volume, name: Str) {
+  require a.is_equivalent_to(b)
+  claim a.count_with(name) == b.count_with(name)
+  claim a.has_room_without(name) == b.has_room_without(name)
+
+  equivalence_is_the_same_snapshot(a, b)
+  prove a.numbered_files() == b.numbered_files()
+  prove a.records.listed().map(file => a.labels(file))
+    == b.records.listed().map(file => b.labels(file))
+
+  of_a = all_needs(files_without(a.files, name), a.room())
+  of_b = all_needs(files_without(b.files, name), b.room())
+  prove every contents: Contents { of_a.has(contents) == of_b.has(contents) } by {
+    another_still_needs_it(a, b, name, contents)
+    another_still_needs_it(b, a, name, contents)
+  }
+
+  space.parts_add_up(of_a, of_b, [], a.pool.disk.block_size)
+}
+
+proof fn another_still_needs_it(a: Volume, b: Volume, name: Str, contents: Contents) {
+  spec room = a.room()
+  spec of_a = files_without(a.files, name)
+  spec of_b = files_without(b.files, name)
+
+  require a.is_equivalent_to(b)
+
+  claim if all_needs(of_a, room).has(contents) { all_needs(of_b, room).has(contents) }
+
+  some_file_needs_it(of_a, room, contents)
+  some_file_needs_it(of_b, room, contents)
+  footprint.small_labels_need_no_blocks([], room)
+  if of_a.find_where(all => needs(placed(all, room)).has(contents)) is some(i) {
+    unfold is_stored(a.files[i], a.records.all[i], a.pool, room)
+    prove a.files[i] != no_labels()
+    prove a.records.file_at(i) is some(file)
+      and a.labels_at(number_of(file)) == a.files[i]
+      and b.labels_at(number_of(file)) == a.files[i]
+      and b.find_file(number_of(file)) is some(twin)
+      and of_b[twin.position] == of_a[i]
+  }
+}
+
+internal proof fn a_removal_keeps_equivalence(
+  a: Volume,
+  was_a: Volume,
+  b: Volume,
+  was_b: Volume,
+  name: Str,
+) {
+  require was_a.is_equivalent_to(was_b)
+  require a.has_the_files_of(was_a), a.has_lost(name, was_a)
+  require b.has_the_files_of(was_b), b.has_lost(name, was_b)
+  claim a.is_equivalent_to(b)
+
+  prove every number: FileNumber { a.labels_at(number) == b.labels_at(number) } by {
+    prove a.find_file(number) == was_a.find_file(number)
+    prove b.find_file(number) == was_b.find_file(number)
+    prove was_a.labels_at(number) == was_b.labels_at(number)
+    if a.find_file(number) is some(in_a) and b.find_file(number) is some(in_b) {
+      labels.the_values_decide_the_list(a.labels(in_a), b.labels(in_b))
+    }
+  }
+}
