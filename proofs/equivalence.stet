@@ -156,7 +156,6 @@ internal proof fn a_removal_keeps_equivalence(
   prove every number: FileNumber { a.labels_at(number) == b.labels_at(number) } by {
     prove a.find_file(number) == was_a.find_file(number)
     prove b.find_file(number) == was_b.find_file(number)
-    prove was_a.labels_at(number) == was_b.labels_at(number)
     if a.find_file(number) is some(in_a) and b.find_file(number) is some(in_b) {
       labels.the_values_decide_the_list(a.labels(in_a), b.labels(in_b))
     }

@@ -40,7 +40,6 @@ proof fn the_next_file_needs(files: [List<Label>], position: Int, room: Room, si
   claim so_far == all_needs(files[..position], room) + needs(placed(files[position], room))
   claim space.blocks_for(so_far, size) <= space.blocks_for(all_needs(files, room), size)
 
-  unfold all_needs(files[..position + 1], room)
   if position + 1 < files.size {
     the_next_file_needs(files, position + 1, room, size)
     space.a_beginning_takes_no_more(all_needs(files[..position + 2], room), so_far.size, size)
@@ -66,11 +65,8 @@ proof fn one_more_is_refilled(
 
   claim is_refilled_up_to(position + 1, table, store, wanted, volume)
 
-  the_next_file_needs(wanted, position, room, volume.pool.disk.block_size)
   prove every i in 0..position { is_stored(wanted[i], table[i], store.pool, room) } by {
     what_is_needed_is_there(wanted[..position], i, earlier.pool, room)
-    unfold is_stored(wanted[i], table[i], earlier.pool, room)
-    unfold is_stored(wanted[i], table[i], store.pool, room)
   }
 }
 
@@ -91,10 +87,6 @@ proof fn a_vacant_record_is_refilled(
 
   room = volume.room()
   unfold is_stored(volume.files[position], table[position], volume.pool, room)
-  prove wanted[position] == volume.files[position] == no_labels()
-  footprint.small_labels_need_no_blocks([], room)
-  unfold is_stored(wanted[position], table[position], store.pool, room)
-  one_more_is_refilled(position, table, store, table, store, wanted, volume)
 }
 
 proof fn long_values_were_long(all: [Label], room: Room, name: Str) {
@@ -106,11 +98,7 @@ proof fn long_values_were_long(all: [Label], room: Room, name: Str) {
       placed(all, room)[if i < start { i } else { i - start + end }].is_long
     }
   } by {
-    if start < end {
-      layout.a_removal_makes_nothing_long(all, start, i, room)
-    } else {
-      prove changed(all, name, none) == all
-    }
+    if start < end { layout.a_removal_makes_nothing_long(all, start, i, room) }
   }
 }
 

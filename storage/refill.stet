@@ -59,7 +59,6 @@ pub fn Refill.add_file(edit self, attributes: [Attribute], block: [u8]?) -> Bloc
     if attribute.is_long { @use_value(attribute.entry, attribute.label) }
   }
 
-  prove list[..attributes.size] == list
   @use_block(try block)
 }
 
@@ -160,11 +159,7 @@ proof fn a_value_comes_next(
       + if list[i].is_long { [long_value(list[i].label.value)] } else { [] }
   claim blocks_for(earlier + so_far, size) <= blocks_for(earlier + footprint.needs(list), size)
 
-  prove list == list[..i + 1] + list[i + 1..]
   prove long_values_in(list) == so_far + long_values_in(list[i + 1..])
-  prove (earlier + footprint.needs(list))[..earlier.size + so_far.size] == earlier + so_far by {
-    unfold footprint.needs(list)
-  }
 
   space.a_beginning_takes_no_more(earlier + footprint.needs(list), earlier.size + so_far.size, size)
 }

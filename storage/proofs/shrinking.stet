@@ -49,7 +49,6 @@ pub proof fn a_removal_makes_nothing_long(all: [Label], gone: Int, i: Int, room:
     moved = range_list(0, all.size).map(k => moves_before(all, k, j))
     still_moved = moved[..gone] + moved[gone + 1..]
     one_entry_fewer_still_fits(all, moved, gone, room)
-    prove not still_moved[i]
     if next_to_move(fewer, still_moved, fewer.size) is some(next) {
       prove still_moved == range_list(0, fewer.size).map(k => moves_before(fewer, k, next))
       prove placement.fits_by_the_turn_of(fewer, next, room)
@@ -66,6 +65,8 @@ proof fn one_entry_fewer_still_fits(all: [Label], long: [Bool], gone: Int, room:
 
   (before, after) = (placed_with(all, long, room), placed_with(fewer, still_long, room))
   (old_cut, new_cut) = (cut_of(before, room.record), cut_of(after, room.record))
+
+  // The record is filled by the same rule on both sides, so the block gets no more than it had.
   the_record_is_full(all, long, room)
   the_record_is_full(fewer, still_long, room)
   totals_shrink(before, after, gone, old_cut)
@@ -83,7 +84,6 @@ proof fn totals_shrink(before: [Placed], after: [Placed], gone: Int, limit: Int)
   prove before == before[..gone] + [before[gone]] + before[gone + 1..]
   prove after.map(each => each.size()) == rest.map(each => each.size())
   prove total_up_to(after, limit) == total_up_to(rest, limit)
-  prove total_beyond(after, limit) == total_beyond(rest, limit)
 }
 
 spec fn least_size(label: Label) -> Int { entry_size(label, label.value.size > reference_size) }
