@@ -1,7 +1,7 @@
 # Notes
 
 ## Open questions about the spec
-None.
+- **Must removing a name from a million files take seconds, however many names each has?** It's taken to mean files with up to a few hundred. Each file is laid out again, so a million take 0.3 s with a few names each, and 9 s with 420. With thousands each, which takes larger blocks than the default, they would take minutes, as opening their image does. Laying out each distinct record and block once would only help files whose records are the same.
 
 ## Rules that must always hold
 1. I read back exactly the value that I last set, wherever it's kept.

@@ -126,35 +126,38 @@ An attribute block has 2 bytes for the size of its entries, and then the entries
 - Opening has a limit on its memory, and none on its time. See Speed.
 
 ## Speed
-These are rough times from bench/main.stet, on one core. They're per call for `set` and `get`, and per file for `save` and `open`. A change usually takes time in proportion to the size of the file's entries, and of any long value that it stores or frees. It's slower when a file is nearly full and many of its values are just over 40 bytes: with the largest blocks, about 1 ms, or 25 ms if it also has names of 32 KB.
+These are rough times from bench/main.stet, on one core. They're per call for `set` and `get`, and per file for `save`, `open` and `remove_from_all`. A change usually takes time in proportion to the size of the file's entries, and of any long value that it stores or frees. It's slower when a file is nearly full and many of its values are just over 40 bytes: with the largest blocks, about 1 ms, or 25 ms if it also has names of 32 KB.
 
-| A million files, each with | Blocks | `set` | `get` | `save` | `open` |
-|-|-:|-:|-:|-:|-:|
-| The same 3 small labels | 0 | 20 ns | 15 ns | 110 ns | 300 ns |
-| The same 6 labels | 1 | 160 ns | 25 ns | 110 ns | 500 ns |
-| The same 20 labels | 1 | 420 ns | 50 ns | 200 ns | 1,000 ns |
-| The same 4 labels, one of them of 10 KB | 4 | 330 ns | 130 ns | 170 ns | 500 ns |
-| A 512-byte block that no other file shares | 1,000,000 | 550 ns | 90 ns | 430 ns | 1,300 ns |
+| A million files, each with | Blocks | `set` | `get` | `save` | `open` | `remove_from_all` |
+|-|-:|-:|-:|-:|-:|-:|
+| The same 3 small labels | 0 | 20 ns | 15 ns | 110 ns | 300 ns | 170 ns |
+| The same 6 labels | 1 | 160 ns | 25 ns | 110 ns | 500 ns | 330 ns |
+| The same 20 labels | 1 | 420 ns | 50 ns | 200 ns | 1,000 ns | 670 ns |
+| The same 4 labels, one of them of 10 KB | 4 | 330 ns | 130 ns | 170 ns | 500 ns | 250 ns |
+| A 512-byte block that no other file shares | 1,000,000 | 550 ns | 90 ns | 430 ns | 1,300 ns | 170 ns |
 
 `find_file` is a binary search. Saving and opening visit every attribute of every file, even in a shared block, and opening lays out each file as a change would. So a small image can be slow: one of 1 MB, in which 60,000 files share 8,190 names, takes 13 s to open. Opening took up to 4 times the image's size in memory, besides the image itself and two blocks of scratch space.
+
+If any file has the name, `remove_from_all` stores every file afresh, so it needs memory for a second copy of the volume until it returns. Its time grows with the attributes of all the files together, and with the blocks in use. A million files take 2 s with 100 names each, and 9 s with 420, which fill a block of the default size. With 6,000 names each in the largest blocks, 100,000 files take 14 s.
 
 Copies are found by XXH64, which doesn't resist an attacker. Values that are crafted to collide are never confused, but their time grows with the square of their number, and 40,000 of them take over 10 s to set.
 
 ## What's proved, and what's tested
-The claims are on the calls in xattr.stet, saving.stet and opening.stet, and the laws about several calls are in proved.stet. They cover every size of volume and every history of calls, down to the stored bytes. They take each `File` to be from the volume that it's used with, and nothing checks that.
+The claims are on the calls in xattr.stet, removing.stet, saving.stet and opening.stet, and the laws about several calls are in proved.stet. They cover every size of volume and every history of calls, down to the stored bytes. They take each `File` to be from the volume that it's used with, and nothing checks that.
 
 **Proved:**
 - `get` returns exactly the value that was last set, wherever it's kept, or none after a `remove`. `names` lists just the names that have values, in order. A change leaves the file's other attributes with the values that they had.
 - No `set`, `remove`, `delete_file` or `create_file` changes another file's attributes, even if the two share a block or a long value.
+- Once `remove_from_all` has worked, no file has the name, and every other attribute of every file reads back as before. It returns exactly the number of files that had the name. The files, their handles and the last number given out stay as they were.
 - A new file has no attributes and takes no blocks. A deleted file never comes back, even if its record is reused.
 - A new file's number is one more than the last, starting from 1. A number finds its own file until that's deleted, and none from then on. `list_files` lists each file once, in order of number.
 - Values go where the rules above say. The same attributes give the same places and block bytes, in any order and on any volume with the same block and record sizes. The shortcut that edits a record in place gives what the full layout would.
 - A call that fails leaves every record, block and count as it was, so the old value is still readable.
-- A `set` or `remove` fails only if the file doesn't exist, its new entries don't fit by the rules above, or all the files together would need more blocks than the volume has. It reports the first of those that applies. The other calls fail only if the file doesn't exist, and then with `:no_such_file`.
+- A `set` or `remove` fails only if the file doesn't exist, its new entries don't fit by the rules above, or all the files together would need more blocks than the volume has. It reports the first of those that applies. `remove_from_all` fails just if the files without that name would need more blocks than the volume has, and then with `:no_space`. The other calls on a file fail only if the file doesn't exist, and then with `:no_such_file`.
 - Removing an attribute or shortening its value is never refused for `:too_many_attributes`.
 - `used_blocks()` is exactly what the distinct attribute blocks and long values take. So any number of files with the same labels take the blocks of one, and no block is leaked.
 - Every call that reads or changes attributes, or creates or deletes a file, comes to an end. No index or sum is ever out of range, and a call only panics if one of the checks below fails.
-- Whatever is saved opens, with the same sizes, last number and attributes under each number. Any two volumes that are alike in those give the same answers when they're read. They also refuse the same changes for the same reasons, number a new file alike, and are still alike afterward.
+- Whatever is saved opens, with the same sizes, last number and attributes under each number. Any two volumes that are alike in those give the same answers when they're read. They also refuse the same changes for the same reasons, number a new file alike, get the same count from `remove_from_all`, and are still alike afterward.
 - Two such volumes have the same image, however they got there. It's no larger than "Saving and opening" says.
 - Any bytes that open give a volume for which all of these rules hold.
 - An image with one byte changed, or with bytes missing or added at its end, is refused as `:damaged`.
@@ -169,8 +172,8 @@ The claims are on the calls in xattr.stet, saving.stet and opening.stet, and the
 
 `stet add` reports those three calls of `panic`, and seven loops that "may not terminate". It counts loops without reading the claims that show they end, which `stet prove deps` proves.
 
-**Only tested:** that the proofs' own statement of the placement rules (storage/placement.stet) and of the byte formats, including an image's, is the one described here. A plain model that shares no code with the package is compared with it, on blocks of 64 to 65,536 bytes, with up to five files, hundreds of names, names that aren't ASCII, and values of zeros. Examples go up to a million files. Which problem a forged image is refused with is only tested too.
+**Only tested:** that the proofs' own statement of the placement rules (storage/placement.stet) and of the byte formats, including an image's, is the one described here. A plain model that shares no code with the package is compared with it, on blocks of 64 to 65,536 bytes, with up to five files, hundreds of names, names that aren't ASCII, and values of zeros. Examples go up to a million files. Which problem a forged image is refused with is only tested too, and so is the check of an image's last number under Limits.
 
-Speed is only measured, and so is the memory that opening takes.
+Speed is only measured, and so is the memory that opening and `remove_from_all` take.
 
 **Assumed:** memory doesn't run out, and Stet's own libraries keep their claims. Its `sha256` is marked experimental.
