@@ -143,24 +143,38 @@ If any file has the name, `remove_from_all` stores every file afresh, so it need
 Copies are found by XXH64, which doesn't resist an attacker. Values that are crafted to collide are never confused, but their time grows with the square of their number, and 40,000 of them take over 10 s to set.
 
 ## What's proved, and what's tested
-The claims are on the calls in xattr.stet, removing.stet, saving.stet and opening.stet, and the laws about several calls are in proved.stet. They cover every size of volume and every history of calls, down to the stored bytes. They take each `File` to be from the volume that it's used with, and nothing checks that.
+The proofs cover every size of volume and every history of calls, down to the stored bytes. They have two gaps:
+- They take each `File` to be from the volume that it's used with, and nothing checks that.
+- They use their own statement of the placing rules and the byte formats, including an image's. That it matches the words above is only tested.
 
-**Proved:**
-- `get` returns exactly the value that was last set, wherever it's kept, or none after a `remove`. `names` lists just the names that have values, in order. A change leaves the file's other attributes with the values that they had.
+**Proved about attributes:**
+- `get` returns exactly the value that was last set, wherever it's kept, or none after a `remove`. `names` lists just the names that have values, in order. A change leaves the file's other values as they were.
 - No `set`, `remove`, `delete_file` or `create_file` changes another file's attributes, even if the two share a block or a long value.
 - Once `remove_from_all` has worked, no file has the name, and every other attribute of every file reads back as before. It returns exactly the number of files that had the name. The files, their handles and the last number given out stay as they were.
-- A new file has no attributes and takes no blocks. A deleted file never comes back, even if its record is reused.
+
+**Proved about files:**
+- A new file has no attributes and takes no blocks. A deleted file never comes back.
 - A new file's number is one more than the last, starting from 1. A number finds its own file until that's deleted, and none from then on. `list_files` lists each file once, in order of number.
-- Values go where the rules above say. The same attributes give the same places and block bytes, in any order and on any volume with the same block and record sizes. The shortcut that edits a record in place gives what the full layout would.
-- A call that fails leaves every record, block and count as it was, so the old value is still readable.
-- A `set` or `remove` fails only if the file doesn't exist, its new entries don't fit by the rules above, or all the files together would need more blocks than the volume has. It reports the first of those that applies. `remove_from_all` fails just if the files without that name would need more blocks than the volume has, and then with `:no_space`. The other calls on a file fail only if the file doesn't exist, and then with `:no_such_file`.
-- Removing an attribute or shortening its value is never refused for `:too_many_attributes`.
+
+**Proved about space:**
+- Values go where the placing rules say. The same attributes give the same places and block bytes, in any order and on any volume with the same block and record sizes.
 - `used_blocks()` is exactly what the distinct attribute blocks and long values take. So any number of files with the same labels take the blocks of one, and no block is leaked.
-- Every call that reads or changes attributes, or creates or deletes a file, comes to an end. No index or sum is ever out of range, and a call only panics if one of the checks below fails.
-- Whatever is saved opens, with the same sizes, last number and attributes under each number. Any two volumes that are alike in those give the same answers when they're read. They also refuse the same changes for the same reasons, number a new file alike, get the same count from `remove_from_all`, and are still alike afterward.
-- Two such volumes have the same image, however they got there. It's no larger than "Saving and opening" says.
+
+**Proved about refusals:**
+- A call that fails changes nothing, so the old value is still readable.
+- A `set` or `remove` fails just if the file doesn't exist, its new entries don't fit by the placing rules, or all the files together would need more blocks than the volume has. It reports the first of those that applies. The other calls on a file fail just if the file doesn't exist.
+- Removing an attribute or shortening its value is never refused for `:too_many_attributes`. It can still be refused for `:no_space`.
+- `remove_from_all` fails just if the files without that name would need more blocks than the volume has, and then with `:no_space`.
+
+**Proved about images.** Here two volumes are *alike* if they have the same three sizes, the same last number given out, and the same attributes under each file number.
+- Whatever is saved opens, and the opened volume and the saved one are alike.
+- Volumes that are alike give the same answers to the same calls, including refusals, and are still alike afterward. That's for files that are found by number, since a `File` doesn't carry over.
+- Volumes that are alike have the same image, however they got there. Its size is what "Saving and opening" says.
 - Any bytes that open give a volume for which all of these rules hold.
 - An image with one byte changed, or with bytes missing or added at its end, is refused as `:damaged`.
+
+**Proved about panics and hangs:**
+- Every call that reads or changes attributes, or creates or deletes a file, comes to an end. It only panics if one of the run-time checks below fails.
 - Saving, opening, and finding, numbering or listing files always end, and never panic.
 
 **Checked on every call of `open`:** that the volume saves as the bytes that were given. It's saved again and compared, and if they differ, the bytes are refused.
@@ -168,12 +182,18 @@ The claims are on the calls in xattr.stet, removing.stet, saving.stet and openin
 **Checked at run time,** by a panic:
 - The sizes given to `Volume`.
 - That no two different long values on a volume have the same SHA-256 digest. No such pair is known.
-- That a volume gives out fewer than 2^64 numbers, and that a block or a value has at most 2^56 users.
+- That a volume gives out fewer than 2^64 numbers. A stranger's image can make this fail at the first `create_file`: see Limits.
+- That a block or a value has at most 2^56 users.
 
-`stet add` reports those three calls of `panic`, and seven loops that "may not terminate". It counts loops without reading the claims that show they end, which `stet prove deps` proves.
+`stet add` reports the last three as calls of `panic`. It also reports seven loops that "may not terminate", since it doesn't read the claims that show they end. `stet prove deps` proves those.
 
-**Only tested:** that the proofs' own statement of the placement rules (storage/placement.stet) and of the byte formats, including an image's, is the one described here. A plain model that shares no code with the package is compared with it, on blocks of 64 to 65,536 bytes, with up to five files, hundreds of names, names that aren't ASCII, and values of zeros. Examples go up to a million files. Which problem a forged image is refused with is only tested too, and so is the check of an image's last number under Limits.
+**Only tested:**
+- That the placing rules and the byte formats are the ones described here. The package is compared with a plain model that shares no code with it, on blocks of 64 to 65,536 bytes, with up to five files, hundreds of names, names that aren't ASCII, and values of zeros. Examples go up to a million files.
+- Which problem a forged image is refused with.
+- The check of an image's last number, under Limits.
 
-Speed is only measured, and so is the memory that opening and `remove_from_all` take.
+**Only measured:** speed, and the memory that opening and `remove_from_all` take. The figures under Speed aren't worst cases. If files are nearly full of values of just over 40 bytes, `remove_from_all` can take 30 s for a million files at the default sizes, and minutes with larger blocks. Opening has taken nearly 5 times the image's size in memory. REVIEWS.md has the inputs.
 
 **Assumed:** memory doesn't run out, and Stet's own libraries keep their claims. Its `sha256` is marked experimental.
+
+The claims are on the calls in xattr.stet, removing.stet, saving.stet and opening.stet. Those about several calls are in proved.stet, and the proofs' placing rules are in storage/placement.stet.
