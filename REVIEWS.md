@@ -33,3 +33,29 @@ README.md says that opening took up to 4 times the image's size in memory, besid
 - 38,000 images had a byte or two changed and their checksums put right. Each was opened or refused just as the model said.
 - `remove_from_all` and `open` were timed while one size at a time was changed.
 - Values that are crafted to collide weren't tried.
+
+## 2027-01-07, a second review, of commit d3fdb79
+One more bug was found, and it's also about time. No wrong answer, lost value or panic was found. The code hasn't changed since the review above, so its bug still stands.
+
+### Bug: `list_files` stays slow after many files have been deleted
+**Input.** Make `Volume(blocks: 1000)`, create a million files, and delete them all. Then use it as a queue. Do this 10,000 times: create a file, set its `enc` to "utf-8", and delete each file that `list_files()` returns, which is just that one.
+
+**Right answer.** It should take well under a second, since the volume never has more than one file in that loop. If the emptied volume is saved and opened first, the same loop takes 1 ms, and ends with the same image. Neither README.md nor NOTES.md says that deleted files go on costing time.
+
+**What it did.** It took **134 s**, and 131 s on a second run, which is 13 ms for each list of one file. With 100,000 files deleted, a list takes 0.65 ms. It doesn't wear off for good: a list was quick again after a million more files had come and gone, and took nearly 3 ms after the next million. On a volume with that history and one file, `save` took up to 16 ms for an image of 184 bytes, and `remove_from_all` about 50 ms.
+
+### For the owner to decide
+- **Removing a label can make a volume take 500 times as many blocks.** Create a million files at the default sizes, and give file `i`, counting from 0, these labels in this order: `acl` = `(i % 1000).zero_pad(4).pad_end(2000)`, `origin` = 200 bytes of "o", and `icon` = `(i / 1000).zero_pad(4).pad_end(2050)`. They take 2,000 blocks. Once `origin` is gone, each `icon` moves into its file's attribute block, and no two files share one.
+  - On a volume of 100,000 blocks, which is 98% free, `remove_from_all("origin")` fails with `:no_space`, and every file keeps the private label.
+  - On a volume of 2,000,000 blocks it works, and leaves 1,000,000 in use. So 8 MB of blocks become 4 GB, and the program peaked at 4.4 GB.
+  - For a quick check, use 9 files, and 3 in place of 1000. They take 6 blocks before, and 9 after.
+
+  This follows the placing rules, so it isn't listed as a bug. But README.md gives only another cause for the refusal, and its "memory for a second copy of the volume" doesn't suggest that the copy can be so much larger.
+- **Values that are crafted to collide slow `remove_from_all` too.** A valid image of 9 MB, with 40,000 files whose 100-byte values have one XXH64 hash, took 12 s to open and 12 s more to lose `origin`. With ordinary values, both took under 0.1 s. Twice the files took at least four times as long, so a million would take hours. The results were right. README.md lists such values as a limit, but the ticket's "seconds at most" makes no exception for a stranger's image.
+
+### What was tried
+- A model in Python, with Python's own CRC-32 and SHA-256, was compared with the package over 440,000 calls on 2,000 volumes, with blocks of 64 to 512 bytes. Many of the values were crafted to collide. Volumes were copied, changed and swapped back, and opened from images that Python wrote. Answers, refusals and whole images all agreed.
+- Half of those calls were also run on commit 08ed2d5, from before the ticket. The same caller built there, and got the same answers and images.
+- A value of just over 4 GiB was set and read back. Its volume lost another name, and was saved and opened. Python agreed with the image's checksum and the value's digest.
+- `remove_from_all` took 1.4 s for a million files that each have a 4,096-byte block of their own, and 5 to 10 s for a million that each have 80 to 88 labels, nearly all of them long values.
+- Both demos were built and run, and the second refused an image that was cut short. `stet release --scripts` passed in a fresh clone.
