@@ -2,10 +2,7 @@
 
 import crc
 import xattr { Volume }
-
-fn check_that(is_true: Bool, what: Str) {
-  if not is_true { panic("expected that {what}") }
-}
+import ./checks { check_that }
 
 fn a_million_files_share_their_labels() {
   labels = [
