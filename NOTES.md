@@ -16,6 +16,7 @@
 10. Any bytes are either refused, or open as a volume that keeps every rule and saves as those same bytes. Opening never panics, and takes memory in proportion to the image's size.
 11. Once I've removed a name from all files, no file has it, and every other attribute of every file reads back as before.
 12. The count that I get back from that is exactly the number of files that had the name.
+13. Files that I've deleted don't slow down listing, saving, or removing a name from all files, however many there were.
 
 ## Other rules
 - The empty name and the empty value are both allowed. Names are compared by their bytes, and have no namespaces or permissions.

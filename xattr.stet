@@ -15,6 +15,7 @@ part proofs/xattr
 // This covers the modules in storage/ too.
 must only panic explicitly
 
+import cost
 import ./storage/chunks { padded }
 import ./storage/disk { BlockNumber, Disk }
 import ./storage/draft { Draft }
@@ -185,6 +186,7 @@ pub fn Volume.find_file(self, number: FileNumber) -> File? {
 pub fn Volume.list_files(self) -> List<File> {
   claim terminates
   claim never panics
+  claim cost.steps() <= 20 * @file_count()
   claim result == @records.listed() and every file: File { result.has(file) == @has_file(file) }
   claim every j in 0..result.size {
     every i in 0..j { number_of(result[i]) < number_of(result[j]) }

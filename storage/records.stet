@@ -55,6 +55,9 @@ pub type Records {
     record.serial == 0 or @by_serial.has(File { position, serial: record.serial })
   }
 
+  // So a walk over by_serial takes time for the files that exist, however many have gone.
+  claim @by_serial.size <= 4 * (@all.size - @vacant.size)
+
 pub fn serial_of(file: File) -> u64 { file.serial }
 
 pub spec fn are_in_order(files: [File]) -> Bool {

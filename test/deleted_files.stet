@@ -1,7 +1,8 @@
 // Checks that files take no time once they've been deleted.
 
+import random
 import xattr { File, Volume }
-import ./checks { check_that }
+import ./checks { best_times, check_that }
 
 fn check_10_000_rounds<E>(what: Str, round: fn() fails E) fails E {
   start = Clock.monotonic()
@@ -75,7 +76,64 @@ fn three_blocks_are_left_of_100_000() {
   }
 }
 
+// Creates and deletes files in waves. Some take a block or a long value of their own.
+fn volume_with_a_past(edit rng: random.Rng) -> Volume {
+  var volume = Volume(blocks: 1 << 20, block_size: 128, record_size: rng.between(16, 128))
+  for _ in 0..rng.between(1, 3) {
+    note_size = [8, 100, 200][rng.below(3)]
+    for _ in 0..rng.between(20_000, 100_000) {
+      file = volume.create_file()
+      volume.set(file, "note", rng.bytes(note_size))
+    }
+
+    var files = volume.list_files()
+    match rng.below(3) {
+      0 => files.reverse()
+      1 => rng.shuffle(edit files)
+      else => {}
+    }
+
+    for file in files[[0, 1, 3, 30][rng.below(4)]..] { volume.delete_file(file) }
+  }
+
+  for _ in 0..rng.below(100) { volume.delete_file(volume.create_file()) }
+  volume
+}
+
+// The calls that visit all of a volume's files.
+type Call = list_files | save | remove_from_all
+
+fn time_of(call: Call, edit volume: Volume) -> Duration {
+  files = volume.list_files()
+  start = Clock.monotonic()
+  for _ in 0..50 {
+    match call {
+      :list_files => check_that(volume.list_files() == files, "the same files are listed")
+      :save => check_that(volume.save().size >= 56, "there's an image")
+      :remove_from_all => {
+        for file in files { volume.set(file, "origin", "x") }
+        check_that(volume.remove_from_all("origin") == files.size, "every file had the name")
+      }
+    }
+  }
+
+  Clock.monotonic() - start
+}
+
+// An opened volume has the same files, and has never had any others.
+fn a_volume_is_about_as_quick_as_its_opened_image(seed: Int) {
+  var rng = random.new(seed)
+  var volume = volume_with_a_past(edit rng), opened = Volume.open(volume.save())
+  for call in Call.all {
+    (time, usual) = best_times(() => time_of(call, edit volume), () => time_of(call, edit opened))
+    check_that(time <= usual * 10 + 10us, "{call} takes about {usual} for seed {seed}, not {time}")
+  }
+
+  check_that(volume.save() == opened.save(), "they still have the same image")
+}
+
 fn main() {
+  for seed in 0..30 { a_volume_is_about_as_quick_as_its_opened_image(seed) }
   an_emptied_volume_is_a_quick_queue()
   three_files_are_left_of_a_million()
   three_blocks_are_left_of_100_000()
