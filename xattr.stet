@@ -186,7 +186,7 @@ pub fn Volume.find_file(self, number: FileNumber) -> File? {
 pub fn Volume.list_files(self) -> List<File> {
   claim terminates
   claim never panics
-  claim cost.steps() <= 20 * @file_count()
+  claim cost.steps() <= 40 * (@file_count() + 1)
   claim result == @records.listed() and every file: File { result.has(file) == @has_file(file) }
   claim every j in 0..result.size {
     every i in 0..j { number_of(result[i]) < number_of(result[j]) }
@@ -436,6 +436,12 @@ fn Volume.long_values_of(self, file: File) -> List<BlockNumber> {
   claim are_copies_of(result, footprint.long_values_in(@places(file)), @pool)
 
   proof a_file_reads_back(self, file)
+  if @long_values.is_empty() {
+    prove every each in @places(file) { not each.is_long }
+    prove footprint.long_values_in(@places(file)).size == 0
+    return []
+  }
+
   var firsts = List<BlockNumber>()
   spec var done = 0
   for entry in @all_entries(file) {

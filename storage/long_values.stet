@@ -115,6 +115,8 @@ pub type LongValues { first_blocks: Map<Digest, BlockNumber>, digests: Map<Block
 
 pub fn LongValues.new() -> LongValues { LongValues { first_blocks: Map(), digests: Map() } }
 
+pub fn LongValues.is_empty(self) -> Bool { @first_blocks.is_empty() }
+
 // Whether a digest leads to a block just when that's where a long value with that digest starts.
 pub spec fn LongValues.agrees_with(self, blocks: Pool) -> Bool {
   (every digest: Digest {

@@ -32,6 +32,9 @@ pub type Records {
   vacant: List<Size> = [],
   pub readonly last_serial: u64 = 0,
 
+  // Whether each record has a file, so that a sweep needn't read the vacant ones.
+  is_taken: List<Bool> = [],
+
   // The files in the order of their serials. Deleted ones stay here until the next sweep.
   by_serial: List<File> = [],
   pub readonly all: ProofOnly<List<Record>> = proof_only([]),
@@ -48,6 +51,8 @@ pub type Records {
     every i in 0..j { @vacant[i] != @vacant[j] }
   }
   claim @all.count(record => record.serial > 0) + @vacant.size == @all.size
+  claim @is_taken.size == @all.size
+  claim every position, record in @all { @is_taken[position] == (record.serial > 0) }
 
   // Every file is in by_serial, so no two have the same serial.
   claim are_in_order(@by_serial) and every file in @by_serial { file.serial <= @last_serial }
@@ -56,7 +61,7 @@ pub type Records {
   }
 
   // So a walk over by_serial takes time for the files that exist, however many have gone.
-  claim @by_serial.size <= 4 * (@all.size - @vacant.size)
+  claim @by_serial.size <= 8 * (@all.size - @vacant.size + 1)
 
 pub fn serial_of(file: File) -> u64 { file.serial }
 
@@ -123,7 +128,7 @@ pub spec fn Records.listed(self) -> [File] {
 pub fn Records.files(self) -> List<File> {
   claim result == @listed()
 
-  @by_serial.filter(file => @has(file))
+  @by_serial.filter(file => @is_taken.get(file.position) == true and @has(file))
 }
 
 pub fn Records.create(edit self) -> File {
@@ -143,13 +148,14 @@ pub fn Records.create(edit self) -> File {
   if @vacant.is_empty() { @add_vacant_record() }
 
   // At least half of what a sweep visits has been deleted, so it adds little to each call's time.
-  if @by_serial.size >= 2 * @record_count() { @by_serial = @files() }
+  if @by_serial.size >= 2 * @record_count() { @sweep() }
   spec before = self
   position = @vacant.pop() else never
   @last_serial = @last_serial.checked_add(1) else serials_ran_out(proof_only(@last_serial))
   file = File { position, serial: @last_serial }
   proof chunks.chunk_is_inside(position, @all.size, @record_size)
   write_serial(edit @bytes.chunk(position, @record_size), file.serial)
+  @is_taken[position] = true
   @by_serial.push(file)
   @all = proof_only(@all.with_item_at(position, Record { serial: file.serial }))
   proof chunks.other_chunks_stay(before.bytes, @bytes, @all.size, position, @record_size)
@@ -189,7 +195,10 @@ pub fn Records.delete(edit self, file: File) {
   claim @all == (old @all).with_item_at(file.position, Record {})
   claim @differs_only_in(file, old self)
 
+  // Most of what this sweep visits has been deleted, so it adds little to each call's time.
+  if @by_serial.size > 8 * @file_count() { @sweep() }
   @bytes.chunk(file.position, @record_size).fill(0)
+  @is_taken[file.position] = false
   @vacant.push(file.position)
   @all = proof_only(@all.with_item_at(file.position, Record {}))
   proof chunks.other_chunks_stay(old @bytes, @bytes, @all.size, file.position, @record_size)
@@ -269,7 +278,7 @@ pub spec fn Records.differs_only_in(self, file: File, other: Records) -> Bool {
 pub fn Records.record_count(self) -> Size {
   claim result == @all.size
 
-  @bytes.size / @record_size
+  @is_taken.size
 }
 
 fn Records.record(self, position: Size) -> [u8] {
@@ -279,11 +288,20 @@ fn Records.record(self, position: Size) -> [u8] {
   @bytes.chunk(position, @record_size)
 }
 
+fn Records.sweep(edit self) {
+  claim identical(self, Records { ..old self, by_serial: @by_serial })
+  claim @by_serial.size == @file_count()
+
+  proof each_file_is_listed_once(self)
+  @by_serial = @files()
+}
+
 fn Records.add_vacant_record(edit self) {
   claim @all == old @all + [Record {}] and @vacant.last() == old @all.size
 
   @vacant.push(@record_count())
   @bytes.grow_by(@record_size, 0)
+  @is_taken.push(false)
   @all = proof_only(@all + [Record {}])
 }
 

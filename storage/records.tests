@@ -48,3 +48,11 @@ test "deleted files don't pile up in the list by serial" {
   for _ in 0..100 { records.delete(records.create()) }
   expect records.by_serial.size <= 4 and records.files() == [kept]
 }
+
+test "nor do they stay there when most of the files go" {
+  var records = Records(16)
+  files = List.filled_by(1000, _ => records.create())
+  for file in files[1..999] { records.delete(file) }
+  expect records.by_serial.size <= 24 and records.files() == [files[0], files[999]]
+  expect records.find(1000) == files[999] and records.find(999) is none
+}
