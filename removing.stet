@@ -12,11 +12,19 @@ pub fn Volume.remove_from_all(edit self, name: Str) -> ignorable Size fails Prob
   claim if succeeds { result == (old self).count_with(name) }
   claim @has_the_files_of(old self)
 
-  count = @records.files().count(file => @find(file, name) is not none)
+  files = @records.files()
+  count = files.count(file => @find(file, name) is not none)
   prove count == @count_with(name)
   proof if count == 0 { no_file_changes(self, name) }
   if count > 0 {
-    self = @without(name) catch _ { fail :no_space }
+    packed = @packed_without(name, files) catch _ { fail :no_space }
+
+    // Each file keeps the record that it has, so that handles still work.
+    @records.overwrite(files, packed.records)
+    proof unpacking_keeps_the_claims(old self, name, packed, @records.all)
+    @pool = take packed.pool
+    @long_values = take packed.long_values
+    @files = proof_only(files_without(@files, name))
     proof only_the_name_is_lost(self, name, old self)
   }
 
@@ -51,35 +59,41 @@ pub spec fn Volume.has_the_files_of(self, other: Volume) -> Bool {
 }
 
 // Removing a name from one file at a time could run out of room halfway, even if the result would
-// fit. So this stores every file afresh, with the record that it had, so that handles still work.
-fn Volume.without(self, name: Str) -> Volume fails refill.NoRoom {
-  spec wanted = files_without(@files, name)
+// fit. So this stores every file afresh, on a volume that has no vacant records.
+fn Volume.packed_without(self, name: Str, files: [File]) -> Volume fails refill.NoRoom {
+  spec wanted = at_records_of(files, files_without(@files, name))
+  proved require files == @records.listed()
   claim succeeds == @has_room_without(name)
-  claim if succeeds { result.files == wanted and result.has_the_files_of(self) }
+  claim if succeeds { result.files == wanted and result.has_packed(self) }
 
-  var table = copy @records, scratch = copy @draft, store = Refill(@pool, @long_values)
-  for position in 0..@records.record_count() {
+  proof packing_keeps_the_needs(self, name)
+  var table = Records(@records.record_size), scratch = copy @draft
+  var store = Refill(@pool, @long_values)
+  for i, file in files {
     invariant scratch.block_size() == @pool.disk.block_size and identical(store.old_pool, @pool)
     invariant table.record_size == @records.record_size
-      and table.last_serial == @records.last_serial
-    invariant is_refilled_up_to(position, table.all, store, wanted, self)
+    invariant table.last_serial == if i > 0 { number_of(files[i - 1]) } else { 0 }
+    invariant is_refilled(files[..i], table.all, store, wanted[..i], @room())
 
-    proof the_next_file_needs(wanted, position, @room(), @pool.disk.block_size)
+    proof the_next_file_needs(wanted, i, @room(), @pool.disk.block_size)
     spec (earlier_table, earlier_store) = (table.all, store)
-    if @records.file_at(position) is some(file) {
-      attributes = @attributes_without(file, name)
-      _ = scratch.write(attributes, @long_values, @pool)
-      table.set_block(file, store.add_file(attributes, scratch.block_bytes()))
-      table.set_entries(file, scratch.record_entries())
-      proof one_more_is_refilled(
-        position, table.all, store, earlier_table, earlier_store, wanted, self,
-      )
-    } else {
-      proof a_vacant_record_is_refilled(position, table.all, store, name, self)
-    }
+    attributes = @attributes_without(file, name)
+    _ = scratch.write(attributes, @long_values, @pool)
+    block = store.add_file(attributes, scratch.block_bytes())
+    table.append(records.serial_of(file), block, scratch.record_entries())
+    proof one_more_is_refilled(
+      files,
+      i,
+      table.all,
+      store,
+      earlier_table,
+      earlier_store,
+      wanted,
+      @room(),
+    )
   }
 
-  prove wanted[..wanted.size] == wanted
+  prove wanted[..wanted.size] == wanted and files[..files.size] == files
   (blocks, values) = store.finish()
   Volume {
     records: table,

@@ -11,25 +11,35 @@ spec fn files_without(files: [List<Label>], name: Str) -> [List<Label>] {
   files.map(all => changed(all, name, none))
 }
 
-// Whether the first `count` records are stored in the new pool, and the rest are as they were.
-spec fn is_refilled_up_to(
-  count: Int,
+// Picks these files' labels from a list that has some for each record.
+spec fn at_records_of(files: [File], labels_by_record: [List<Label>]) -> [List<Label>] {
+  opaque
+
+  claim result.size == files.size and every i, file in files {
+    file.position >= labels_by_record.size or result[i] == labels_by_record[file.position]
+  }
+
+  files.map(file => labels_by_record.get(file.position) else no_labels())
+}
+
+// Whether a volume has another's sizes, and its files in order, with no vacant records among them.
+spec fn Volume.has_packed(self, other: Volume) -> Bool {
+  @room() == other.room()
+    and @pool.has_the_sizes_of(other.pool)
+    and records.have_serials_of(@records.all, other.records.listed())
+}
+
+// Whether a new table and a new pool hold just these files, with these labels.
+spec fn is_refilled(
+  files: [File],
   table: [Record],
   store: Refill,
   wanted: [List<Label>],
-  volume: Volume,
+  room: Room,
 ) -> Bool {
-  0 <= count <= table.size
-    and table.size == wanted.size == volume.records.all.size
-    and store.needs == all_needs(wanted[..count], volume.room())
-    and every i, record in table {
-      record.serial == volume.records.all[i].serial
-        and if i < count {
-          is_stored(wanted[i], record, store.pool, volume.room())
-        } else {
-          record == volume.records.all[i]
-        }
-    }
+  records.have_serials_of(table, files)
+    and are_stored(wanted, table, store.pool, room)
+    and store.needs == all_needs(wanted, room)
 }
 
 proof fn the_next_file_needs(files: [List<Label>], position: Int, room: Room, size: BlockSize) {
@@ -47,46 +57,104 @@ proof fn the_next_file_needs(files: [List<Label>], position: Int, room: Room, si
 }
 
 proof fn one_more_is_refilled(
-  position: Int,
+  files: [File],
+  next: Int,
   table: [Record],
   store: Refill,
   earlier_table: [Record],
   earlier: Refill,
   wanted: [List<Label>],
-  volume: Volume,
+  room: Room,
 ) {
-  spec room = volume.room()
+  require 0 <= next < files.size, wanted.size == files.size, table.size == next + 1
+  require is_refilled(files[..next], earlier_table, earlier, wanted[..next], room)
+  require table[..next] == earlier_table, table[next].serial == number_of(files[next])
+  require store.has_added(needs(placed(wanted[next], room)), earlier)
+  require is_ordered(wanted[next]), is_stored(wanted[next], table[next], store.pool, room)
 
-  require is_refilled_up_to(position, earlier_table, earlier, wanted, volume), position < table.size
-  require table == earlier_table.with_item_at(position, table[position]),
-    table[position].serial == earlier_table[position].serial
-  require store.has_added(needs(placed(wanted[position], room)), earlier)
-  require is_stored(wanted[position], table[position], store.pool, room)
+  claim is_refilled(files[..next + 1], table, store, wanted[..next + 1], room)
 
-  claim is_refilled_up_to(position + 1, table, store, wanted, volume)
-
-  prove every i in 0..position { is_stored(wanted[i], table[i], store.pool, room) } by {
-    what_is_needed_is_there(wanted[..position], i, earlier.pool, room)
+  prove every i in 0..next { is_stored(wanted[i], table[i], store.pool, room) } by {
+    what_is_needed_is_there(wanted[..next], i, earlier.pool, room)
   }
 }
 
-proof fn a_vacant_record_is_refilled(
-  position: Int,
-  table: [Record],
-  store: Refill,
-  name: Str,
-  volume: Volume,
-) {
+// Neither vacant records nor the order of the others make a difference to what's needed.
+proof fn packing_keeps_the_needs(volume: Volume, name: Str) {
   spec wanted = files_without(volume.files, name)
+  spec by_record = all_needs(wanted, volume.room())
+  spec by_number = all_needs(at_records_of(volume.records.listed(), wanted), volume.room())
+  spec size = volume.pool.disk.block_size
+  claim every contents: Contents { by_number.count_of(contents) == by_record.count_of(contents) }
+  claim space.blocks_for(by_number, size) == space.blocks_for(by_record, size)
 
-  require is_refilled_up_to(position, table, store, wanted, volume),
-    position < table.size,
-    table[position].serial == 0
+  (files, room) = (volume.records.listed(), volume.room())
+  prove every file in files { volume.records.lists(file) }
+  prove every i, all in wanted { all == no_labels() or files.any(file => file.position == i) } by {
+    unfold is_stored(volume.files[i], volume.records.all[i], volume.pool, room)
+    if volume.records.file_at(i) is some(file) { prove files.has(file) }
+  }
 
-  claim is_refilled_up_to(position + 1, table, store, wanted, volume)
+  prove every contents: Contents {
+    by_number.count_of(contents) == by_record.count_of(contents)
+  } by {
+    each_file_is_counted_once(files, wanted, room, contents)
+  }
 
-  room = volume.room()
-  unfold is_stored(volume.files[position], table[position], volume.pool, room)
+  space.parts_add_up(by_number, by_record, [], size)
+}
+
+proof fn each_file_is_counted_once(
+  files: [File],
+  wanted: [List<Label>],
+  room: Room,
+  contents: Contents,
+) {
+  require every j in 0..files.size {
+    files[j].position < wanted.size and every i in 0..j { files[i].position != files[j].position }
+  }
+
+  require every i, all in wanted { all == no_labels() or files.any(file => file.position == i) }
+  decreases files.size
+  claim all_needs(at_records_of(files, wanted), room).count_of(contents)
+    == all_needs(wanted, room).count_of(contents)
+
+  footprint.small_labels_need_no_blocks([], room)
+  unfold all_needs(at_records_of(files, wanted), room)
+  if files.last() is some(last) {
+    (earlier, rest) = (files[..files.size - 1], wanted.with_item_at(last.position, no_labels()))
+    each_file_is_counted_once(earlier, rest, room, contents)
+    one_file_changes(wanted, last.position, [], room, contents)
+    prove at_records_of(earlier, rest) == at_records_of(files, wanted)[..earlier.size]
+  } else {
+    copies_need_nothing_more(wanted, [], room, contents)
+  }
+}
+
+proof fn unpacking_keeps_the_claims(before: Volume, name: Str, packed: Volume, table: [Record]) {
+  spec files = before.records.listed()
+  spec wanted = files_without(before.files, name)
+  spec room = before.room()
+
+  require packed.has_packed(before), packed.files == at_records_of(files, wanted)
+  require records.is_overwritten(table, before.records.all, files, packed.records.all)
+
+  claim are_stored(wanted, table, packed.pool, room)
+    and serves(packed.pool, all_needs(wanted, room))
+
+  packing_keeps_the_needs(before, name)
+  prove every i, all in wanted {
+    is_ordered(all) and is_stored(all, table[i], packed.pool, room)
+  } by {
+    if before.records.file_at(i) is some(file) {
+      prove files.has(file)
+    } else {
+      footprint.small_labels_need_no_blocks([], room)
+      unfold is_stored(before.files[i], before.records.all[i], before.pool, room)
+      prove all == no_labels() and before.files[i] == no_labels()
+      unfold is_stored(all, table[i], packed.pool, room)
+    }
+  }
 }
 
 proof fn long_values_were_long(all: [Label], room: Room, name: Str) {

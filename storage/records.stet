@@ -105,15 +105,15 @@ pub fn Records.find(self, serial: u64) -> File? {
 }
 
 // Returns the file that has a record, if any does.
-pub fn Records.file_at(self, position: Size) -> File? {
-  proved require position < @all.size
+pub spec fn Records.file_at(self, position: Size) -> File? {
+  require position < @all.size
   claim if result is some(file) {
     @lists(file) and file.position == position
   } else {
     @all[position].serial == 0
   }
 
-  serial = @record(position).load_le64(0)
+  serial = @all[position].serial
   if serial > 0 { File { position, serial } } else { none }
 }
 
@@ -182,6 +182,43 @@ pub fn Records.append(edit self, serial: u64, block: BlockNumber?, entries: [u8]
   file = @create()
   @set_block(file, block)
   @set_entries(file, entries)
+}
+
+// Gives each file the block and the entries that it has in a table with no vacant records.
+pub fn Records.overwrite(edit self, files: [File], packed: Records) {
+  proved require files == @listed(), packed.record_size == @record_size
+  proved require have_serials_of(packed.all, files)
+  claim @record_size == old @record_size and @last_serial == old @last_serial
+  claim is_overwritten(@all, old @all, files, packed.all)
+
+  for i, file in files {
+    invariant @record_size == old @record_size and @last_serial == old @last_serial
+    invariant is_overwritten(@all, old @all, files[..i], packed.all)
+
+    prove (old self).lists(file)
+    twin = File { ..file, position: i }
+    @set_block(file, packed.block(twin))
+    @set_entries(file, packed.entries(twin))
+  }
+}
+
+pub spec fn have_serials_of(table: [Record], files: [File]) -> Bool {
+  table.size == files.size and every i, file in files { table[i].serial == file.serial }
+}
+
+// Whether these files have the records in `packed`, and no record has gained or lost a file.
+pub spec fn is_overwritten(
+  table: [Record],
+  was: [Record],
+  files: [File],
+  packed: [Record],
+) -> Bool {
+  table.size == was.size
+    and files.size <= packed.size
+    and (every i, file in files { table.get(file.position) == packed[i] })
+    and every position, record in was {
+      table[position].serial == record.serial and (record.serial > 0 or table[position] == record)
+    }
 }
 
 pub fn serials_ran_out(last_serial: ProofOnly<u64>) -> never {
@@ -275,7 +312,7 @@ pub spec fn Records.differs_only_in(self, file: File, other: Records) -> Bool {
     }
 }
 
-pub fn Records.record_count(self) -> Size {
+fn Records.record_count(self) -> Size {
   claim result == @all.size
 
   @is_taken.size

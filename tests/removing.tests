@@ -83,6 +83,27 @@ test "only whole names match, empty ones count, and deleted files don't" {
   expect_labels(volume, second, [("Origin", "x"), ("origin.url", "x")])
 }
 
+test "handles go on working among vacant and reused records" {
+  var volume = Volume(blocks: 1000)
+  files = List.filled_by(100, _ => file_with(edit volume, three_labels))
+  for file in files[1..99] { volume.delete_file(file) }
+  kept = [files[0], files[99]].list() + List.filled_by(3, _ => file_with(edit volume, three_labels))
+  for i, file in kept {
+    volume.set(file, "note", i.zero_pad(200))
+    volume.set(file, "enc", "{i}")
+  }
+
+  expect volume.remove_from_all("icon") == 5 and volume.used_blocks() == 5
+  expect volume.list_files() == kept and not files[1..99].any(file => volume.has_file(file))
+  for i, file in kept {
+    expect_labels(volume, file, [("enc", "{i}"), ("note", i.zero_pad(200))])
+  }
+
+  later = volume.create_file()
+  expect volume.file_number(later) == 104
+  expect_labels(volume, later, [])
+}
+
 test "a long value stays while another name has it" {
   var volume = Volume(blocks: 1000)
   value = "i".repeat(10_000)
