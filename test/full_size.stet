@@ -1,8 +1,7 @@
 // Tries the package at sizes that are too large for its ordinary tests.
 
-import crc
 import xattr { Volume }
-import ./checks { check_that }
+import ./checks { check_that, with_copies_of_its_file }
 
 fn a_million_files_share_their_labels() {
   labels = [
@@ -83,15 +82,7 @@ fn one_value_has_a_million_users() {
   first = volume.create_file()
   for i in 0..80 { volume.set(first, "{i}", value) }
 
-  // Setting them would take too long, so the other files are copies of the first one's record.
-  var image = volume.save()
-  record = copy image[image.size - 16..]
-  for number in u64(2)..=12_500 { image.extend(concat([number.le_bytes(), record[8..]])) }
-  image.store_le64(16, u64(image.size))
-  for offset in [36, 48] { image.store_le64(offset, 12_500) }
-  image.store_le32(8, crc.crc32(0, image[12..]))
-
-  var opened = Volume.open(image)
+  var opened = with_copies_of_its_file(volume, 12_500)
   last = opened.find_file(12_500) else panic("the last file is lost")
   check_that(opened.get(last, "79") == value and opened.used_blocks() == 4097, "it's stored once")
   check_that(opened.remove_from_all("0") == 12_500, "every file loses a name")
