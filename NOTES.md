@@ -17,6 +17,7 @@
 11. Once I've removed a name from all files, no file has it, and every other attribute of every file reads back as before.
 12. The count that I get back from that is exactly the number of files that had the name.
 13. Files that I've deleted don't slow down listing, saving, or removing a name from all files, however many there were.
+14. Removing a name from all files takes time in proportion to the files, their attributes and the blocks in use, however nearly full each file is. Only values that are crafted to collide may take longer.
 
 ## Other rules
 - The empty name and the empty value are both allowed. Names are compared by their bytes, and have no namespaces or permissions.
