@@ -141,13 +141,18 @@ pub fn arrange(edit attributes: [Attribute], room: Room) -> Bool {
 
   proof the_longest_have_to_move(all, long_of(attributes), room)
   proof sizes_are_summable(attributes, all)
-  if fit_as_they_are(edit attributes, room, proof_only(all)) { return true }
+  var total = total_size(attributes), cut = Cut {}
+  proof too_much_in_all(attributes, all, cut, room)
+  if total <= room.record + room.block
+      and fit_as_they_are(edit attributes, total, room, proof_only(all)) {
+    return true
+  }
 
-  var total = total_size(attributes)
   order = longest_first(attributes)
   for turn, i in order {
     invariant have_the_same_entries(attributes, old attributes)
     invariant total == attributes.sum(each => each.size) <= 1 << 55
+    invariant cut.is_through(sizes_of(attributes))
     invariant had_to_move(all, long_of(attributes), room)
     invariant not fits(placed_with(all, long_of(attributes), room), room)
     invariant every earlier in 0..turn { attributes[order[earlier]].is_long }
@@ -166,17 +171,78 @@ pub fn arrange(edit attributes: [Attribute], room: Room) -> Bool {
       return false
     }
 
+    spec sizes = sizes_of(attributes)
     attributes[i].make_long()
     proof the_next_has_to_move(all, before, long_of(attributes), i, room)
     total -= saving
-    proof too_much_in_all(attributes, all, room)
-    if total > room.record + room.block { continue }
-    if fit_as_they_are(edit attributes, room, proof_only(all)) { return true }
+    cut.follow(attributes, i, saving, room.record, proof_only(sizes))
+
+    // A move may save just a byte, so filling the record after each would take quadratic time.
+    proof too_much_in_all(attributes, all, cut, room)
+    if total + cut.waste(room.record) > room.record + room.block { continue }
+    if fit_as_they_are(edit attributes, total, room, proof_only(all)) { return true }
+    cut = Cut(attributes, largest_size_that_all_fit(attributes, room.record) + 1)
   }
 
   prove every k in 0..all.size { attributes[k].is_long } by { prove order.has(k) }
   proof moving_stops(all, long_of(attributes), room)
   false
+}
+
+// Where the record runs out: it takes all the entries below some size, and only some of that size.
+// The totals are of the entries below the size, and of those up to and including it. The default
+// cut is below every entry, so it rules nothing out.
+type Cut { size: Int = 1, below: Int = 0, up_to: Int = 0 }
+
+fn Cut.new(attributes: [Attribute], size: Int) -> Cut {
+  proved require attributes.sum(each => each.size) <= 1 << 55, size > 0
+  claim result.is_through(sizes_of(attributes))
+
+  below = size_of_those_up_to(attributes, size - 1)
+  Cut { size, below, up_to: size_of_those_up_to(attributes, size) }
+}
+
+// How many of the record's bytes are sure to go unused.
+fn Cut.waste(self, room: Capacity) -> Int {
+  proved require @size > 0, @below >= 0
+
+  if @is_the_end_of(room) { (room - @below) % @size } else { 0 }
+}
+
+// Whether the record runs out here. No entry that's larger than the record can be in it.
+fn Cut.is_the_end_of(self, room: Capacity) -> Bool {
+  @below <= room and (room < @up_to or @size == room + 1)
+}
+
+// Catches up with an entry that has just shrunk.
+fn Cut.follow(
+  edit self,
+  attributes: [Attribute],
+  i: Int,
+  saving: Int,
+  room: Capacity,
+  sizes: ProofOnly<List<Int>>,
+) {
+  proved require attributes.sum(each => each.size) <= 1 << 55, @is_through(sizes)
+  proved require 0 <= i < sizes.size, 0 < saving, sizes[i] <= 1 << 55
+  proved require sizes_of(attributes) == sizes.with_item_at(i, sizes[i] - saving)
+  claim @is_through(sizes_of(attributes))
+
+  prove total_below(sizes_of(attributes), @size + 1) <= sizes_of(attributes).sum()
+  (was, now) = (attributes[i].size + saving, attributes[i].size)
+  @below += if was < @size { -saving } else if now < @size { now } else { 0 }
+  @up_to += if was <= @size { -saving } else if now <= @size { now } else { 0 }
+
+  // The cut drops to the next size, which takes a pass. That's rare, since it only drops as far as
+  // one move saves, and there are only many moves to try if each saves little.
+  if @below > room {
+    var next = 1
+    for each in attributes {
+      if next < each.size < @size { next = each.size }
+    }
+
+    self = Cut(attributes, next)
+  }
 }
 
 fn longest_first(attributes: [Attribute]) -> List<Int> {
@@ -190,10 +256,15 @@ fn longest_first(attributes: [Attribute]) -> List<Int> {
 }
 
 // Fills the record, and returns whether the rest fit with no more long values.
-fn fit_as_they_are(edit attributes: [Attribute], room: Room, all: ProofOnly<List<Label>>) -> Bool {
+fn fit_as_they_are(
+  edit attributes: [Attribute],
+  total: Int,
+  room: Room,
+  all: ProofOnly<List<Label>>,
+) -> Bool {
   spec long = long_of(old attributes)
   proved require all == labels_of(attributes), had_to_move(all, long, room)
-  proved require attributes.sum(each => each.size) <= 1 << 55
+  proved require total == attributes.sum(each => each.size) <= 1 << 55
   claim have_the_same_entries(attributes, old attributes) and long_of(attributes) == long
   claim attributes.sum(each => each.size) == (old attributes).sum(each => each.size)
   claim result == fits(placed_with(all, long, room), room)
@@ -202,7 +273,7 @@ fn fit_as_they_are(edit attributes: [Attribute], room: Room, all: ProofOnly<List
   }
 
   prove sizes_of(attributes) == placement.sizes_with(all, long)
-  rest = fill_record(edit attributes, room.record)
+  rest = fill_record(edit attributes, total, room.record)
   prove places_of(attributes) == placed_with(all, long, room)
   proof if rest <= room.block { moving_stops(all, long, room) }
   rest <= room.block
@@ -210,9 +281,9 @@ fn fit_as_they_are(edit attributes: [Attribute], room: Room, all: ProofOnly<List
 
 // Gives the record the smallest entries that fit, with earlier names first among those of one size.
 // Returns the size of the rest. With this order, that can't grow when an entry shrinks or goes.
-fn fill_record(edit attributes: [Attribute], room: Capacity) -> Int {
+fn fill_record(edit attributes: [Attribute], total: Int, room: Capacity) -> Int {
   spec sizes = sizes_of(old attributes)
-  proved require attributes.sum(each => each.size) <= 1 << 55
+  proved require total == attributes.sum(each => each.size) <= 1 << 55
   claim every i, each in attributes {
     each == Attribute { ..(old attributes)[i], in_record: placement.size_up_to(sizes, i) <= room }
   }
@@ -220,7 +291,6 @@ fn fill_record(edit attributes: [Attribute], room: Capacity) -> Int {
   claim size_in(places_of(attributes), in_record: true) <= room
   claim result == size_in(places_of(attributes), in_record: false)
 
-  total = total_size(attributes)
   low = if total <= room { room } else { largest_size_that_all_fit(attributes, room) }
 
   // Some of the next size may fit too.

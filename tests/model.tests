@@ -392,6 +392,23 @@ test "removing names from files that are nearly alike agrees with the model" {
   expect refused >= 10
 }
 
+// Each move saves only a few bytes, so many values have to move before the rest fit.
+test "files that are full of values of just over 40 bytes agree with the model" {
+  set_time_limit(120s)
+  record_size = each(32, 64, 128, 200, 512)
+  choices = Choices {
+    file_count: 1,
+    names: List.filled_by(26, i => i.zero_pad(2 + i % 5)),
+    value_sizes: [41, 41, 42, 43, 45, 50],
+  }
+
+  var pair = Pair(Shape { blocks: 13, block_size: 512, record_size }, choices)
+  var rng = random.new(record_size)
+  for _ in 0..300 { pair.random_change(edit rng, 0, counting) }
+  expect pair.refusals.has(:too_many_attributes)
+  for name in choices.names { expect pair.remove_from_all(name) }
+}
+
 test "files with hundreds of attributes agree with the model" {
   set_time_limit(120s)
   choices = Choices {

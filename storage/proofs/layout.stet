@@ -109,13 +109,52 @@ proof fn moving_stops(all: [Label], long: [Bool], room: Room) {
   prove long == range_list(0, all.size).map(i => placement.is_long(all, i, room))
 }
 
-proof fn too_much_in_all(attributes: [Attribute], all: [Label], room: Room) {
-  require all == labels_of(attributes)
+// Whether a cut's totals are those of these sizes.
+spec fn Cut.is_through(self, sizes: [Int]) -> Bool {
+  @size > 0
+    and @below == total_below(sizes, @size)
+    and @up_to == total_below(sizes, @size + 1)
+    and 0 <= @below <= @up_to <= 1 << 55
+}
+
+proof fn too_much_in_all(attributes: [Attribute], all: [Label], cut: Cut, room: Room) {
+  require all == labels_of(attributes), cut.is_through(sizes_of(attributes))
 
   spec list = placed_with(all, long_of(attributes), room)
-  claim if attributes.sum(each => each.size) > room.record + room.block { not fits(list, room) }
+  spec total = attributes.sum(each => each.size)
+  claim if total + cut.waste(room.record) > room.record + room.block { not fits(list, room) }
 
-  prove list.map(each => each.size()) == sizes_of(attributes)
+  sizes = sizes_of(attributes)
+  prove list.map(each => each.size()) == sizes
+  prove sizes == placement.sizes_with(all, long_of(attributes))
+  prove size_in(list, true) + size_in(list, false) == total
+  if cut.is_the_end_of(room.record) {
+    prove every i, each in list {
+      each.size() == cut.size or each.in_record == (each.size() < cut.size)
+    } by {
+      only_the_next_size_is_in_doubt(sizes, cut.size - 1, room.record, i)
+    }
+
+    the_record_has_whole_entries(list, cut.size)
+    count = list.count(each => each.in_record and each.size() == cut.size)
+    prove size_in(list, true) == cut.below + count * cut.size
+    whole_entries_leave_the_remainder(count, cut.size, room.record - cut.below)
+  }
+}
+
+proof fn the_record_has_whole_entries(list: [Placed], cut: Int) {
+  require every each in list { each.size() == cut or each.in_record == (each.size() < cut) }
+  decreases list.size
+
+  spec count = list.count(each => each.in_record and each.size() == cut)
+  claim size_in(list, true) == total_below(list.map(each => each.size()), cut) + count * cut
+
+  if list.size > 0 { the_record_has_whole_entries(list[..list.size - 1], cut) }
+}
+
+proof fn whole_entries_leave_the_remainder(count: Int, size: Int, room: Int) {
+  require size > 0, room >= 0
+  claim if count * size <= room { count * size + room % size <= room }
 }
 
 proof fn sizes_are_summable(attributes: [Attribute], all: [Label]) {
