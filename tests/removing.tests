@@ -157,3 +157,32 @@ test "if the result wouldn't fit, every file keeps the name" {
   volume.set(filler, "filler", "f".repeat(4096))
   expect volume.remove_from_all("origin") == 2 and volume.free_blocks() == 0
 }
+
+// Nine files have one of three acls and one of three icons, and no two have the same pair. An icon
+// only has its own block while the origin crowds it out of the attribute block.
+fn with_every_pair(blocks: Int) -> (Volume, List<File>) {
+  var volume = Volume(blocks)
+  files = List.filled_by(9, i => {
+    acl = (i % 3).zero_pad(4).pad_end(2000)
+    icon = (i / 3).zero_pad(4).pad_end(2050)
+    file_with(edit volume, [("acl", acl), ("origin", "o".repeat(200)), ("icon", icon)])
+  })
+
+  expect volume.used_blocks() == 6
+  for file in files { expect volume.place_of(file, "icon") == :own_blocks }
+  (volume, files)
+}
+
+test "shared long values can move back into blocks that no two files share" {
+  var (volume, files) = with_every_pair(blocks: 9)
+  expect volume.remove_from_all("origin") == 9 and volume.used_blocks() == 9
+  for file in files { expect volume.place_of(file, "icon") == :attribute_block }
+}
+
+test "so a volume with free blocks can refuse to lose a name" {
+  var (volume, files) = with_every_pair(blocks: 8)
+  before = volume.save()
+  expect volume.remove_from_all("origin") fails :no_space
+  for file in files { expect volume.get(file, "origin") == "o".repeat(200).bytes }
+  expect volume.used_blocks() == 6 and volume.save() == before
+}
