@@ -1,7 +1,7 @@
 # Notes
 
 ## Open questions about the spec
-- **Must removing a name from a million files take seconds, however many names each has?** It's taken to mean files with up to a few hundred. Each file is laid out again, so a million take 0.3 s with a few names each, and 9 s with 420. With thousands each, which takes larger blocks than the default, they would take minutes, as opening their image does. Laying out each distinct record and block once would only help files whose records are the same.
+None.
 
 ## Rules that must always hold
 1. I read back exactly the value that I last set, wherever it's kept.
@@ -25,7 +25,7 @@
 - There's no limit on the number of files, since the table of records grows as it's needed.
 - A value that differs from file to file keeps their blocks from being shared, unless it's among the smallest entries, which go in the record.
 - Labels are set one at a time, and each step has to fit. So a full volume can refuse a file that's on its way to the same labels as another.
-- Removing a name from all files is one change, so rules 4 and 6 apply to it as a whole. Its result can take more blocks than before, and if that wouldn't fit, it's refused for `:no_space` and every file keeps the name.
+- Removing a name from all files is one change, so rules 4 and 6 apply to it as a whole.
 - Removing an attribute or shortening its value is never refused for `:too_many_attributes`.
 - If two different long values ever had the same SHA-256 digest, storing the second would panic, and never give an attribute the wrong value. An image that had both would be refused.
 - Freed blocks and spare bytes are zeroed, so an attribute block never shows part of an earlier value.

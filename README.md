@@ -39,7 +39,9 @@ A call on a file that fails changes nothing. It fails with:
 - `:no_space` if the result wouldn't fit on the volume, even in the blocks that the change frees. `remove` can fail this way too, since a file that stops sharing a block may need one of its own.
 - `:too_many_attributes` if the file's entries, placed by the rules below, don't fit in its record and one block, even with every value of over 40 bytes moved out. With the default sizes, that's 77 names of 10 bytes with long values, or 174 with values of 10 bytes.
 
-`remove_from_all` changes all of its files or none. It only fails with `:no_space`, if its final result wouldn't fit. That can happen because a record with more room takes entries from its block, so files that shared a block may stop sharing it.
+`remove_from_all` changes all of its files or none. It only fails with `:no_space`, if its final result wouldn't fit. **The result can take many times the blocks that were in use,** so even a volume that's nearly empty can refuse. There are two causes:
+- A record with more room takes entries from its block, so files that shared a block may stop sharing it.
+- An attribute block with more room takes back long values. A value that many files shared is then stored again in each distinct block. Say that a million files each have one of 1,000 ACLs of 2,000 bytes, one of 1,000 icons of 2,050 bytes, and the same 200-byte origin, which crowds the icon out. They take 2,000 blocks. Without the origin, each pair of ACL and icon is a block of its own, so they can take 1,000,000.
 
 ## Where a value goes
 An attribute's entry takes 4 bytes, plus its name and its value. Places depend only on the file's current attributes, so changing one can move another.
@@ -118,27 +120,42 @@ An attribute block has 2 bytes for the size of its entries, and then the entries
 
 ## Limits
 - A `File` belongs to the volume that gave it, and nothing checks that. Another volume may take it for one of its own files, with no warning.
-- Values that are crafted to collide may be slow, but are never confused. See Speed.
+- Values that are crafted to collide may slow setting, opening and `remove_from_all`, but are never confused. See Speed.
 - There's one fixed placing rule, though a tighter packing might fit.
 - A file has one attribute block at most, with the same bytes on any volume of the same block and record sizes.
-- A removal may run out of room. Deleting a file always works.
+- A removal may run out of room. If `remove_from_all` does, every file keeps the label. Deleting a file always works.
+- The time that `remove_from_all` takes grows with the attributes of all the files together. A million files with thousands of names each may take minutes.
+- A volume keeps the memory that its deleted files had, and uses it for later ones. To give it back, save the volume and open the image.
 - `create_file` panics once the number 2^64 - 1 has been given out. An image from a stranger can say that it has, and it still opens. To check first, read the last number given out, which is the 8 little-endian bytes at offset 36: `image.le64(36)`. The volume can create 2^64 - 1 files less that number, so refuse the image unless that's as many as you'll need, as in `image.le64(36) is some(last) and u64.max_value() - last >= new_files`.
 - Opening has a limit on its memory, and none on its time. See Speed.
 
 ## Speed
-These are rough times from bench/main.stet, on one core. They're per call for `set` and `get`, and per file for `save`, `open` and `remove_from_all`. A change usually takes time in proportion to the size of the file's entries, and of any long value that it stores or frees. It's slower when a file is nearly full and many of its values are just over 40 bytes: with the largest blocks, about 1 ms, or 25 ms if it also has names of 32 KB.
+These are rough times from bench/main.stet, on one core. They're per call for `set` and `get`, and per file for `save`, `open` and `remove_from_all`. A change usually takes time in proportion to the size of the file's entries, and of any long value that it stores or frees. For a full file with the largest blocks and records, that's about 0.3 ms.
 
 | A million files, each with | Blocks | `set` | `get` | `save` | `open` | `remove_from_all` |
 |-|-:|-:|-:|-:|-:|-:|
-| The same 3 small labels | 0 | 20 ns | 15 ns | 110 ns | 300 ns | 170 ns |
-| The same 6 labels | 1 | 160 ns | 25 ns | 110 ns | 500 ns | 330 ns |
-| The same 20 labels | 1 | 420 ns | 50 ns | 200 ns | 1,000 ns | 670 ns |
-| The same 4 labels, one of them of 10 KB | 4 | 330 ns | 130 ns | 170 ns | 500 ns | 250 ns |
-| A 512-byte block that no other file shares | 1,000,000 | 550 ns | 90 ns | 430 ns | 1,300 ns | 170 ns |
+| The same 3 small labels | 0 | 20 ns | 15 ns | 90 ns | 280 ns | 180 ns |
+| The same 6 labels | 1 | 140 ns | 25 ns | 100 ns | 430 ns | 360 ns |
+| The same 20 labels | 1 | 340 ns | 45 ns | 100 ns | 900 ns | 680 ns |
+| The same 4 labels, one of them of 10 KB | 4 | 300 ns | 130 ns | 120 ns | 380 ns | 280 ns |
+| A 512-byte block that no other file shares | 1,000,000 | 560 ns | 65 ns | 350 ns | 1,200 ns | 180 ns |
 
-`find_file` is a binary search. Saving and opening visit every attribute of every file, even in a shared block, and opening lays out each file as a change would. So a small image can be slow: one of 1 MB, in which 60,000 files share 8,190 names, takes 13 s to open. Opening took up to 4 times the image's size in memory, besides the image itself and two blocks of scratch space.
+`find_file` is a binary search. `list_files`, `save` and `remove_from_all` take time for the files that exist, and none for those that have been deleted. Deleted files are swept from the list in batches, so on a volume of a million files, an occasional `create_file` or `delete_file` takes milliseconds.
 
-If any file has the name, `remove_from_all` stores every file afresh, so it needs memory for a second copy of the volume until it returns. Its time grows with the attributes of all the files together, and with the blocks in use. A million files take 2 s with 100 names each, and 9 s with 420, which fill a block of the default size. With 6,000 names each in the largest blocks, 100,000 files take 14 s.
+Opening visits every attribute of every file, even in a shared block, and lays out each file as a change would. Saving visits them too, if the volume has any long value. So a small image can be slow: one of 1 MB, in which 60,000 files share 8,190 names, takes 13 s to open. Opening takes up to 6 times the image's size in memory, besides the image itself and about 2 MB. It comes closest with the smallest blocks and records.
+
+If any file has the name, `remove_from_all` stores every file afresh. Until it returns, it needs memory for the volume **both as it was and as it will be**, and the second can be far larger. In the example of ACLs and icons, 8 MB of blocks become 4 GB. Then it frees the old blocks, with any that deleted files had left, which took 14 ms for 4 GB.
+
+Its time is in proportion to the files, the size of their entries and the blocks in use, however nearly full each file is:
+
+| Files | Block size | Labels on each | `remove_from_all` |
+|-:|-:|-|-:|
+| 1,000,000 | 4,096 | 100 small ones | 3 s |
+| 1,000,000 | 4,096 | 420 small ones, which fill the block | 11 s |
+| 1,000,000 | 4,096 | 69 with values of 41 bytes, which fill the block | 5 s |
+| 1,000,000 | 4,096 | 69 with values of 200 bytes | 4.5 s |
+| 100,000 | 65,536 | 258 with names of 210 bytes and values of 41 | 3 s |
+| 100,000 | 65,536 | 6,000 small ones | 18 s |
 
 Copies are found by XXH64, which doesn't resist an attacker. Values that are crafted to collide are never confused, but their time grows with the square of their number, and 40,000 of them take over 10 s to set.
 
@@ -155,6 +172,7 @@ The proofs cover every size of volume and every history of calls, down to the st
 **Proved about files:**
 - A new file has no attributes and takes no blocks. A deleted file never comes back.
 - A new file's number is one more than the last, starting from 1. A number finds its own file until that's deleted, and none from then on. `list_files` lists each file once, in order of number.
+- `list_files` takes at most 40 steps for each file that exists, and 40 more, however many have been deleted. A step is Stet's unit of work, about one turn of a loop.
 
 **Proved about space:**
 - Values go where the placing rules say. The same attributes give the same places and block bytes, in any order and on any volume with the same block and record sizes.
@@ -191,8 +209,10 @@ The proofs cover every size of volume and every history of calls, down to the st
 - That the placing rules and the byte formats are the ones described here. The package is compared with a plain model that shares no code with it, on blocks of 64 to 65,536 bytes, with up to five files, hundreds of names, names that aren't ASCII, and values of zeros. Examples go up to a million files.
 - Which problem a forged image is refused with.
 - The check of an image's last number, under Limits.
+- That deleted files don't slow `save` or `remove_from_all`. Volumes with random histories are timed against their own opened images.
+- That files which are full of values of just over 40 bytes lose a name about as quickly as those with longer values. The test allows 3 times as long, on files of random shapes, and the most seen is 1.7.
 
-**Only measured:** speed, and the memory that opening and `remove_from_all` take. The figures under Speed aren't worst cases. If files are nearly full of values of just over 40 bytes, `remove_from_all` can take 30 s for a million files at the default sizes, and minutes with larger blocks. Opening has taken nearly 5 times the image's size in memory. REVIEWS.md has the inputs.
+**Only measured:** the other times, and the memory that opening and `remove_from_all` take. The figures under Speed aren't proved to be worst cases.
 
 **Assumed:** memory doesn't run out, and Stet's own libraries keep their claims. Its `sha256` is marked experimental.
 

@@ -1,4 +1,5 @@
 # Reviews
+The two bugs below have been fixed. The owner has settled the questions, as the limits in README.md.
 
 ## 2027-01-07, of commit c6caba9
 One bug was found, and it's about time. No wrong answer, lost value or unlisted panic was found.
