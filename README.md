@@ -214,6 +214,6 @@ The proofs cover every size of volume and every history of calls, down to the st
 
 **Only measured:** the other times, and the memory that opening and `remove_from_all` take. The figures under Speed aren't proved to be worst cases.
 
-**Assumed:** memory doesn't run out, and Stet's own libraries keep their claims. Its `sha256` is marked experimental.
+**Assumed:** memory doesn't run out, Stet's own libraries keep their claims, and its count of steps matches what it builds. Its `sha256` is marked experimental.
 
 The claims are on the calls in xattr.stet, removing.stet, saving.stet and opening.stet. Those about several calls are in proved.stet, and the proofs' placing rules are in storage/placement.stet.
