@@ -91,10 +91,6 @@ internal proof fn one_number_changes(after: Volume, file: File, before: Volume) 
       } else {
         none
       }
-  } by {
-    prove if before.find_file(number) is some(other) and other != file {
-      after.find_file(number) == other
-    }
   }
 }
 
@@ -104,7 +100,6 @@ internal proof fn removals_are_the_same(a: Volume, b: Volume, name: Str) {
   claim a.has_room_without(name) == b.has_room_without(name)
 
   equivalence_is_the_same_snapshot(a, b)
-  prove a.numbered_files() == b.numbered_files()
   prove a.records.listed().map(file => a.labels(file))
     == b.records.listed().map(file => b.labels(file))
 
@@ -129,7 +124,6 @@ proof fn another_still_needs_it(a: Volume, b: Volume, name: Str, contents: Conte
 
   some_file_needs_it(of_a, room, contents)
   some_file_needs_it(of_b, room, contents)
-  footprint.small_labels_need_no_blocks([], room)
   if of_a.find_where(all => needs(placed(all, room)).has(contents)) is some(i) {
     unfold is_stored(a.files[i], a.records.all[i], a.pool, room)
     prove a.files[i] != no_labels()

@@ -90,10 +90,7 @@ proof fn packing_keeps_the_needs(volume: Volume, name: Str) {
 
   (files, room) = (volume.records.listed(), volume.room())
   prove every file in files { volume.records.lists(file) }
-  prove every i, all in wanted { all == no_labels() or files.any(file => file.position == i) } by {
-    unfold is_stored(volume.files[i], volume.records.all[i], volume.pool, room)
-    if volume.records.file_at(i) is some(file) { prove files.has(file) }
-  }
+  prove every i, all in wanted { all == no_labels() or files.any(file => file.position == i) }
 
   prove every contents: Contents {
     by_number.count_of(contents) == by_record.count_of(contents)
@@ -120,7 +117,6 @@ proof fn each_file_is_counted_once(
     == all_needs(wanted, room).count_of(contents)
 
   footprint.small_labels_need_no_blocks([], room)
-  unfold all_needs(at_records_of(files, wanted), room)
   if files.last() is some(last) {
     (earlier, rest) = (files[..files.size - 1], wanted.with_item_at(last.position, no_labels()))
     each_file_is_counted_once(earlier, rest, room, contents)

@@ -295,10 +295,10 @@ fn fill_record(edit attributes: [Attribute], total: Int, room: Capacity) -> Int 
 
   // Some of the next size may fit too.
   var used = size_of_those_up_to(attributes, low)
-  prove sizes.sum() == total and used <= room
   for i in 0..attributes.size {
     spec wanted = total_below(sizes, low + 1) + total_of(sizes[..i], low + 1)
 
+    // Those so far are placed by the rule, and nothing else has changed.
     invariant every k, each in attributes {
       each
         == if k < i {
@@ -318,7 +318,6 @@ fn fill_record(edit attributes: [Attribute], total: Int, room: Capacity) -> Int 
     attributes[i].in_record = size <= low or fits_too
   }
 
-  prove attributes.sum(each => each.size) == total
   proof sizes_in_each_place(attributes)
   total - used
 }

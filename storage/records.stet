@@ -192,10 +192,9 @@ pub fn Records.overwrite(edit self, files: [File], packed: Records) {
   claim is_overwritten(@all, old @all, files, packed.all)
 
   for i, file in files {
-    invariant @record_size == old @record_size and @last_serial == old @last_serial
+    // No two files have one record, so a later file never undoes an earlier one.
     invariant is_overwritten(@all, old @all, files[..i], packed.all)
 
-    prove (old self).lists(file)
     twin = File { ..file, position: i }
     @set_block(file, packed.block(twin))
     @set_entries(file, packed.entries(twin))
@@ -298,7 +297,6 @@ pub fn Records.set_block(edit self, file: File, block: BlockNumber?) {
 
   write_block(edit @bytes.chunk(file.position, @record_size), block, proof_only(was))
   @all = proof_only(@all.with_item_at(file.position, Record { ..was, block }))
-  proof chunks.other_chunks_stay(old @bytes, @bytes, @all.size, file.position, @record_size)
 }
 
 // Whether every byte outside one file's record is the same in both tables.

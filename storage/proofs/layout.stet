@@ -136,9 +136,6 @@ proof fn too_much_in_all(attributes: [Attribute], all: [Label], cut: Cut, room: 
     }
 
     the_record_has_whole_entries(list, cut.size)
-    count = list.count(each => each.in_record and each.size() == cut.size)
-    prove size_in(list, true) == cut.below + count * cut.size
-    whole_entries_leave_the_remainder(count, cut.size, room.record - cut.below)
   }
 }
 
@@ -150,11 +147,6 @@ proof fn the_record_has_whole_entries(list: [Placed], cut: Int) {
   claim size_in(list, true) == total_below(list.map(each => each.size()), cut) + count * cut
 
   if list.size > 0 { the_record_has_whole_entries(list[..list.size - 1], cut) }
-}
-
-proof fn whole_entries_leave_the_remainder(count: Int, size: Int, room: Int) {
-  require size > 0, room >= 0
-  claim if count * size <= room { count * size + room % size <= room }
 }
 
 proof fn sizes_are_summable(attributes: [Attribute], all: [Label]) {
