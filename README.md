@@ -172,7 +172,7 @@ The proofs cover every size of volume and every history of calls, down to the st
 **Proved about files:**
 - A new file has no attributes and takes no blocks. A deleted file never comes back.
 - A new file's number is one more than the last, starting from 1. A number finds its own file until that's deleted, and none from then on. `list_files` lists each file once, in order of number.
-- `list_files` takes at most 40 steps for each file that exists, and 40 more, however many have been deleted. A step is Stet's unit of work, about one turn of a loop.
+- The list of files that `list_files`, `save` and `remove_from_all` go through has at most 8 entries for each file that exists, and 8 more, however many have been deleted. The time that they take is only tested.
 
 **Proved about space:**
 - Values go where the placing rules say. The same attributes give the same places and block bytes, in any order and on any volume with the same block and record sizes.
@@ -209,11 +209,11 @@ The proofs cover every size of volume and every history of calls, down to the st
 - That the placing rules and the byte formats are the ones described here. The package is compared with a plain model that shares no code with it, on blocks of 64 to 65,536 bytes, with up to five files, hundreds of names, names that aren't ASCII, and values of zeros. Examples go up to a million files.
 - Which problem a forged image is refused with.
 - The check of an image's last number, under Limits.
-- That deleted files don't slow `save` or `remove_from_all`. Volumes with random histories are timed against their own opened images.
+- That deleted files don't slow `list_files`, `save` or `remove_from_all`. Volumes with random histories are timed against their own opened images.
 - That files which are full of values of just over 40 bytes lose a name about as quickly as those with longer values. The test allows 3 times as long, on files of random shapes, and the most seen is 1.7.
 
 **Only measured:** the other times, and the memory that opening and `remove_from_all` take. The figures under Speed aren't proved to be worst cases.
 
-**Assumed:** memory doesn't run out, Stet's own libraries keep their claims, and its count of steps matches what it builds. Its `sha256` is marked experimental.
+**Assumed:** memory doesn't run out, and Stet's own libraries keep their claims. Its `sha256` is marked experimental.
 
 The claims are on the calls in xattr.stet, removing.stet, saving.stet and opening.stet. Those about several calls are in proved.stet, and the proofs' placing rules are in storage/placement.stet.

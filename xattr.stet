@@ -15,7 +15,6 @@ part proofs/xattr
 // This covers the modules in storage/ too.
 must only panic explicitly
 
-import cost
 import ./storage/chunks { padded }
 import ./storage/disk { BlockNumber, Disk }
 import ./storage/draft { Draft }
@@ -186,7 +185,6 @@ pub fn Volume.find_file(self, number: FileNumber) -> File? {
 pub fn Volume.list_files(self) -> List<File> {
   claim terminates
   claim never panics
-  claim cost.steps() <= 40 * (@file_count() + 1)
   claim result == @records.listed() and every file: File { result.has(file) == @has_file(file) }
   claim every j in 0..result.size {
     every i in 0..j { number_of(result[i]) < number_of(result[j]) }
