@@ -1,3 +1,7 @@
+// Sets, reads and removes attributes, one file at a time.
+
+import xattr { File, Volume }
+
 test "a file exists until it's deleted" {
   var volume = Volume(blocks: 0)
   file = volume.create_file()
