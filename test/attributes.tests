@@ -1,6 +1,7 @@
 // Sets, reads and removes attributes, one file at a time.
 
-import xattr { File, Volume }
+import xattr { Volume }
+import ./labeling { Labels, file_with, filler }
 
 test "a file exists until it's deleted" {
   var volume = Volume(blocks: 0)
@@ -68,15 +69,8 @@ test "files are numbered from 1, and a number isn't given out again" {
   expect volume.find_file(each(0, 1, 3, 5, u64.max_value())) is none
 }
 
-fn filler(size: Size, byte: u8 = 'x') -> List<u8> { List.filled(size, byte) }
-
-// Returns a new file with two labels that are too large for its record.
-fn Volume.labeled_file(edit self) -> File {
-  file = @create_file()
-  @set(file, "license", filler(300))
-  @set(file, "origin", filler(200))
-  file
-}
+// These are too large for a record.
+const block_labels: Labels = [("license", "x".repeat(300)), ("origin", "x".repeat(200))]
 
 test "the record is used first, and then the attribute block" {
   var volume = Volume(blocks: 1)
@@ -92,8 +86,7 @@ test "the record is used first, and then the attribute block" {
 
 test "an attribute block's bytes, worked by hand" {
   var volume = Volume(blocks: 1, block_size: 64, record_size: 20)
-  file = volume.create_file()
-  for (name, value) in [("c", "three"), ("b", "2"), ("a", "one")] { volume.set(file, name, value) }
+  file = file_with(edit volume, [("c", "three"), ("b", "2"), ("a", "one")])
   expected = concat([[18, 0], [1, 0, 3, 0], "aone", [1, 0, 5, 0], "cthree", filler(44, 0)])
   expect volume.attribute_block(file) == expected[..]
   expect volume.names(file) == ["a", "b", "c"]
@@ -101,8 +94,8 @@ test "an attribute block's bytes, worked by hand" {
 
 test "files share a block until one of them changes" {
   var volume = Volume(blocks: 2)
-  first = volume.labeled_file()
-  second = volume.labeled_file()
+  first = file_with(edit volume, block_labels)
+  second = file_with(edit volume, block_labels)
   expect volume.used_blocks() == 1
 
   volume.set(second, "origin", filler(200, 'y'))
@@ -118,8 +111,8 @@ test "files share a block until one of them changes" {
 
 test "on a full volume, a shared block can't change, but one that isn't shared can" {
   var volume = Volume(blocks: 2)
-  first = volume.labeled_file()
-  second = volume.labeled_file()
+  first = file_with(edit volume, block_labels)
+  second = file_with(edit volume, block_labels)
   other = volume.create_file()
   volume.set(other, "a", filler(500))
   expect volume.set(first, "origin", filler(201)) fails :no_space
@@ -173,11 +166,9 @@ test "a replacement that runs out of room leaves the old value" {
 
 test "a block's bytes don't depend on which blocks its long values got" {
   var forward = Volume(blocks: 9, record_size: 16), backward = Volume(blocks: 9, record_size: 16)
-  first = forward.create_file()
-  second = backward.create_file()
-  labels = [("a", filler(5000, 'a')), ("b", filler(9000, 'b')), ("c", filler(9))]
-  for (name, value) in labels { forward.set(first, name, value) }
-  for (name, value) in reverse labels { backward.set(second, name, value) }
+  labels: Labels = [("a", "a".repeat(5000)), ("b", "b".repeat(9000)), ("c", "x".repeat(9))]
+  first = file_with(edit forward, labels)
+  second = file_with(edit backward, labels.reversed())
   expect forward.attribute_block(first) is not none
   expect forward.attribute_block(first) == backward.attribute_block(second)
 }

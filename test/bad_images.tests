@@ -1,11 +1,12 @@
 // Opens images that are damaged, or that are made by hand with their checksums right.
 
-import crc
 import random
 import sha256
 import sim
 import tasks
 import xattr { ImageProblem, Volume }
+import ./labeling { sample_volume }
+import ./patching { block_size_offset, record_size_offset, resealed }
 
 data Stored { kind: u8, bytes: List<u8> }
 data Record { number: u64, block: u32 = 0, entries: List<u8> = [] }
@@ -43,12 +44,6 @@ fn Forgery.bytes(self) -> List<u8> {
   resealed(out)
 }
 
-fn resealed(take image: List<u8>) -> List<u8> {
-  image.store_le64(16, u64(image.size))
-  image.store_le32(8, crc.crc32(0, image[12..]))
-  image
-}
-
 fn entry(name: [u8], value: [u8]) -> List<u8> {
   concat([u16(name.size).le_bytes(), u16(value.size).le_bytes(), name, value])
 }
@@ -75,12 +70,12 @@ fn refusal_of(image: [u8]) -> ImageProblem? {
   none
 }
 
-const icon = Stored { kind: 1, bytes: List.filled(10_000, u8('i')) }
-const note = block_with(entry("note", "n".repeat(200)))
+const icon = Stored { kind: 1, bytes: copy labeling.icon.bytes }
+const note = block_with(entry("note", labeling.note))
 const other_note = block_with(entry("note", "m".repeat(200)))
-const enc = entry("enc", "utf-8")
+const enc = entry("enc", labeling.enc)
 
-// Files 1 and 3 have the three labels, and file 2 has none.
+// The image of sample_volume(), put together by hand.
 fn sample() -> Forgery {
   first = Record { number: 1, block: 2, entries: enc + reference("icon", icon.bytes, 10_000) }
   files = [first, Record { number: 2 }, Record { ..first, number: 3 }].list()
@@ -88,15 +83,8 @@ fn sample() -> Forgery {
 }
 
 test "the sample that's made by hand is what saving gives" {
-  var volume = Volume(blocks: 10)
-  files = List.filled_by(3, _ => volume.create_file())
-  for file in [files[0], files[2]] {
-    volume.set(file, "enc", "utf-8")
-    volume.set(file, "note", "n".repeat(200))
-    volume.set(file, "icon", icon.bytes)
-  }
-
-  expect volume.save() == sample().bytes() and Volume.open(sample().bytes()).file_count() == 3
+  expect sample_volume().save() == sample().bytes()
+  expect Volume.open(sample().bytes()).file_count() == 3
 }
 
 test "an image that's cut short, added to or changed in one byte is refused" {
@@ -222,7 +210,8 @@ test "an image's bytes say how many files can be created before it panics" {
 
 // Builds a volume with the same labels as an opened one, by setting them one at a time.
 fn rebuilt(volume: Volume, image: [u8]) -> Volume {
-  var fresh = Volume(100, Int(image.load_le32(28)), Int(image.load_le32(32)))
+  block_size = Int(image.load_le32(block_size_offset))
+  var fresh = Volume(100, block_size, Int(image.load_le32(record_size_offset)))
   for file in volume.list_files() {
     twin = fresh.create_file()
     for name in volume.names(file) {

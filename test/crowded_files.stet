@@ -2,20 +2,18 @@
 
 import random
 import xattr { Volume }
-import ./checks { best_times, check_that, with_copies_of_its_file }
+import ./checks { best_times, check_that }
+import ./labeling { Labels, file_with }
+import ./patching { with_copies_of_its_file }
 
 const origin = "https://example.org/a"
-
-type Labels = List<(Text, Text)>
 
 data Shape { block_size: Int, record_size: Int, file_count: Int }
 
 // Each file has an origin and these labels.
 fn volume_with(shape: Shape, labels: Labels) -> Volume {
   var volume = Volume(10_000, shape.block_size, shape.record_size)
-  first = volume.create_file()
-  volume.set(first, "origin", origin)
-  for (name, value) in labels { volume.set(first, name, value) }
+  _ = file_with(edit volume, [("origin", origin)] + labels)
   with_copies_of_its_file(volume, shape.file_count)
 }
 
@@ -59,8 +57,7 @@ fn size_between(edit rng: random.Rng, low: Int, high: Int) -> Int {
 // Draws as many labels as a file has room for. Some files start with many tiny ones.
 fn labels_that_fill(edit rng: random.Rng, shape: Shape) -> Labels {
   var volume = Volume(10_000, shape.block_size, shape.record_size), labels = Labels()
-  file = volume.create_file()
-  volume.set(file, "origin", origin)
+  file = file_with(edit volume, [("origin", origin)])
   tiny_count = if rng.chance(0.3) { rng.below(shape.record_size / 32 + 1) } else { 0 }
   name_size = size_between(edit rng, 4, shape.block_size / 16)
   (name_spread, value_spread) = (size_between(edit rng, 1, 32), size_between(edit rng, 1, 32))

@@ -1,7 +1,9 @@
 // Tries the package at sizes that are too large for its ordinary tests.
 
 import xattr { Volume }
-import ./checks { check_that, with_copies_of_its_file }
+import ./checks { check_that }
+import ./labeling { file_with, three_labels }
+import ./patching { with_copies_of_its_file }
 
 fn a_million_files_share_their_labels() {
   labels = [
@@ -34,13 +36,7 @@ fn a_million_files_share_their_labels() {
 
 fn a_million_files_are_saved_and_opened() {
   var volume = Volume(blocks: (1 << 32) - 1)
-  (note, icon) = ("n".repeat(200), "i".repeat(10_000))
-  for _ in 0..1_000_000 {
-    file = volume.create_file()
-    volume.set(file, "enc", "utf-8")
-    volume.set(file, "note", note)
-    volume.set(file, "icon", icon)
-  }
+  for _ in 0..1_000_000 { _ = file_with(edit volume, three_labels) }
 
   start = Clock.monotonic()
   image = volume.save()
@@ -56,14 +52,8 @@ fn a_million_files_are_saved_and_opened() {
 
 fn a_million_files_lose_a_label() {
   var volume = Volume(blocks: 1000)
-  (note, icon, origin) = ("n".repeat(200), "i".repeat(10_000), "o".repeat(200))
-  files = List.filled_by(1_000_000, _ => volume.create_file())
-  for file in files {
-    volume.set(file, "enc", "utf-8")
-    volume.set(file, "note", note)
-    volume.set(file, "icon", icon)
-    volume.set(file, "origin", origin)
-  }
+  labels = three_labels + [("origin", "o".repeat(200))]
+  files = List.filled_by(1_000_000, _ => file_with(edit volume, labels))
 
   start = Clock.monotonic()
   check_that(volume.remove_from_all("origin") == 1_000_000, "every file had it")

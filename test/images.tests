@@ -2,16 +2,11 @@
 
 import crc
 import xattr { File, Volume }
-
-fn filler(size: Size, byte: u8) -> List<u8> { List.filled(size, byte) }
+import ./labeling { Labels, filler, icon, note, sample_volume, set_labels, three_labels }
 
 fn le32(number: u32) -> [u8; 4] { number.le_bytes() }
 
 fn le64(number: u64) -> [u8; 8] { number.le_bytes() }
-
-fn three_labels() -> List<(Str, List<u8>)> {
-  [("enc", copy "utf-8".bytes), ("note", filler(200, 'n')), ("icon", filler(10_000, 'i'))]
-}
 
 fn numbered(volume: Volume, number: u64) -> File {
   volume.find_file(number) else panic("there's no file {number}")
@@ -21,15 +16,11 @@ fn create_files(edit volume: Volume, count: Int) {
   for _ in 0..count { _ = volume.create_file() }
 }
 
-fn label(edit volume: Volume, number: u64, labels: [(Str, List<u8>)]) {
-  for (name, value) in labels { volume.set(numbered(volume, number), name, value) }
-}
-
 test "an image's bytes, worked by hand" {
   var volume = Volume(blocks: 9, block_size: 64, record_size: 20)
   create_files(edit volume, 3)
   volume.delete_file(numbered(volume, 1))
-  label(edit volume, 3, [("a", copy "one".bytes), ("b", copy "2".bytes)])
+  set_labels(edit volume, numbered(volume, 3), [("a", "one"), ("b", "2")])
 
   saved = volume.save()
   expect saved[..8] == "xattrvol" and saved.load_le32(8) == crc.crc32(0, saved[12..])
@@ -44,13 +35,18 @@ test "order and history leave no trace in an image, but the last number does" {
   var first = Volume(blocks: 10), second = Volume(blocks: 10)
   create_files(edit first, 3)
   first.delete_file(numbered(first, 1))
-  for number in [2, 3] { label(edit first, u64(number), three_labels()) }
+  for number in [2, 3] {
+    set_labels(edit first, numbered(first, u64(number)), three_labels)
+  }
 
   secret = second.create_file()
   second.set(secret, "secret", filler(5000, 's'))
   second.delete_file(secret)
   create_files(edit second, 2)
-  for number in [3, 2] { label(edit second, u64(number), three_labels().reversed()) }
+  for number in [3, 2] {
+    set_labels(edit second, numbered(second, u64(number)), three_labels.reversed())
+  }
+
   expect first.save() == second.save()
 
   second.delete_file(second.create_file())
@@ -58,26 +54,18 @@ test "order and history leave no trace in an image, but the last number does" {
   expect crc.crc32(0, first.save()) != crc.crc32(0, second.save())
 }
 
-// Files 1 and 3 have the three labels, and file 2 has none.
-fn sample() -> Volume {
-  var volume = Volume(blocks: 10)
-  create_files(edit volume, 3)
-  for number in [1, 3] { label(edit volume, u64(number), three_labels()) }
-  volume
-}
-
 fn numbers_in(volume: Volume) -> List<u64> {
   volume.list_files().map(file => volume.file_number(file))
 }
 
 test "an image opens with the same files, values, places and counts" {
-  saved = sample().save()
+  saved = sample_volume().save()
   opened = Volume.open(saved)
   expect numbers_in(opened) == [1, 2, 3] and opened.used_blocks() == 4 and opened.free_blocks() == 6
   expect opened.names(numbered(opened, 2)).is_empty()
 
   file = numbered(opened, each(1, 3))
-  for (name, value) in three_labels() { expect opened.get(file, name) == value }
+  for (name, value) in three_labels { expect opened.get(file, name) == value.bytes }
   expect opened.place_of(file, "enc") == :record
   expect opened.place_of(file, "note") == :attribute_block
   expect opened.place_of(file, "icon") == :own_blocks
@@ -85,15 +73,15 @@ test "an image opens with the same files, values, places and counts" {
 }
 
 test "an opened volume shares and frees blocks, and leaves the saved one alone" {
-  original = sample()
+  original = sample_volume()
   var opened = Volume.open(original.save())
   (first, third) = (numbered(opened, 1), numbered(opened, 3))
   opened.set(third, "note", filler(200, 'm'))
-  expect opened.used_blocks() == 5 and opened.get(first, "note") == filler(200, 'n')
-  opened.set(third, "note", filler(200, 'n'))
+  expect opened.used_blocks() == 5 and opened.get(first, "note") == note.bytes
+  opened.set(third, "note", note)
   expect opened.used_blocks() == 4
   opened.delete_file(first)
-  expect opened.used_blocks() == 4 and opened.get(third, "icon") == filler(10_000, 'i')
+  expect opened.used_blocks() == 4 and opened.get(third, "icon") == icon.bytes
   opened.delete_file(third)
   expect opened.used_blocks() == 0
   expect original.file_count() == 3 and original.used_blocks() == 4
@@ -110,26 +98,29 @@ test "numbers carry on from where they were, with or without a save and an open"
 }
 
 test "a full volume opens, though its labels couldn't be set in order of number" {
-  shared_labels = [("a", filler(200, 'a')), ("b", filler(200, 'b'))]
+  shared_labels: Labels = [("a", "a".repeat(200)), ("b", "b".repeat(200))]
   var volume = Volume(blocks: 2)
   create_files(edit volume, 3)
-  for number in [2, 3] { label(edit volume, u64(number), shared_labels) }
-  label(edit volume, 1, [("c", filler(200, 'c'))])
+  for number in [2, 3] {
+    set_labels(edit volume, numbered(volume, u64(number)), shared_labels)
+  }
+
+  set_labels(edit volume, numbered(volume, 1), [("c", "c".repeat(200))])
   expect volume.free_blocks() == 0
 
   var opened = Volume.open(volume.save())
   expect opened.set(numbered(opened, 3), "a", filler(200, 'z')) fails :no_space
   expect opened.free_blocks() == 0 and opened.get(numbered(opened, 1), "c") == filler(200, 'c')
   file = numbered(opened, each(2, 3))
-  for (name, value) in shared_labels { expect opened.get(file, name) == value }
+  for (name, value) in shared_labels { expect opened.get(file, name) == value.bytes }
 }
 
 test "a long value with the bytes of an attribute block stays apart from it" {
   var volume = Volume(blocks: 3, block_size: 64, record_size: 64)
   create_files(edit volume, 2)
-  label(edit volume, 1, [("a", filler(57, 'a'))])
+  set_labels(edit volume, numbered(volume, 1), [("a", "a".repeat(57))])
   block = (try volume.attribute_block(numbered(volume, 1))).list()
-  label(edit volume, 2, [("b", copy block)])
+  volume.set(numbered(volume, 2), "b", block)
   opened = Volume.open(volume.save())
   expect opened.used_blocks() == 2 and opened.get(numbered(opened, 2), "b") == block
 }

@@ -6,9 +6,10 @@ import random
 import sha256
 import xattr { File, Place, Problem, Volume }
 
-type Labels = Map<Text, List<u8>>
+// One file's values, or its entries.
+type ByName = Map<Text, List<u8>>
 
-data Shape { blocks: Int, block_size: Int, record_size: Int }
+data Sizes { blocks: Int, block_size: Int, record_size: Int }
 
 data Layout { long: List<Text>, in_record: List<Text>, block_entries: List<u8> }
 
@@ -28,13 +29,13 @@ fn entry_bytes(name: Str, value: [u8], is_long: Bool) -> List<u8> {
   out
 }
 
-fn layout_with(shape: Shape, labels: Labels, long: [Text]) -> Layout {
-  var encoded = Labels()
+fn layout_with(sizes: Sizes, labels: ByName, long: [Text]) -> Layout {
+  var encoded = ByName()
   for name in labels.keys().sorted() {
     encoded[name] = entry_bytes(name, labels[name], long.has(name))
   }
 
-  var in_record = List<Text>(), spare = shape.record_size - 14
+  var in_record = List<Text>(), spare = sizes.record_size - 14
   for name in encoded.keys().sorted_by(each_name => encoded[each_name].size) {
     spare -= encoded[name].size
     if spare >= 0 { in_record.push(name) }
@@ -45,12 +46,12 @@ fn layout_with(shape: Shape, labels: Labels, long: [Text]) -> Layout {
 }
 
 // Returns none if there are too many attributes.
-fn layout_of(shape: Shape, labels: Labels) -> Layout? {
+fn layout_of(sizes: Sizes, labels: ByName) -> Layout? {
   movable = labels.keys().sorted().filter(name => labels[name].size > 40)
   longest_first = movable.sorted_by(name => -labels[name].size)
   for count in 0..=longest_first.size {
-    layout = layout_with(shape, labels, longest_first[..count])
-    if 2 + layout.block_entries.size <= shape.block_size { return layout }
+    layout = layout_with(sizes, labels, longest_first[..count])
+    if 2 + layout.block_entries.size <= sizes.block_size { return layout }
   }
 
   none
@@ -61,34 +62,34 @@ fn Layout.place_of(self, name: Text) -> Place {
   if @in_record.has(name) { :record } else { :attribute_block }
 }
 
-fn Layout.block(self, shape: Shape) -> List<u8>? {
+fn Layout.block(self, sizes: Sizes) -> List<u8>? {
   if @block_entries.is_empty() { return none }
   var block = List<u8>()
   block.put_le16(u16(@block_entries.size))
   block.extend(@block_entries)
-  block.grow_to(shape.block_size, 0)
+  block.grow_to(sizes.block_size, 0)
   block
 }
 
 // Returns how many blocks these files take, or none if one has too many attributes.
-fn blocks_for(shape: Shape, files: [Labels]) -> Int? {
+fn blocks_for(sizes: Sizes, files: [ByName]) -> Int? {
   var blocks = Set<List<u8>>(), values = Set<List<u8>>()
   for labels in files {
-    layout = try layout_of(shape, labels)
-    if layout.block(shape) is some(block) { blocks.add(block) }
+    layout = try layout_of(sizes, labels)
+    if layout.block(sizes) is some(block) { blocks.add(block) }
     for name in layout.long { values.add(labels[name]) }
   }
 
-  blocks.size + values.keys().sum(value => value.size.ceil_div(shape.block_size))
+  blocks.size + values.keys().sum(value => value.size.ceil_div(sizes.block_size))
 }
 
 // Returns the image of files that are given in order of number, by the format in README.md.
-fn image_of(shape: Shape, last_number: u64, files: [(u64, Labels)]) -> List<u8> {
+fn image_of(sizes: Sizes, last_number: u64, files: [(u64, ByName)]) -> List<u8> {
   var copies = List<(u8, List<u8>)>(), records = List<u8>()
   for (number, labels) in files {
-    layout = layout_of(shape, labels) else panic("the model only keeps what fits")
+    layout = layout_of(sizes, labels) else panic("the model only keeps what fits")
     for name in layout.long.sorted() { copies.push_unique((1, labels[name])) }
-    block = layout.block(shape).map(bytes => (u8(0), copy bytes[..2 + layout.block_entries.size]))
+    block = layout.block(sizes).map(bytes => (u8(0), copy bytes[..2 + layout.block_entries.size]))
     if block is some(item) { copies.push_unique(item) }
     entries = layout.in_record.sorted()
       .flat_map(name => entry_bytes(name, labels[name], layout.long.has(name)))
@@ -97,11 +98,11 @@ fn image_of(shape: Shape, last_number: u64, files: [(u64, Labels)]) -> List<u8> 
     records.put_le32(u32(copies.find_where(item => item == block).map(at => at + 1) else 0))
     records.put_le16(u16(entries.size))
     records.extend(entries)
-    records.grow_to(records.size.round_up(shape.record_size), 0)
+    records.grow_to(records.size.round_up(sizes.record_size), 0)
   }
 
   var body = List<u8>()
-  for size in [shape.blocks, shape.block_size, shape.record_size] { body.put_le32(u32(size)) }
+  for size in [sizes.blocks, sizes.block_size, sizes.record_size] { body.put_le32(u32(size)) }
   body.put_le64(last_number)
   body.put_le32(u32(copies.size))
   body.put_le64(u64(files.size))
@@ -109,7 +110,7 @@ fn image_of(shape: Shape, last_number: u64, files: [(u64, Labels)]) -> List<u8> 
     body.push(kind)
     body.put_le64(u64(bytes.size))
     body.extend(bytes)
-    body.grow_by(bytes.size.round_up(shape.block_size) - bytes.size, 0)
+    body.grow_by(bytes.size.round_up(sizes.block_size) - bytes.size, 0)
   }
 
   checked = concat([[1, 0, 0, 0], u64(24 + body.size + records.size).le_bytes(), body, records])
@@ -161,22 +162,22 @@ type Step =
 
 // A Volume and its model, side by side.
 type Pair {
-  shape: Shape,
+  sizes: Sizes,
   choices: Choices,
   volume: Volume,
   files: List<File>,
-  model: List<Labels>,
+  model: List<ByName>,
   numbers: List<u64>,
   last_number: u64,
   refusals: Set<Problem> = Set(),
 }
 
-fn Pair.new(shape: Shape, choices: Choices) -> Pair {
-  var volume = Volume(shape.blocks, shape.block_size, shape.record_size)
+fn Pair.new(sizes: Sizes, choices: Choices) -> Pair {
+  var volume = Volume(sizes.blocks, sizes.block_size, sizes.record_size)
   files = List.filled_by(choices.file_count, _ => volume.create_file())
-  model = List.filled(files.size, Labels())
+  model = List.filled(files.size, ByName())
   numbers = List.filled_by(files.size, i => u64(i + 1))
-  Pair { shape, choices, volume, files, model, numbers, last_number: u64(files.size) }
+  Pair { sizes, choices, volume, files, model, numbers, last_number: u64(files.size) }
 }
 
 fn Pair.step(edit self, step: Step) {
@@ -224,14 +225,14 @@ fn Pair.copy_labels(edit self, source: Int, file: Int) {
 
 fn Pair.image(self) -> List<u8> {
   files = List.filled_by(@files.size, i => (@numbers[i], @model[i])).sorted_by(file => file.0)
-  image_of(@shape, @last_number, files)
+  image_of(@sizes, @last_number, files)
 }
 
 fn Pair.save(self) {
   saved = @volume.save()
   expect saved == @image()
   expect saved.size
-    <= 1000 + @files.size * @shape.record_size + @volume.used_blocks() * (@shape.block_size + 64)
+    <= 1000 + @files.size * @sizes.record_size + @volume.used_blocks() * (@sizes.block_size + 64)
 }
 
 // The model stays as it is, so every later step checks that the volume does too.
@@ -243,7 +244,7 @@ fn Pair.reopen(edit self) {
 
 // Carries on with the same files on a volume that's just large enough for them.
 fn Pair.drop_free_blocks(edit self) {
-  @shape.blocks = @volume.used_blocks()
+  @sizes.blocks = @volume.used_blocks()
   @volume = Volume.open(@image())
   @reopen()
 }
@@ -268,9 +269,9 @@ fn Pair.recreate(edit self, file: Int) {
 fn Pair.change(edit self, file: Int, name: Text, value: List<u8>?) {
   var wanted = copy @model
   if value is some(bytes) { wanted[file][name] = bytes } else { wanted[file].swap_remove(name) }
-  expected: Problem? = match blocks_for(@shape, wanted) {
+  expected: Problem? = match blocks_for(@sizes, wanted) {
     none => :too_many_attributes
-    some(blocks) => if blocks > @shape.blocks { :no_space } else { none }
+    some(blocks) => if blocks > @sizes.blocks { :no_space } else { none }
   }
 
   refusal = @refusal_of(file, name, value)
@@ -288,8 +289,8 @@ fn Pair.change(edit self, file: Int, name: Text, value: List<u8>?) {
 // Returns whether there was room.
 fn Pair.remove_from_all(edit self, name: Text) -> Bool {
   wanted = @model.map(labels => labels.filter((other, _) => other != name))
-  blocks = blocks_for(@shape, wanted) else panic("fewer labels still fit")
-  has_room = blocks <= @shape.blocks
+  blocks = blocks_for(@sizes, wanted) else panic("fewer labels still fit")
+  has_room = blocks <= @sizes.blocks
   if has_room {
     expect @volume.remove_from_all(name) == @model.count(labels => labels.has(name))
     @model = wanted
@@ -314,15 +315,15 @@ fn Pair.refusal_of(edit self, file: Int, name: Text, value: List<u8>?) -> Proble
 }
 
 fn Pair.compare(self) {
-  expect @volume.used_blocks() == blocks_for(@shape, @model)
-  expect @volume.free_blocks() == @shape.blocks - @volume.used_blocks()
+  expect @volume.used_blocks() == blocks_for(@sizes, @model)
+  expect @volume.free_blocks() == @sizes.blocks - @volume.used_blocks()
   expect @volume.list_files().map(file => @volume.file_number(file)) == @numbers.sorted()
   for i, file in @files {
     expect @volume.find_file(@numbers[i]) == file
     labels = @model[i]
-    layout = layout_of(@shape, labels) else panic("the model only keeps what fits")
+    layout = layout_of(@sizes, labels) else panic("the model only keeps what fits")
     expect @volume.names(file) == labels.keys().sorted()
-    expect @volume.attribute_block(file).map(block => block.list()) == layout.block(@shape)
+    expect @volume.attribute_block(file).map(block => block.list()) == layout.block(@sizes)
     for name in @choices.names {
       expect @volume.get(file, name) == labels.get(name)
       expect @volume.place_of(file, name) == labels.get(name).map(_ => layout.place_of(name))
@@ -335,7 +336,7 @@ type SmallRecord = Int where 16 <= it <= 128
 type Steps = List<Step> where it.size <= 40
 
 test "a volume agrees with the model" (blocks: FewBlocks, record_size: SmallRecord, steps: Steps) {
-  var pair = Pair(Shape { blocks, block_size: 128, record_size }, each(few_names, odd_names))
+  var pair = Pair(Sizes { blocks, block_size: 128, record_size }, each(few_names, odd_names))
   for step in steps { pair.step(step) }
 }
 
@@ -344,7 +345,7 @@ test "a crowded volume agrees with the model over a long run" {
   set_time_limit(120s)
   (blocks, block_size, record_size) = each((4, 128, 32), (7, 128, 64), (9, 128, 128), (12, 64, 64))
   (choices, fills) = each((few_names, counting), (odd_names, mostly_zeros))
-  var pair = Pair(Shape { blocks, block_size, record_size }, choices), rng = random.new(blocks)
+  var pair = Pair(Sizes { blocks, block_size, record_size }, choices), rng = random.new(blocks)
   pair.random_steps(edit rng, 1500, fills)
   pair.finish()
 }
@@ -363,7 +364,7 @@ test "a volume agrees with the model at the default sizes, odd ones and the larg
     value_sizes: edges.flat_map(size => [size, size + 1].list()) + [0],
   }
 
-  var pair = Pair(Shape { blocks: 6, block_size, record_size }, choices)
+  var pair = Pair(Sizes { blocks: 6, block_size, record_size }, choices)
   var rng = random.new(block_size)
   pair.random_steps(edit rng, steps, fills)
   pair.finish()
@@ -375,8 +376,8 @@ test "removing names from files that are nearly alike agrees with the model" {
   set_time_limit(120s)
   var rng = random.new(1), refused = 0
   for _ in 0..600 {
-    shape = Shape { blocks: 50, block_size: 128, record_size: 16 + rng.below(64) }
-    var pair = Pair(shape, few_names)
+    sizes = Sizes { blocks: 50, block_size: 128, record_size: 16 + rng.below(64) }
+    var pair = Pair(sizes, few_names)
     for _ in 0..5 { pair.random_change(edit rng, 0, counting) }
     for file in 1..3 { pair.copy_labels(0, file) }
     for file in 0..3 {
@@ -402,7 +403,7 @@ test "files that are full of values of just over 40 bytes agree with the model" 
     value_sizes: [41, 41, 42, 43, 45, 50],
   }
 
-  var pair = Pair(Shape { blocks: 13, block_size: 512, record_size }, choices)
+  var pair = Pair(Sizes { blocks: 13, block_size: 512, record_size }, choices)
   var rng = random.new(record_size)
   for _ in 0..300 { pair.random_change(edit rng, 0, counting) }
   expect pair.refusals.has(:too_many_attributes)
@@ -417,7 +418,7 @@ test "files with hundreds of attributes agree with the model" {
     value_sizes: List.filled_by(24, i => i % 4) + [40, 41, 300, 5000],
   }
 
-  var pair = Pair(Shape { blocks: 7, block_size: 4096, record_size: 128 }, choices)
+  var pair = Pair(Sizes { blocks: 7, block_size: 4096, record_size: 128 }, choices)
   var rng = random.new(1)
   for i, name in choices.names {
     pair.change(0, name, value_of(choices.value_sizes[i % choices.value_sizes.size], :zeros))

@@ -1,20 +1,7 @@
 // Removes one name from all of a volume's files.
 
 import xattr { File, Volume }
-
-type Labels = List<(Text, Text)>
-
-const three_labels: Labels = [
-  ("enc", "utf-8"),
-  ("note", "n".repeat(200)),
-  ("icon", "i".repeat(10_000)),
-]
-
-fn file_with(edit volume: Volume, labels: Labels) -> File {
-  file = volume.create_file()
-  for (name, value) in labels { volume.set(file, name, value) }
-  file
-}
+import ./labeling { Labels, file_with, icon, note, three_labels }
 
 fn expect_labels(volume: Volume, file: File, labels: Labels) {
   expect volume.names(file) == labels.map(label => label.0).sorted()
@@ -22,7 +9,7 @@ fn expect_labels(volume: Volume, file: File, labels: Labels) {
 }
 
 // Three files have the three labels, and the first and the last have an origin too.
-fn sample() -> (Volume, List<File>) {
+fn with_two_origins() -> (Volume, List<File>) {
   var volume = Volume(blocks: 1000)
   files = List.filled_by(3, _ => file_with(edit volume, three_labels))
   for file in [files[0], files[2]] { volume.set(file, "origin", "https://example.org/a") }
@@ -30,7 +17,7 @@ fn sample() -> (Volume, List<File>) {
 }
 
 test "a name is removed from the files that have it, and leaves no trace" {
-  var (volume, files) = sample()
+  var (volume, files) = with_two_origins()
   expect volume.remove_from_all("origin") == 2 and volume.used_blocks() == 4
   for file in files { expect_labels(volume, file, three_labels) }
 
@@ -41,7 +28,7 @@ test "a name is removed from the files that have it, and leaves no trace" {
 }
 
 test "files outlast their last name, and it can be set again" {
-  var (volume, files) = sample()
+  var (volume, files) = with_two_origins()
   volume.remove_from_all("origin")
   expect volume.remove_from_all("icon") == 3 and volume.used_blocks() == 1
   expect volume.remove_from_all("note") == 3 and volume.used_blocks() == 0
@@ -106,12 +93,11 @@ test "handles go on working among vacant and reused records" {
 
 test "a long value stays while another name has it" {
   var volume = Volume(blocks: 1000)
-  value = "i".repeat(10_000)
-  _ = file_with(edit volume, [("icon", value)])
-  second = file_with(edit volume, [("thumb", value)])
+  _ = file_with(edit volume, [("icon", icon)])
+  second = file_with(edit volume, [("thumb", icon)])
   expect volume.used_blocks() == 3
   expect volume.remove_from_all("icon") == 1 and volume.used_blocks() == 3
-  expect_labels(volume, second, [("thumb", value)])
+  expect_labels(volume, second, [("thumb", icon)])
   expect volume.remove_from_all("thumb") == 1 and volume.used_blocks() == 0
 }
 
@@ -133,12 +119,12 @@ fn fill(edit volume: Volume) -> File {
 
 test "a full volume loses a name that no one file could lose" {
   var volume = Volume(blocks: 3)
-  note = ("note", "n".repeat(200))
-  files = List.filled_by(3, _ => file_with(edit volume, [note, ("origin", "o".repeat(200))]))
+  files =
+    List.filled_by(3, _ => file_with(edit volume, [("note", note), ("origin", "o".repeat(200))]))
   _ = fill(edit volume)
   for file in files { expect volume.remove(file, "origin") fails :no_space }
   expect volume.remove_from_all("origin") == 3 and volume.free_blocks() == 0
-  for file in files { expect_labels(volume, file, [note]) }
+  for file in files { expect_labels(volume, file, [("note", note)]) }
 }
 
 test "if the result wouldn't fit, every file keeps the name" {
@@ -146,7 +132,7 @@ test "if the result wouldn't fit, every file keeps the name" {
   _ = file_with(edit volume, [("origin", "small")])
 
   // These share a block, until the title moves into the record that had the origin.
-  rest: Labels = [("note", "n".repeat(200)), ("title", "t".repeat(70))]
+  rest: Labels = [("note", note), ("title", "t".repeat(70))]
   for name in ["origin", "author"] { _ = file_with(edit volume, [(name, "o".repeat(60))] + rest) }
   filler = fill(edit volume)
 
@@ -164,8 +150,8 @@ fn with_every_pair(blocks: Int) -> (Volume, List<File>) {
   var volume = Volume(blocks)
   files = List.filled_by(9, i => {
     acl = (i % 3).zero_pad(4).pad_end(2000)
-    icon = (i / 3).zero_pad(4).pad_end(2050)
-    file_with(edit volume, [("acl", acl), ("origin", "o".repeat(200)), ("icon", icon)])
+    picture = (i / 3).zero_pad(4).pad_end(2050)
+    file_with(edit volume, [("acl", acl), ("origin", "o".repeat(200)), ("icon", picture)])
   })
 
   expect volume.used_blocks() == 6
@@ -179,7 +165,7 @@ test "shared long values can move back into blocks that no two files share" {
   for file in files { expect volume.place_of(file, "icon") == :attribute_block }
 }
 
-test "so a volume with free blocks can refuse to lose a name" {
+test "a volume with free blocks refuses to lose a name if its long values would stop being shared" {
   var (volume, files) = with_every_pair(blocks: 8)
   before = volume.save()
   expect volume.remove_from_all("origin") fails :no_space
