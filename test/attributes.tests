@@ -1,6 +1,6 @@
 // Sets, reads and removes attributes, one file at a time.
 
-import xattr { Volume }
+import xattr { Problem, Volume }
 import ./labeling { Labels, file_with, filler }
 
 test "a file exists until it's deleted" {
@@ -252,4 +252,43 @@ test "a long value that two attributes give up at once is counted as freed" {
   expect volume.remove(file, crowding)
   expect volume.get(file, "a") == filler(1500) and volume.get(file, "b") == filler(1500)
   expect volume.get(sharer, crowding) is some([])
+}
+
+test "a file holds 77 names of 10 bytes with long values, or 174 with values of 10 bytes" {
+  (size, count, blocks) = each((5000, 77, 3), (10, 174, 1))
+  var volume = Volume(blocks: 1000)
+  value = "v".repeat(size)
+  file = file_with(edit volume, List.filled_by(count, i => (i.zero_pad(10), value)))
+  expect volume.used_blocks() == blocks
+  expect volume.set(file, count.zero_pad(10), value) fails :too_many_attributes
+}
+
+test "a missing file is reported before too many attributes, and those before a lack of space" {
+  var volume = Volume(blocks: 0)
+  file = volume.create_file()
+  long_name = "n".repeat(5000)
+  expect volume.set(file, long_name, filler(5000)) fails :too_many_attributes
+  expect volume.set(file, "n", filler(5000)) fails :no_space
+  volume.delete_file(file)
+  expect volume.set(file, long_name, filler(5000)) fails :no_such_file
+}
+
+test "values that each save a byte by moving out all come back when a name goes" {
+  var volume = Volume(blocks: 1000)
+  names = List.filled_by(69, i => i.zero_pad(16))
+  file = file_with(edit volume, List.filled_by(69, i => (names[i], i.zero_pad(41))))
+  expect names[..55].all(name => volume.place_of(file, name) == :own_blocks)
+  expect names[55..].all(name => volume.place_of(file, name) == :attribute_block)
+  expect volume.used_blocks() == 56
+
+  volume.remove(file, names[0])
+  expect volume.place_of(file, names[1]) == :record and volume.used_blocks() == 1
+  expect names[2..].all(name => volume.place_of(file, name) == :attribute_block)
+}
+
+test "each problem with a file is shown in words" {
+  expect "{Problem.no_such_file}" == "the file doesn't exist"
+  expect "{Problem.no_space}" == "the volume has too few free blocks"
+  expect "{Problem.too_many_attributes}"
+    == "the file's names and short values don't fit in its record and one block"
 }

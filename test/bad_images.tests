@@ -258,3 +258,10 @@ test "an image that's changed and resealed is refused, or opens as a sound volum
     expect opened.used_blocks() == 0
   }
 }
+
+test "each problem with an image is shown in words" {
+  expect "{ImageProblem.damaged}" == "the bytes aren't an image, or are one that has been damaged"
+  expect "{ImageProblem.unknown_version}" == "the image is in an unknown version of the format"
+  expect "{ImageProblem.invalid}"
+    == "the image's checksum is right, but no volume would be saved that way"
+}

@@ -172,3 +172,39 @@ test "a volume with free blocks refuses to lose a name if its long values would 
   for file in files { expect volume.get(file, "origin") == "o".repeat(200).bytes }
   expect volume.used_blocks() == 6 and volume.save() == before
 }
+
+test "the longest name that the smallest block can hold is saved, opened and removed" {
+  var volume = Volume(blocks: 17, block_size: 64, record_size: 16)
+  file = volume.create_file()
+  (name, value) = ("n".repeat(18), "v".repeat(1000))
+  expect volume.set(file, name + "n", value) fails :too_many_attributes
+  volume.set(file, name, value)
+  expect volume.free_blocks() == 0 and volume.save().size == 1178
+
+  var opened = Volume.open(volume.save())
+  expect opened.remove_from_all(name) == 1
+  expect opened.used_blocks() == 0 and opened.save().size == 72
+}
+
+test "the record takes the earlier names among entries of one size, before and after a removal" {
+  var volume = Volume(blocks: 1000)
+  file = file_with(edit volume, ["c", "b", "a"].map(name => (copy name, "v".repeat(52))))
+  expect ["a", "b"].all(name => volume.place_of(file, name) == :record)
+  expect volume.place_of(file, "c") == :attribute_block and volume.used_blocks() == 1
+  expect volume.remove_from_all("a") == 1 and volume.used_blocks() == 0
+  expect ["b", "c"].all(name => volume.place_of(file, name) == :record)
+}
+
+test "a long value that fills an opened volume lasts until its last user goes" {
+  var volume = Volume(blocks: 3)
+  _ = file_with(edit volume, [("icon", icon), ("thumb", icon)])
+  _ = file_with(edit volume, [("icon", icon)])
+  expect volume.used_blocks() == 3 and volume.save().size == 12_609
+
+  var opened = Volume.open(volume.save())
+  first = try opened.find_file(1)
+  expect opened.remove_from_all("icon") == 2 and opened.used_blocks() == 3
+  expect_labels(opened, first, [("thumb", icon)])
+  opened.delete_file(first)
+  expect opened.used_blocks() == 0 and opened.save().size == 184
+}
