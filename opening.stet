@@ -90,7 +90,7 @@ type Loader {
   claim @draft.block_size() == @pool.disk.block_size
   claim @records.record_size <= @pool.disk.block_size
   claim @long_values.agrees_with(@pool)
-  claim @files.size == @records.all.size and every record in @records.all { record.serial > 0 }
+  claim @files.size == @records.all.size and every record in @records.all { record.number > 0 }
   claim are_stored(@files, @records.all, @pool, room_of(@records, @pool))
   claim are_copies_of(@held, @copies, @pool) and space.has_no_repeats(@copies)
   claim is_holding(@pool, @copies, all_needs(@files, room_of(@records, @pool)))
@@ -101,7 +101,7 @@ fn Loader.new(header: Header, copies: [SavedCopy]) -> Loader fails ImageProblem 
   claim if succeeds {
     result.copies == list
       and result.files.size == 0
-      and result.records.last_serial == 0
+      and result.records.last_number == 0
       and result.has_the_sizes_in(header)
   }
 
@@ -158,8 +158,8 @@ fn Loader.add_file(edit self, saved: SavedRecord, copies: [SavedCopy]) fails Ima
   claim @copies == old @copies and @records.record_size == old @records.record_size
   claim @pool.has_the_sizes_of(old @pool)
   claim if succeeds {
-    @records.last_serial == saved.number
-      and @records.all.last()?.serial == saved.number
+    @records.last_number == saved.number
+      and @records.all.last()?.number == saved.number
       and (old @records.all).is_prefix_of(@records.all)
   }
 
@@ -176,7 +176,7 @@ fn Loader.add_file(edit self, saved: SavedRecord, copies: [SavedCopy]) fails Ima
     a_record_reads_back(self, saved, copies, file)
   }
 
-  if saved.number <= @records.last_serial or saved.block > copies.size { fail :invalid }
+  if saved.number <= @records.last_number or saved.block > copies.size { fail :invalid }
   block = if saved.block == 0 { none } else { some(@held[saved.block - 1]) }
   merged = saved.entries_with(copies, room) else fail :invalid
 
@@ -196,7 +196,7 @@ fn Loader.add_file(edit self, saved: SavedRecord, copies: [SavedCopy]) fails Ima
 fn Loader.finish(take self, last_number: FileNumber) -> Volume fails ImageProblem {
   spec wanted = all_needs(old @files, room_of(old @records, old @pool))
   claim succeeds
-    == (last_number >= old @records.last_serial and every each in old @copies { wanted.has(each) })
+    == (last_number >= old @records.last_number and every each in old @copies { wanted.has(each) })
   claim if succeeds {
     result.files == old @files
       and result.records.all == old @records.all
@@ -205,7 +205,7 @@ fn Loader.finish(take self, last_number: FileNumber) -> Volume fails ImageProble
       and result.pool.has_the_sizes_of(old @pool)
   }
 
-  if last_number < @records.last_serial { fail :invalid }
+  if last_number < @records.last_number { fail :invalid }
   if @held.any(first => @pool.users(first) == 1) { fail :invalid }
   var Loader {
     records: table,

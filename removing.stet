@@ -72,7 +72,7 @@ fn Volume.packed_without(self, name: Str, files: [File]) -> Volume fails refill.
   for i, file in files {
     invariant scratch.block_size() == @pool.disk.block_size and identical(store.old_pool, @pool)
     invariant table.record_size == @records.record_size
-    invariant table.last_serial == if i > 0 { number_of(files[i - 1]) } else { 0 }
+    invariant table.last_number == if i > 0 { number_of(files[i - 1]) } else { 0 }
     invariant is_refilled(files[..i], table.all, store, wanted[..i], @room())
 
     proof the_next_file_needs(wanted, i, @room(), @pool.disk.block_size)
@@ -80,7 +80,7 @@ fn Volume.packed_without(self, name: Str, files: [File]) -> Volume fails refill.
     attributes = @attributes_without(file, name)
     _ = scratch.write(attributes, @long_values, @pool)
     block = store.add_file(attributes, scratch.block_bytes())
-    table.append(records.serial_of(file), block, scratch.record_entries())
+    table.append(records.number_of(file), block, scratch.record_entries())
     proof one_more_is_refilled(
       files,
       i,

@@ -16,7 +16,7 @@ pub fn Volume.save(self) -> List<u8> {
     blocks: @pool.disk.capacity,
     block_size: @pool.disk.block_size,
     record_size: @records.record_size,
-    last_number: @records.last_serial,
+    last_number: @records.last_number,
     copy_count: u32(copies.firsts.size),
     file_count: u64(files.size),
   }
@@ -113,7 +113,7 @@ fn Volume.saved_record(self, file: File, copies: Copies) -> SavedRecord {
   proof a_file_is_stored(self, file)
   proof the_copies_are_what_is_stored(self)
   SavedRecord {
-    number: records.serial_of(file),
+    number: records.number_of(file),
     block: if @records.block(file) is some(block) { u32(copies.numbers[block]) } else { 0 },
     entries: @records.entries(file),
   }

@@ -125,7 +125,7 @@ pub fn Volume.free_blocks(self) -> Size {
 // Returns a new file, which has no attributes. Its record takes none of the volume's blocks.
 pub fn Volume.create_file(edit self) -> File {
   claim terminates
-  claim never panics except [records.serials_ran_out]
+  claim never panics except [records.numbers_ran_out]
   claim @has_file(result) and @labels(result).size == 0
   claim not (old self).has_had(result) and @has_had(result)
   claim @differs_only_in(result, old self) and @used_blocks() == (old self).used_blocks()
@@ -167,7 +167,7 @@ pub fn Volume.file_number(self, file: File) -> FileNumber fails Problem {
   claim if @has_file(file) { succeeds and result == number_of(file) } else { fails :no_such_file }
 
   if not @has_file(file) { fail :no_such_file }
-  records.serial_of(file)
+  records.number_of(file)
 }
 
 // Returns the file that has a number, or none if it has been deleted or is yet to be created.
@@ -309,10 +309,10 @@ pub spec fn Volume.value(self, file: File, name: Str) -> List<u8>? { value_in(@l
 pub spec fn Volume.has_had(self, file: File) -> Bool { @records.has_issued(file) }
 
 // It depends on the File alone, so no call can change it.
-pub spec fn number_of(file: File) -> FileNumber { records.serial_of(file) }
+pub spec fn number_of(file: File) -> FileNumber { records.number_of(file) }
 
 // The last number that was given out, or 0 if none has been.
-pub spec fn Volume.last_number(self) -> FileNumber { @records.last_serial }
+pub spec fn Volume.last_number(self) -> FileNumber { @records.last_number }
 
 // The attributes of the file that has a number, or none if no file has it.
 pub spec fn Volume.labels_at(self, number: FileNumber) -> [Label]? {

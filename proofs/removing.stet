@@ -26,7 +26,7 @@ spec fn at_records_of(files: [File], labels_by_record: [List<Label>]) -> [List<L
 spec fn Volume.has_packed(self, other: Volume) -> Bool {
   @room() == other.room()
     and @pool.has_the_sizes_of(other.pool)
-    and records.have_serials_of(@records.all, other.records.listed())
+    and records.have_numbers_of(@records.all, other.records.listed())
 }
 
 // Whether a new table and a new pool hold just these files, with these labels.
@@ -37,7 +37,7 @@ spec fn is_refilled(
   wanted: [List<Label>],
   room: Room,
 ) -> Bool {
-  records.have_serials_of(table, files)
+  records.have_numbers_of(table, files)
     and are_stored(wanted, table, store.pool, room)
     and store.needs == all_needs(wanted, room)
 }
@@ -68,7 +68,7 @@ proof fn one_more_is_refilled(
 ) {
   require 0 <= next < files.size, wanted.size == files.size, table.size == next + 1
   require is_refilled(files[..next], earlier_table, earlier, wanted[..next], room)
-  require table[..next] == earlier_table, table[next].serial == number_of(files[next])
+  require table[..next] == earlier_table, table[next].number == number_of(files[next])
   require store.has_added(needs(placed(wanted[next], room)), earlier)
   require is_ordered(wanted[next]), is_stored(wanted[next], table[next], store.pool, room)
 

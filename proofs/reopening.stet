@@ -30,7 +30,7 @@ spec fn Loader.is_ready_for(self, saved: SavedRecord, file: NumberedFile) -> Boo
   opaque
   room = room_of(@records, @pool)
   file.is_possible(room)
-    and file.number > @records.last_serial
+    and file.number > @records.last_number
     and saved.row() == snapshot.row_of(file, @copies, room)
     and every each in needs(placed(file.labels, room)) { @copies.has(each) }
 }
@@ -43,7 +43,7 @@ spec fn Loader.reads_back(
   file: NumberedFile,
 ) -> Bool {
   room = room_of(@records, @pool)
-  saved.number == file.number > @records.last_serial
+  saved.number == file.number > @records.last_number
     and saved.block <= @held.size
     and (if block_of(placed(file.labels, room)) is some(contents) {
       saved.block > 0 and @pool.copy_of(contents) == @held[saved.block - 1]
@@ -57,12 +57,12 @@ spec fn Loader.reads_back(
 spec fn has_by_position(files: [List<Label>], table: [Record], list: [NumberedFile]) -> Bool {
   files.size == list.size
     and table.size == list.size
-    and every i, each in list { files[i] == each.labels and table[i].serial == each.number }
+    and every i, each in list { files[i] == each.labels and table[i].number == each.number }
 }
 
 spec fn Loader.has_loaded(self, list: [NumberedFile]) -> Bool {
   has_by_position(@files, @records.all, list)
-    and @records.last_serial == (list.last()?.number else 0)
+    and @records.last_number == (list.last()?.number else 0)
 }
 
 proof fn every_volume_is_possible(volume: Volume) {

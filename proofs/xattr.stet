@@ -10,7 +10,7 @@ spec fn are_stored(files: [List<Label>], table: [Record], blocks: Pool, room: Ro
 spec fn is_stored(all: [Label], record: Record, blocks: Pool, room: Room) -> Bool {
   opaque
   list = placed(all, room)
-  (record.serial > 0 or all.size == 0)
+  (record.number > 0 or all.size == 0)
     and fits(list, room)
     and record.entries == bytes_in(list, in_record: true)
     and record.block == if block_of(list) is some(block) { blocks.copy_of(block) } else { none }
@@ -342,7 +342,7 @@ proof fn a_new_record_keeps_the_claims(
   files: [List<Label>],
   position: Int,
 ) {
-  require 0 <= position < table.size, table[position] == Record { serial: table[position].serial }
+  require 0 <= position < table.size, table[position] == Record { number: table[position].number }
   require if position == before.files.size {
     table == before.records.all + [table[position]] and files == before.files + [no_labels()]
   } else {

@@ -1,6 +1,6 @@
 // The volume's table of file records. Each record has this layout, with little-endian numbers:
 //
-//   8 bytes   the file's serial number, or 0 if the record is vacant
+//   8 bytes   the file's number, or 0 if the record is vacant
 //   4 bytes   the number of its attribute block, or 0 if it has none
 //   2 bytes   how many of the spare bytes are in use
 //   the rest  spare bytes, which hold entries and then zeros
@@ -17,57 +17,56 @@ const header_size = 14
 
 pub type RecordSize = Int where 16 <= it <= 65_536
 
-// Serial numbers are never reused, so a deleted file can't be mistaken for the one that takes its
-// record. Callers know a file's serial as its number.
-pub type File { pub readonly position: Size, serial: u64 } where serial > 0
+// Numbers are never reused, so a deleted file can't be mistaken for the one that takes its record.
+pub type File { pub readonly position: Size, number: u64 } where number > 0
 
 File is Equal
 
 // What a record's bytes say.
-pub spec data Record { serial: u64 = 0, block: BlockNumber? = none, entries: List<u8> = [] }
+pub spec data Record { number: u64 = 0, block: BlockNumber? = none, entries: List<u8> = [] }
 
 pub type Records {
   pub readonly record_size: RecordSize,
   bytes: List<u8> = [],
   vacant: List<Size> = [],
-  pub readonly last_serial: u64 = 0,
+  pub readonly last_number: u64 = 0,
 
   // Whether each record has a file, so that a sweep needn't read the vacant ones.
   is_taken: List<Bool> = [],
 
-  // The files in the order of their serials. Deleted ones stay here until the next sweep.
-  by_serial: List<File> = [],
+  // The files in the order of their numbers. Deleted ones stay here until the next sweep.
+  by_number: List<File> = [],
   pub readonly all: ProofOnly<List<Record>> = proof_only([]),
 }
   claim @bytes.size == @all.size * @record_size
   claim every position, record in @all {
     record.is_written_as(chunk_at(@bytes, position, @record_size))
   }
-  claim every record in @all { record.serial <= @last_serial }
+  claim every record in @all { record.number <= @last_number }
 
   // Each record that no file has is blank, and is listed once as vacant.
   claim every position in @vacant { @all.get(position) == Record {} }
   claim every j in 0..@vacant.size {
     every i in 0..j { @vacant[i] != @vacant[j] }
   }
-  claim @all.count(record => record.serial > 0) + @vacant.size == @all.size
+  claim @all.count(record => record.number > 0) + @vacant.size == @all.size
   claim @is_taken.size == @all.size
-  claim every position, record in @all { @is_taken[position] == (record.serial > 0) }
+  claim every position, record in @all { @is_taken[position] == (record.number > 0) }
 
-  // Every file is in by_serial, so no two have the same serial.
-  claim are_in_order(@by_serial) and every file in @by_serial { file.serial <= @last_serial }
+  // Every file is in by_number, so no two have the same number.
+  claim are_in_order(@by_number) and every file in @by_number { file.number <= @last_number }
   claim every position, record in @all {
-    record.serial == 0 or @by_serial.has(File { position, serial: record.serial })
+    record.number == 0 or @by_number.has(File { position, number: record.number })
   }
 
-  // So a walk over by_serial takes time for the files that exist, however many have gone.
-  claim @by_serial.size <= 8 * (@all.size - @vacant.size + 1)
+  // So a walk over by_number takes time for the files that exist, however many have gone.
+  claim @by_number.size <= 8 * (@all.size - @vacant.size + 1)
 
-pub fn serial_of(file: File) -> u64 { file.serial }
+pub fn number_of(file: File) -> u64 { file.number }
 
 pub spec fn are_in_order(files: [File]) -> Bool {
   every j in 0..files.size {
-    every i in 0..j { files[i].serial < files[j].serial }
+    every i in 0..j { files[i].number < files[j].number }
   }
 }
 
@@ -76,7 +75,7 @@ pub fn Records.new(record_size: RecordSize) -> Records { Records { record_size }
 pub fn Records.spare_size(self) -> Size { @record_size - header_size }
 
 pub fn Records.file_count(self) -> Size {
-  claim result == @all.count(record => record.serial > 0)
+  claim result == @all.count(record => record.number > 0)
 
   @record_count() - @vacant.size
 }
@@ -84,24 +83,24 @@ pub fn Records.file_count(self) -> Size {
 pub fn Records.has(self, file: File) -> Bool {
   claim result == @lists(file)
 
-  file.position < @record_count() and @record(file.position).load_le64(0) == file.serial
+  file.position < @record_count() and @record(file.position).load_le64(0) == file.number
 }
 
 pub spec fn Records.lists(self, file: File) -> Bool {
-  @all.get(file.position)?.serial == file.serial
+  @all.get(file.position)?.number == file.number
 }
 
 // Whether a file has been created, even if it has been deleted since.
-pub spec fn Records.has_issued(self, file: File) -> Bool { file.serial <= @last_serial }
+pub spec fn Records.has_issued(self, file: File) -> Bool { file.number <= @last_number }
 
-pub fn Records.find(self, serial: u64) -> File? {
-  claim if result is some(file) { @lists(file) and file.serial == serial }
+pub fn Records.find(self, number: u64) -> File? {
+  claim if result is some(file) { @lists(file) and file.number == number }
   claim every file: File {
-    if @lists(file) and file.serial == serial { result == file }
+    if @lists(file) and file.number == number { result == file }
   }
 
-  file = try @by_serial.get(@by_serial.partition_point(each => each.serial < serial))
-  if file.serial == serial and @has(file) { file } else { none }
+  file = try @by_number.get(@by_number.partition_point(each => each.number < number))
+  if file.number == number and @has(file) { file } else { none }
 }
 
 // Returns the file that has a record, if any does.
@@ -110,11 +109,11 @@ pub spec fn Records.file_at(self, position: Size) -> File? {
   claim if result is some(file) {
     @lists(file) and file.position == position
   } else {
-    @all[position].serial == 0
+    @all[position].number == 0
   }
 
-  serial = @all[position].serial
-  if serial > 0 { File { position, serial } } else { none }
+  number = @all[position].number
+  if number > 0 { File { position, number } } else { none }
 }
 
 pub spec fn Records.listed(self) -> [File] {
@@ -122,63 +121,63 @@ pub spec fn Records.listed(self) -> [File] {
 
   claim are_in_order(result) and every file: File { result.has(file) == @lists(file) }
 
-  @by_serial.filter(file => @lists(file))
+  @by_number.filter(file => @lists(file))
 }
 
 pub fn Records.files(self) -> List<File> {
   claim result == @listed()
 
-  @by_serial.filter(file => @is_taken.get(file.position) == true and @has(file))
+  @by_number.filter(file => @is_taken.get(file.position) == true and @has(file))
 }
 
 pub fn Records.create(edit self) -> File {
   claim @lists(result) and not (old self).has_issued(result)
-  claim result.serial == @last_serial == old @last_serial + 1
+  claim result.number == @last_number == old @last_number + 1
   claim every file: File {
     if (old self).has_issued(file) { @has_issued(file) }
   }
 
   claim if result.position == old @all.size {
-    @all == old @all + [Record { serial: result.serial }]
+    @all == old @all + [Record { number: result.number }]
   } else {
     (old @all).get(result.position) == Record {}
-      and @all == (old @all).with_item_at(result.position, Record { serial: result.serial })
+      and @all == (old @all).with_item_at(result.position, Record { number: result.number })
   }
 
   if @vacant.is_empty() { @add_vacant_record() }
 
   // At least half of what a sweep visits has been deleted, so it adds little to each call's time.
-  if @by_serial.size >= 2 * @record_count() { @sweep() }
+  if @by_number.size >= 2 * @record_count() { @sweep() }
   spec before = self
   position = @vacant.pop() else never
-  @last_serial = @last_serial.checked_add(1) else serials_ran_out(proof_only(@last_serial))
-  file = File { position, serial: @last_serial }
+  @last_number = @last_number.checked_add(1) else numbers_ran_out(proof_only(@last_number))
+  file = File { position, number: @last_number }
   proof chunks.chunk_is_inside(position, @all.size, @record_size)
-  write_serial(edit @bytes.chunk(position, @record_size), file.serial)
+  write_number(edit @bytes.chunk(position, @record_size), file.number)
   @is_taken[position] = true
-  @by_serial.push(file)
-  @all = proof_only(@all.with_item_at(position, Record { serial: file.serial }))
+  @by_number.push(file)
+  @all = proof_only(@all.with_item_at(position, Record { number: file.number }))
   proof chunks.other_chunks_stay(before.bytes, @bytes, @all.size, position, @record_size)
   file
 }
 
-// Treats every serial up to this one as given out.
-pub fn Records.skip_to(edit self, serial: u64) {
-  proved require serial >= @last_serial
-  claim identical(self, Records { ..old self, last_serial: serial })
+// Treats every number up to this one as given out.
+pub fn Records.skip_to(edit self, number: u64) {
+  proved require number >= @last_number
+  claim identical(self, Records { ..old self, last_number: number })
 
-  @last_serial = serial
+  @last_number = number
 }
 
-// Adds a file with a later serial than any so far, to a table that has no vacant record.
-pub fn Records.append(edit self, serial: u64, block: BlockNumber?, entries: [u8]) {
-  proved require serial > @last_serial, block != no_block, entries.size <= @spare_size()
-  proved require every record in @all { record.serial > 0 }
+// Adds a file with a later number than any so far, to a table that has no vacant record.
+pub fn Records.append(edit self, number: u64, block: BlockNumber?, entries: [u8]) {
+  proved require number > @last_number, block != no_block, entries.size <= @spare_size()
+  proved require every record in @all { record.number > 0 }
   claim never panics
-  claim @all == old @all + [Record { serial, block, entries }]
-  claim @last_serial == serial and @record_size == old @record_size
+  claim @all == old @all + [Record { number, block, entries }]
+  claim @last_number == number and @record_size == old @record_size
 
-  @skip_to(serial - 1)
+  @skip_to(number - 1)
   file = @create()
   @set_block(file, block)
   @set_entries(file, entries)
@@ -187,8 +186,8 @@ pub fn Records.append(edit self, serial: u64, block: BlockNumber?, entries: [u8]
 // Gives each file the block and the entries that it has in a table with no vacant records.
 pub fn Records.overwrite(edit self, files: [File], packed: Records) {
   proved require files == @listed(), packed.record_size == @record_size
-  proved require have_serials_of(packed.all, files)
-  claim @record_size == old @record_size and @last_serial == old @last_serial
+  proved require have_numbers_of(packed.all, files)
+  claim @record_size == old @record_size and @last_number == old @last_number
   claim is_overwritten(@all, old @all, files, packed.all)
 
   for i, file in files {
@@ -201,8 +200,8 @@ pub fn Records.overwrite(edit self, files: [File], packed: Records) {
   }
 }
 
-pub spec fn have_serials_of(table: [Record], files: [File]) -> Bool {
-  table.size == files.size and every i, file in files { table[i].serial == file.serial }
+pub spec fn have_numbers_of(table: [Record], files: [File]) -> Bool {
+  table.size == files.size and every i, file in files { table[i].number == file.number }
 }
 
 // Whether these files have the records in `packed`, and no record has gained or lost a file.
@@ -216,12 +215,12 @@ pub spec fn is_overwritten(
     and files.size <= packed.size
     and (every i, file in files { table.get(file.position) == packed[i] })
     and every position, record in was {
-      table[position].serial == record.serial and (record.serial > 0 or table[position] == record)
+      table[position].number == record.number and (record.number > 0 or table[position] == record)
     }
 }
 
-pub fn serials_ran_out(last_serial: ProofOnly<u64>) -> never {
-  proved require last_serial == u64.max_value()
+pub fn numbers_ran_out(last_number: ProofOnly<u64>) -> never {
+  proved require last_number == u64.max_value()
 
   panic("2^64 files have been created")
 }
@@ -232,7 +231,7 @@ pub fn Records.delete(edit self, file: File) {
   claim @differs_only_in(file, old self)
 
   // Most of what this sweep visits has been deleted, so it adds little to each call's time.
-  if @by_serial.size > 8 * @file_count() { @sweep() }
+  if @by_number.size > 8 * @file_count() { @sweep() }
   @bytes.chunk(file.position, @record_size).fill(0)
   @is_taken[file.position] = false
   @vacant.push(file.position)
@@ -285,8 +284,8 @@ pub fn Records.block(self, file: File) -> BlockNumber? {
   proved require @lists(file)
   claim result == @all[file.position].block
 
-  number = @record(file.position).load_le32(block_offset)
-  if number == no_block { none } else { number }
+  block = @record(file.position).load_le32(block_offset)
+  if block == no_block { none } else { block }
 }
 
 pub fn Records.set_block(edit self, file: File, block: BlockNumber?) {
@@ -303,7 +302,7 @@ pub fn Records.set_block(edit self, file: File, block: BlockNumber?) {
 pub spec fn Records.differs_only_in(self, file: File, other: Records) -> Bool {
   start = file.position * @record_size
   @record_size == other.record_size
-    and @last_serial == other.last_serial
+    and @last_number == other.last_number
     and @bytes.size == other.bytes.size
     and every at in 0..@bytes.size {
       start <= at < start + @record_size or @bytes[at] == other.bytes[at]
@@ -324,11 +323,11 @@ fn Records.record(self, position: Size) -> [u8] {
 }
 
 fn Records.sweep(edit self) {
-  claim identical(self, Records { ..old self, by_serial: @by_serial })
-  claim @by_serial.size == @file_count()
+  claim identical(self, Records { ..old self, by_number: @by_number })
+  claim @by_number.size == @file_count()
 
   proof each_file_is_listed_once(self)
-  @by_serial = @files()
+  @by_number = @files()
 }
 
 fn Records.add_vacant_record(edit self) {
@@ -342,11 +341,11 @@ fn Records.add_vacant_record(edit self) {
 
 // The functions from here on edit the bytes of one record.
 
-fn write_serial(edit record: [u8], serial: u64) {
+fn write_number(edit record: [u8], number: u64) {
   proved require Record {}.is_written_as(record)
-  claim Record { serial }.is_written_as(record)
+  claim Record { number }.is_written_as(record)
 
-  record.store_le64(0, serial)
+  record.store_le64(0, number)
 }
 
 fn write_block(edit record: [u8], block: BlockNumber?, was: ProofOnly<Record>) {

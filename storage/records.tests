@@ -42,17 +42,17 @@ test "a splice moves the later entries, and leaves nothing of what it removes" {
   expect records.bytes[used_offset..] == [3, 0, 'a', 'c', 'd', 0, 0, 0, 0, 0, 0, 0]
 }
 
-test "deleted files don't pile up in the list by serial" {
+test "deleted files don't pile up in the list by number" {
   var records = Records(16)
   kept = records.create()
   for _ in 0..100 { records.delete(records.create()) }
-  expect records.by_serial.size <= 4 and records.files() == [kept]
+  expect records.by_number.size <= 4 and records.files() == [kept]
 }
 
 test "nor do they stay there when most of the files go" {
   var records = Records(16)
   files = List.filled_by(1000, _ => records.create())
   for file in files[1..999] { records.delete(file) }
-  expect records.by_serial.size <= 24 and records.files() == [files[0], files[999]]
+  expect records.by_number.size <= 24 and records.files() == [files[0], files[999]]
   expect records.find(1000) == files[999] and records.find(999) is none
 }

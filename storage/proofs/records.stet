@@ -5,7 +5,7 @@ part of records
 spec fn Record.is_written_as(self, bytes: [u8]) -> Bool {
   opaque
   header_size + @entries.size <= bytes.size <= 65_536
-    and bytes.load_le64(0) == @serial
+    and bytes.load_le64(0) == @number
     and @block != no_block
     and bytes.load_le32(block_offset) == (@block else no_block)
     and bytes.load_le16(used_offset) == @entries.size
@@ -26,10 +26,10 @@ proof fn positions_are_counted(positions: [Int], all: [Record]) {
     every i in 0..j { positions[i] != positions[j] }
   }
 
-  require every position in positions { 0 <= position < all.size and all[position].serial > 0 }
-  require every position, record in all { record.serial == 0 or positions.has(position) }
+  require every position in positions { 0 <= position < all.size and all[position].number > 0 }
+  require every position, record in all { record.number == 0 or positions.has(position) }
   decreases positions.size
-  claim positions.size == all.count(record => record.serial > 0)
+  claim positions.size == all.count(record => record.number > 0)
 
   if positions.last() is some(last) {
     positions_are_counted(positions[..positions.size - 1], all.with_item_at(last, Record {}))
