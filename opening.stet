@@ -54,7 +54,7 @@ fn load(body: Body) -> Volume fails ImageProblem {
     loader.add_file(saved, body.copies)
   }
 
-  spec wanted = all_needs(loader.files, room_of(loader.records, loader.pool))
+  spec wanted = all_needs(loader.labels_by_record, room_of(loader.records, loader.pool))
   prove every whole: Snapshot {
     if is_image_body(body, whole) {
       every each in loader.copies { wanted.has(each) }
@@ -85,22 +85,23 @@ type Loader {
   // The first block of each of the image's copies.
   held: List<BlockNumber>,
   copies: ProofOnly<List<Contents>>,
-  files: ProofOnly<List<List<Label>>> = proof_only([]),
+  labels_by_record: ProofOnly<List<List<Label>>> = proof_only([]),
 }
   claim @draft.block_size() == @pool.disk.block_size
   claim @records.record_size <= @pool.disk.block_size
   claim @long_values.agrees_with(@pool)
-  claim @files.size == @records.all.size and every record in @records.all { record.number > 0 }
-  claim are_stored(@files, @records.all, @pool, room_of(@records, @pool))
+  claim @labels_by_record.size == @records.all.size
+    and every record in @records.all { record.number > 0 }
+  claim are_stored(@labels_by_record, @records.all, @pool, room_of(@records, @pool))
   claim are_copies_of(@held, @copies, @pool) and space.has_no_repeats(@copies)
-  claim is_holding(@pool, @copies, all_needs(@files, room_of(@records, @pool)))
+  claim is_holding(@pool, @copies, all_needs(@labels_by_record, room_of(@records, @pool)))
 
 fn Loader.new(header: Header, copies: [SavedCopy]) -> Loader fails ImageProblem {
   spec list = contents_of(copies)
   proved require header.record_size <= header.block_size
   claim if succeeds {
     result.copies == list
-      and result.files.size == 0
+      and result.labels_by_record.size == 0
       and result.records.last_number == 0
       and result.has_the_sizes_in(header)
   }
@@ -165,7 +166,9 @@ fn Loader.add_file(edit self, saved: SavedRecord, copies: [SavedCopy]) fails Ima
 
   claim every file: NumberedFile {
     if (old self).is_ready_for(saved, file) {
-      succeeds and saved.number == file.number and @files == old @files + [file.labels]
+      succeeds
+        and saved.number == file.number
+        and @labels_by_record == old @labels_by_record + [file.labels]
     }
   }
 
@@ -189,16 +192,16 @@ fn Loader.add_file(edit self, saved: SavedRecord, copies: [SavedCopy]) fails Ima
   proof users_are_few(self, all)
   use_copies(edit @pool, @long_values, attributes, block)
   @records.append(saved.number, block, @draft.record_entries())
-  @files = proof_only(@files + [all])
+  @labels_by_record = proof_only(@labels_by_record + [all])
   proof one_more_file_keeps_the_claims(old self, all, @records.all, @pool)
 }
 
 fn Loader.finish(take self, last_number: FileNumber) -> Volume fails ImageProblem {
-  spec wanted = all_needs(old @files, room_of(old @records, old @pool))
+  spec wanted = all_needs(old @labels_by_record, room_of(old @records, old @pool))
   claim succeeds
     == (last_number >= old @records.last_number and every each in old @copies { wanted.has(each) })
   claim if succeeds {
-    result.files == old @files
+    result.labels_by_record == old @labels_by_record
       and result.records.all == old @records.all
       and result.last_number() == last_number
       and result.records.record_size == old @records.record_size
@@ -214,13 +217,13 @@ fn Loader.finish(take self, last_number: FileNumber) -> Volume fails ImageProble
     draft: scratch,
     held,
     copies,
-    files,
+    labels_by_record,
   } = take self
 
   table.skip_to(last_number)
   let_go(edit blocks, held, copies, proof_only(wanted))
   proof letting_go_leaves_a_volume(old self, blocks)
-  Volume { records: table, pool: blocks, long_values: values, draft: scratch, files }
+  Volume { records: table, pool: blocks, long_values: values, draft: scratch, labels_by_record }
 }
 
 // Places the attributes that these entries describe. Returns none unless they fit, with just the

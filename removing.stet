@@ -24,7 +24,7 @@ pub fn Volume.remove_from_all(edit self, name: Str) -> ignorable Size fails Prob
     proof unpacking_keeps_the_claims(old self, name, packed, @records.all)
     @pool = take packed.pool
     @long_values = take packed.long_values
-    @files = proof_only(files_without(@files, name))
+    @labels_by_record = proof_only(labels_without(@labels_by_record, name))
     proof only_the_name_is_lost(self, name, old self)
   }
 
@@ -38,7 +38,7 @@ pub spec fn Volume.count_with(self, name: Str) -> Int {
 
 // Whether the files would fit on the volume if none of them had a name.
 pub spec fn Volume.has_room_without(self, name: Str) -> Bool {
-  @blocks_for(files_without(@files, name)) <= @pool.disk.capacity
+  @blocks_for(labels_without(@labels_by_record, name)) <= @pool.disk.capacity
 }
 
 // Whether no file has a name now, and every other name has the value that it had.
@@ -61,10 +61,12 @@ pub spec fn Volume.has_the_files_of(self, other: Volume) -> Bool {
 // Removing a name from one file at a time could run out of room halfway, even if the result would
 // fit. So this stores every file afresh, on a volume that has no vacant records.
 fn Volume.packed_without(self, name: Str, files: [File]) -> Volume fails refill.NoRoom {
-  spec wanted = at_records_of(files, files_without(@files, name))
+  spec wanted = at_records_of(files, labels_without(@labels_by_record, name))
   proved require files == @records.listed()
   claim succeeds == @has_room_without(name)
-  claim if succeeds { result.files == wanted and result.has_packed(self) }
+  claim if succeeds {
+    result.labels_by_record == wanted and result.has_packed(self)
+  }
 
   proof packing_keeps_the_needs(self, name)
   var table = Records(@records.record_size), scratch = copy @draft
@@ -100,7 +102,7 @@ fn Volume.packed_without(self, name: Str, files: [File]) -> Volume fails refill.
     pool: blocks,
     long_values: values,
     draft: scratch,
-    files: proof_only(wanted),
+    labels_by_record: proof_only(wanted),
   }
 }
 

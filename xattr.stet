@@ -76,18 +76,18 @@ pub type Volume {
   draft: Draft,
 
   // The labels that each record stands for. Only proofs keep them.
-  files: ProofOnly<List<List<Label>>> = proof_only([]),
+  labels_by_record: ProofOnly<List<List<Label>>> = proof_only([]),
 }
   claim @draft.block_size() == @pool.disk.block_size
   claim @records.record_size <= @pool.disk.block_size
   claim @long_values.agrees_with(@pool)
 
   // Each file's record and block have the bytes that its labels alone decide.
-  claim @files.size == @records.all.size
-  claim are_stored(@files, @records.all, @pool, room_of(@records, @pool))
+  claim @labels_by_record.size == @records.all.size
+  claim are_stored(@labels_by_record, @records.all, @pool, room_of(@records, @pool))
 
   // Each block and long value is stored once, and counts just the files and attributes that use it.
-  claim serves(@pool, all_needs(@files, room_of(@records, @pool)))
+  claim serves(@pool, all_needs(@labels_by_record, room_of(@records, @pool)))
 
 // Returns an empty volume that has this many blocks for attributes. A block takes no memory until
 // it's used.
@@ -111,7 +111,7 @@ pub fn Volume.new(
 }
 
 pub fn Volume.used_blocks(self) -> Size {
-  claim result == @blocks_for(@files)
+  claim result == @blocks_for(@labels_by_record)
 
   @pool.disk.used
 }
@@ -133,8 +133,14 @@ pub fn Volume.create_file(edit self) -> File {
   claim number_of(result) == @last_number() == (old self).last_number() + 1
 
   file = @records.create()
-  @files = proof_only(if file.position == @files.size { @files + [no_labels()] } else { @files })
-  proof a_new_record_keeps_the_claims(old self, @records.all, @files, file.position)
+  @labels_by_record = proof_only(
+    if file.position == @labels_by_record.size {
+      @labels_by_record + [no_labels()]
+    } else {
+      @labels_by_record
+    }
+  )
+  proof a_new_record_keeps_the_claims(old self, @records.all, @labels_by_record, file.position)
   file
 }
 
@@ -153,7 +159,7 @@ pub fn Volume.delete_file(edit self, file: File) fails Problem {
   proof a_trade_is_for(self, file, no_labels(), deletion)
   _ = deletion.make(edit @pool, edit @long_values)
   @records.delete(file)
-  @files = proof_only(@files.with_item_at(file.position, no_labels()))
+  @labels_by_record = proof_only(@labels_by_record.with_item_at(file.position, no_labels()))
   proof a_change_keeps_the_claims(old self, file, no_labels(), @records.all, @pool)
 }
 
@@ -300,7 +306,7 @@ pub fn Volume.remove(edit self, file: File, name: Str) -> ignorable Bool fails P
 pub spec fn Volume.labels(self, file: File) -> [Label] {
   claim is_ordered(result)
 
-  if @records.lists(file) { @files[file.position] } else { [] }
+  if @records.lists(file) { @labels_by_record[file.position] } else { [] }
 }
 
 pub spec fn Volume.value(self, file: File, name: Str) -> List<u8>? { value_in(@labels(file), name) }
@@ -352,7 +358,7 @@ pub spec fn Volume.refusal(self, file: File, name: Str, value: [u8]?) -> Problem
   if not @records.lists(file) { return :no_such_file }
   wanted = changed(@labels(file), name, value)
   if not fits(placed(wanted, @room()), @room()) { return :too_many_attributes }
-  blocks = @blocks_for(@files.with_item_at(file.position, wanted))
+  blocks = @blocks_for(@labels_by_record.with_item_at(file.position, wanted))
   if blocks > @pool.disk.capacity { :no_space } else { none }
 }
 
@@ -382,8 +388,8 @@ pub spec fn Volume.stores_the_same_as(self, other: Volume) -> Bool {
 
 // How many blocks files with these labels take, with each distinct block and long value stored
 // once.
-pub spec fn Volume.blocks_for(self, files: [List<Label>]) -> Int {
-  space.blocks_for(all_needs(files, @room()), @pool.disk.block_size)
+pub spec fn Volume.blocks_for(self, label_lists: [List<Label>]) -> Int {
+  space.blocks_for(all_needs(label_lists, @room()), @pool.disk.block_size)
 }
 
 spec fn place_by_the_rule(all: [Label], room: Room, name: Str) -> Place? {
@@ -498,7 +504,7 @@ fn Volume.change_within_record(edit self, file: File, name: Str, value: [u8]?) -
   proof labels.a_change_affects_one_name(@labels(file), name, value)
   proof footprint.a_splice_gives_the_full_layout(@labels(file), @room(), name, value)
   @records.splice(file, start, end, entry)
-  @files = proof_only(@files.with_item_at(file.position, wanted))
+  @labels_by_record = proof_only(@labels_by_record.with_item_at(file.position, wanted))
   proof the_same_needs_take_the_same_blocks(old self, file, wanted)
   proof a_change_keeps_the_claims(old self, file, wanted, @records.all, @pool)
   true
@@ -557,6 +563,6 @@ fn Volume.rearrange(edit self, file: File, name: Str, value: [u8]?) fails Proble
   // Nothing has changed so far, and nothing fails from here on.
   @records.set_block(file, deal.make(edit @pool, edit @long_values))
   @records.set_entries(file, @draft.record_entries())
-  @files = proof_only(@files.with_item_at(file.position, wanted))
+  @labels_by_record = proof_only(@labels_by_record.with_item_at(file.position, wanted))
   proof a_change_keeps_the_claims(old self, file, wanted, @records.all, @pool)
 }

@@ -16,14 +16,14 @@ proof fn another_needs_it_too(
 
   room = a.room()
   if a.find_file(number) is some(in_a) and b.find_file(number) is some(in_b) {
-    of_a = a.files.with_item_at(in_a.position, wanted)
-    of_b = b.files.with_item_at(in_b.position, wanted)
+    of_a = a.labels_by_record.with_item_at(in_a.position, wanted)
+    of_b = b.labels_by_record.with_item_at(in_b.position, wanted)
     some_file_needs_it(of_a, room, contents)
     some_file_needs_it(of_b, room, contents)
     if of_a.find_where(all => needs(placed(all, room)).has(contents)) is some(i)
         and i != in_a.position {
-      unfold is_stored(a.files[i], a.records.all[i], a.pool, room)
-      prove a.files[i] != no_labels()
+      unfold is_stored(a.labels_by_record[i], a.records.all[i], a.pool, room)
+      prove a.labels_by_record[i] != no_labels()
       prove a.records.file_at(i) is some(file)
         and a.labels_at(number_of(file)) == of_a[i]
         and b.labels_at(number_of(file)) == of_a[i]
@@ -103,8 +103,8 @@ internal proof fn removals_are_the_same(a: Volume, b: Volume, name: Str) {
   prove a.records.listed().map(file => a.labels(file))
     == b.records.listed().map(file => b.labels(file))
 
-  of_a = all_needs(files_without(a.files, name), a.room())
-  of_b = all_needs(files_without(b.files, name), b.room())
+  of_a = all_needs(labels_without(a.labels_by_record, name), a.room())
+  of_b = all_needs(labels_without(b.labels_by_record, name), b.room())
   prove every contents: Contents { of_a.has(contents) == of_b.has(contents) } by {
     another_still_needs_it(a, b, name, contents)
     another_still_needs_it(b, a, name, contents)
@@ -115,8 +115,8 @@ internal proof fn removals_are_the_same(a: Volume, b: Volume, name: Str) {
 
 proof fn another_still_needs_it(a: Volume, b: Volume, name: Str, contents: Contents) {
   spec room = a.room()
-  spec of_a = files_without(a.files, name)
-  spec of_b = files_without(b.files, name)
+  spec of_a = labels_without(a.labels_by_record, name)
+  spec of_b = labels_without(b.labels_by_record, name)
 
   require a.is_equivalent_to(b)
 
@@ -125,11 +125,11 @@ proof fn another_still_needs_it(a: Volume, b: Volume, name: Str, contents: Conte
   some_file_needs_it(of_a, room, contents)
   some_file_needs_it(of_b, room, contents)
   if of_a.find_where(all => needs(placed(all, room)).has(contents)) is some(i) {
-    unfold is_stored(a.files[i], a.records.all[i], a.pool, room)
-    prove a.files[i] != no_labels()
+    unfold is_stored(a.labels_by_record[i], a.records.all[i], a.pool, room)
+    prove a.labels_by_record[i] != no_labels()
     prove a.records.file_at(i) is some(file)
-      and a.labels_at(number_of(file)) == a.files[i]
-      and b.labels_at(number_of(file)) == a.files[i]
+      and a.labels_at(number_of(file)) == a.labels_by_record[i]
+      and b.labels_at(number_of(file)) == a.labels_by_record[i]
       and b.find_file(number_of(file)) is some(twin)
       and of_b[twin.position] == of_a[i]
   }

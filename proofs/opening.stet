@@ -65,14 +65,14 @@ proof fn a_file_needs_little(all: [Label], room: Room, contents: Contents) {
     <= placement.size_in(list, true) + placement.size_in(list, false)
 }
 
-proof fn files_need_little(files: [List<Label>], room: Room, contents: Contents) {
-  require every all in files { fits(placed(all, room), room) }
-  decreases files.size
-  claim all_needs(files, room).count_of(contents) <= 3000 * files.size
+proof fn files_need_little(label_lists: [List<Label>], room: Room, contents: Contents) {
+  require every all in label_lists { fits(placed(all, room), room) }
+  decreases label_lists.size
+  claim all_needs(label_lists, room).count_of(contents) <= 3000 * label_lists.size
 
-  if files.last() is some(last) {
+  if label_lists.last() is some(last) {
     a_file_needs_little(last, room, contents)
-    files_need_little(files[..files.size - 1], room, contents)
+    files_need_little(label_lists[..label_lists.size - 1], room, contents)
   }
 }
 
@@ -88,7 +88,7 @@ proof fn users_are_few(loader: Loader, all: [Label]) {
     // That many files with 3,000 uses each have fewer than 2^56.
     records.records_are_few(loader.records)
     a_file_needs_little(all, room, contents)
-    files_need_little(loader.files, room, contents)
+    files_need_little(loader.labels_by_record, room, contents)
   }
 }
 
@@ -114,8 +114,9 @@ proof fn one_more_file_keeps_the_claims(
   spec room = room_of(before.records, before.pool)
   spec wanted = needs(placed(all, room))
 
-  require table.size == before.files.size + 1, table[..before.files.size] == before.records.all
-  require is_ordered(all), is_stored(all, table[before.files.size], blocks, room)
+  require table.size == before.labels_by_record.size + 1,
+    table[..before.labels_by_record.size] == before.records.all
+  require is_ordered(all), is_stored(all, table[before.labels_by_record.size], blocks, room)
   require has_the_same_copies(blocks, before.pool)
   require every contents: Contents {
     blocks.users_of(contents) == before.pool.users_of(contents) + wanted.count_of(contents)
@@ -123,23 +124,23 @@ proof fn one_more_file_keeps_the_claims(
   }
 
   claim before.long_values.agrees_with(blocks)
-    and are_stored(before.files + [all], table, blocks, room)
-  claim is_holding(blocks, before.copies, all_needs(before.files + [all], room))
+    and are_stored(before.labels_by_record + [all], table, blocks, room)
+  claim is_holding(blocks, before.copies, all_needs(before.labels_by_record + [all], room))
 
-  files = before.files + [all]
+  label_lists = before.labels_by_record + [all]
   values_still_agree(before.long_values, before.pool, blocks)
-  prove files[..files.size - 1] == before.files
+  prove label_lists[..label_lists.size - 1] == before.labels_by_record
 }
 
 proof fn letting_go_leaves_a_volume(before: Loader, blocks: Pool) {
   spec room = room_of(before.records, before.pool)
-  spec wanted = all_needs(before.files, room)
+  spec wanted = all_needs(before.labels_by_record, room)
 
   require has_the_same_copies(blocks, before.pool), every each in before.copies { wanted.has(each) }
   require every contents: Contents { blocks.users_of(contents) == wanted.count_of(contents) }
 
   claim before.long_values.agrees_with(blocks) and serves(blocks, wanted)
-  claim are_stored(before.files, before.records.all, blocks, room)
+  claim are_stored(before.labels_by_record, before.records.all, blocks, room)
 
   values_still_agree(before.long_values, before.pool, blocks)
   space.parts_add_up(before.copies, wanted, [], blocks.disk.block_size)

@@ -2,13 +2,13 @@
 
 part of xattr
 
-spec fn files_without(files: [List<Label>], name: Str) -> [List<Label>] {
+spec fn labels_without(label_lists: [List<Label>], name: Str) -> [List<Label>] {
   opaque
 
-  claim result.size == files.size
-    and every i, all in files { result[i] == changed(all, name, none) }
+  claim result.size == label_lists.size
+    and every i, all in label_lists { result[i] == changed(all, name, none) }
 
-  files.map(all => changed(all, name, none))
+  label_lists.map(all => changed(all, name, none))
 }
 
 // Picks these files' labels from a list that has some for each record.
@@ -42,17 +42,23 @@ spec fn is_refilled(
     and store.needs == all_needs(wanted, room)
 }
 
-proof fn the_next_file_needs(files: [List<Label>], position: Int, room: Room, size: BlockSize) {
-  require 0 <= position < files.size
-  decreases files.size - position
+proof fn the_next_file_needs(
+  label_lists: [List<Label>],
+  position: Int,
+  room: Room,
+  size: BlockSize,
+) {
+  require 0 <= position < label_lists.size
+  decreases label_lists.size - position
 
-  spec so_far = all_needs(files[..position + 1], room)
-  claim so_far == all_needs(files[..position], room) + needs(placed(files[position], room))
-  claim space.blocks_for(so_far, size) <= space.blocks_for(all_needs(files, room), size)
+  spec so_far = all_needs(label_lists[..position + 1], room)
+  claim so_far
+    == all_needs(label_lists[..position], room) + needs(placed(label_lists[position], room))
+  claim space.blocks_for(so_far, size) <= space.blocks_for(all_needs(label_lists, room), size)
 
-  if position + 1 < files.size {
-    the_next_file_needs(files, position + 1, room, size)
-    space.a_beginning_takes_no_more(all_needs(files[..position + 2], room), so_far.size, size)
+  if position + 1 < label_lists.size {
+    the_next_file_needs(label_lists, position + 1, room, size)
+    space.a_beginning_takes_no_more(all_needs(label_lists[..position + 2], room), so_far.size, size)
   }
 }
 
@@ -81,7 +87,7 @@ proof fn one_more_is_refilled(
 
 // Neither vacant records nor the order of the others make a difference to what's needed.
 proof fn packing_keeps_the_needs(volume: Volume, name: Str) {
-  spec wanted = files_without(volume.files, name)
+  spec wanted = labels_without(volume.labels_by_record, name)
   spec by_record = all_needs(wanted, volume.room())
   spec by_number = all_needs(at_records_of(volume.records.listed(), wanted), volume.room())
   spec size = volume.pool.disk.block_size
@@ -129,10 +135,10 @@ proof fn each_file_is_counted_once(
 
 proof fn unpacking_keeps_the_claims(before: Volume, name: Str, packed: Volume, table: [Record]) {
   spec files = before.records.listed()
-  spec wanted = files_without(before.files, name)
+  spec wanted = labels_without(before.labels_by_record, name)
   spec room = before.room()
 
-  require packed.has_packed(before), packed.files == at_records_of(files, wanted)
+  require packed.has_packed(before), packed.labels_by_record == at_records_of(files, wanted)
   require records.is_overwritten(table, before.records.all, files, packed.records.all)
 
   claim are_stored(wanted, table, packed.pool, room)
@@ -146,8 +152,8 @@ proof fn unpacking_keeps_the_claims(before: Volume, name: Str, packed: Volume, t
       prove files.has(file)
     } else {
       footprint.small_labels_need_no_blocks([], room)
-      unfold is_stored(before.files[i], before.records.all[i], before.pool, room)
-      prove all == no_labels() and before.files[i] == no_labels()
+      unfold is_stored(before.labels_by_record[i], before.records.all[i], before.pool, room)
+      prove all == no_labels() and before.labels_by_record[i] == no_labels()
       unfold is_stored(all, table[i], packed.pool, room)
     }
   }
@@ -167,7 +173,8 @@ proof fn long_values_were_long(all: [Label], room: Room, name: Str) {
 }
 
 proof fn only_the_name_is_lost(after: Volume, name: Str, before: Volume) {
-  require after.files == files_without(before.files, name), after.has_the_files_of(before)
+  require after.labels_by_record == labels_without(before.labels_by_record, name),
+    after.has_the_files_of(before)
   claim after.has_lost(name, before)
 
   prove every file: File {
@@ -181,18 +188,19 @@ proof fn only_the_name_is_lost(after: Volume, name: Str, before: Volume) {
 
 proof fn no_file_changes(volume: Volume, name: Str) {
   require every file in volume.records.listed() { volume.value(file, name) is none }
-  claim volume.has_lost(name, volume) and files_without(volume.files, name) == volume.files
+  claim volume.has_lost(name, volume)
+    and labels_without(volume.labels_by_record, name) == volume.labels_by_record
 
   prove every file: File { volume.value(file, name) is none } by {
     prove volume.records.listed().has(file) == volume.records.lists(file)
   }
 
-  prove every i in 0..volume.files.size {
-    changed(volume.files[i], name, none) == volume.files[i]
+  prove every i in 0..volume.labels_by_record.size {
+    changed(volume.labels_by_record[i], name, none) == volume.labels_by_record[i]
   } by {
-    unfold is_stored(volume.files[i], volume.records.all[i], volume.pool, volume.room())
+    unfold is_stored(volume.labels_by_record[i], volume.records.all[i], volume.pool, volume.room())
     if volume.records.file_at(i) is some(file) { prove volume.value(file, name) is none }
-    all = volume.files[i]
+    all = volume.labels_by_record[i]
     prove every label in all { label.name != name }
     (start, end) = span_of(all, name)
     prove if start < end { all[start].name == name }

@@ -54,14 +54,14 @@ spec fn Loader.reads_back(
     and are_entries_of(merged.remaining(), file, room, @pool)
 }
 
-spec fn has_by_position(files: [List<Label>], table: [Record], list: [NumberedFile]) -> Bool {
-  files.size == list.size
-    and table.size == list.size
-    and every i, each in list { files[i] == each.labels and table[i].number == each.number }
+spec fn has_by_position(label_lists: [List<Label>], table: [Record], list: [NumberedFile]) -> Bool {
+  label_lists.size == list.size and table.size == list.size and every i, each in list {
+    label_lists[i] == each.labels and table[i].number == each.number
+  }
 }
 
 spec fn Loader.has_loaded(self, list: [NumberedFile]) -> Bool {
-  has_by_position(@files, @records.all, list)
+  has_by_position(@labels_by_record, @records.all, list)
     and @records.last_number == (list.last()?.number else 0)
 }
 
@@ -140,14 +140,15 @@ proof fn every_copy_is_used(loader: Loader, whole: Snapshot) {
 
   require room == whole.room(), loader.has_loaded(whole.files)
 
-  claim every each in whole.copies() { all_needs(loader.files, room).has(each) } by {
-    some_file_needs_it(loader.files, room, each)
+  claim every each in whole.copies() { all_needs(loader.labels_by_record, room).has(each) } by {
+    some_file_needs_it(loader.labels_by_record, room, each)
     snapshot.some_file_needs_it(whole.files, room, each)
   }
 }
 
 proof fn the_positions_are_in_order(volume: Volume, list: [NumberedFile]) {
-  require has_by_position(volume.files, volume.records.all, list), snapshot.are_in_order(list)
+  require has_by_position(volume.labels_by_record, volume.records.all, list),
+    snapshot.are_in_order(list)
   require every each in list { each.number > 0 }
   claim volume.numbered_files() == list
 

@@ -17,12 +17,14 @@ spec fn Volume.numbered_files(self) -> [NumberedFile] {
   @records.listed().map(file => NumberedFile { number: number_of(file), labels: @labels(file) })
 }
 
-proof fn some_file_needs_it(files: [List<Label>], room: Room, contents: Contents) {
-  decreases files.size
-  claim all_needs(files, room).has(contents)
-    == files.any(all => needs(placed(all, room)).has(contents))
+proof fn some_file_needs_it(label_lists: [List<Label>], room: Room, contents: Contents) {
+  decreases label_lists.size
+  claim all_needs(label_lists, room).has(contents)
+    == label_lists.any(all => needs(placed(all, room)).has(contents))
 
-  if files.size > 0 { some_file_needs_it(files[..files.size - 1], room, contents) }
+  if label_lists.size > 0 {
+    some_file_needs_it(label_lists[..label_lists.size - 1], room, contents)
+  }
 }
 
 // It doesn't matter which record each file has.
@@ -34,43 +36,44 @@ proof fn the_copies_are_what_is_stored(volume: Volume) {
   claim space.blocks_for(needs_of(volume.numbered_files(), volume.room()), size)
     == volume.pool.disk.used
 
-  (files, room) = (volume.numbered_files(), volume.room())
+  (numbered, room) = (volume.numbered_files(), volume.room())
   prove every contents: Contents {
-    needs_of(files, room).has(contents) == all_needs(volume.files, room).has(contents)
+    needs_of(numbered, room).has(contents) == all_needs(volume.labels_by_record, room).has(contents)
   } by {
     the_same_files_need_it(volume, contents)
   }
 
   space.parts_add_up(
-    needs_of(files, room),
-    all_needs(volume.files, room),
+    needs_of(numbered, room),
+    all_needs(volume.labels_by_record, room),
     [],
     volume.pool.disk.block_size,
   )
   prove every contents: Contents {
     copies.has(contents) == (volume.pool.users_of(contents) > 0)
   } by {
-    prove copies.has(contents) == needs_of(files, room).has(contents)
-    prove volume.pool.users_of(contents) == all_needs(volume.files, room).count_of(contents)
+    prove copies.has(contents) == needs_of(numbered, room).has(contents)
+    prove volume.pool.users_of(contents)
+      == all_needs(volume.labels_by_record, room).count_of(contents)
   }
 
   prove every each in copies { space.blocks_of(each, size) >= 1 } by {
     prove volume.pool.copy_of(each) is some(first) and volume.pool.contents(first).bytes.size > 0
   }
 
-  space.distinct_blocks_add_up(needs_of(files, room), volume.pool.disk.block_size)
+  space.distinct_blocks_add_up(needs_of(numbered, room), volume.pool.disk.block_size)
 }
 
 proof fn the_same_files_need_it(volume: Volume, contents: Contents) {
   claim needs_of(volume.numbered_files(), volume.room()).has(contents)
-    == all_needs(volume.files, volume.room()).has(contents)
+    == all_needs(volume.labels_by_record, volume.room()).has(contents)
 
-  (files, room) = (volume.numbered_files(), volume.room())
-  some_file_needs_it(volume.files, room, contents)
-  snapshot.some_file_needs_it(files, room, contents)
+  (numbered, room) = (volume.numbered_files(), volume.room())
+  some_file_needs_it(volume.labels_by_record, room, contents)
+  snapshot.some_file_needs_it(numbered, room, contents)
   footprint.small_labels_need_no_blocks([], room)
-  if volume.files.find_where(all => needs(placed(all, room)).has(contents)) is some(i) {
-    unfold is_stored(volume.files[i], volume.records.all[i], volume.pool, room)
+  if volume.labels_by_record.find_where(all => needs(placed(all, room)).has(contents)) is some(i) {
+    unfold is_stored(volume.labels_by_record[i], volume.records.all[i], volume.pool, room)
     prove volume.records.file_at(i) is some(file) and volume.records.listed().has(file)
   }
 }

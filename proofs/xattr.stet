@@ -2,9 +2,9 @@
 
 part of xattr
 
-spec fn are_stored(files: [List<Label>], table: [Record], blocks: Pool, room: Room) -> Bool {
-  files.size == table.size
-    and every i, all in files { is_ordered(all) and is_stored(all, table[i], blocks, room) }
+spec fn are_stored(label_lists: [List<Label>], table: [Record], blocks: Pool, room: Room) -> Bool {
+  label_lists.size == table.size
+    and every i, all in label_lists { is_ordered(all) and is_stored(all, table[i], blocks, room) }
 }
 
 spec fn is_stored(all: [Label], record: Record, blocks: Pool, room: Room) -> Bool {
@@ -16,13 +16,13 @@ spec fn is_stored(all: [Label], record: Record, blocks: Pool, room: Room) -> Boo
     and record.block == if block_of(list) is some(block) { blocks.copy_of(block) } else { none }
 }
 
-spec fn all_needs(files: [List<Label>], room: Room) -> [Contents] {
+spec fn all_needs(label_lists: [List<Label>], room: Room) -> [Contents] {
   opaque
 
-  decreases files.size
+  decreases label_lists.size
 
-  last = files.last() else return []
-  all_needs(files[..files.size - 1], room) + needs(placed(last, room))
+  last = label_lists.last() else return []
+  all_needs(label_lists[..label_lists.size - 1], room) + needs(placed(last, room))
 }
 
 spec fn no_labels() -> [Label] { [] }
@@ -33,8 +33,10 @@ spec fn Volume.places(self, file: File) -> [Placed] { placed(@labels(file), @roo
 // byte of the file's entries and of its block.
 spec fn Volume.is_result_of(self, before: Volume, file: File, name: Str, value: [u8]?) -> Bool {
   before.records.lists(file)
-    and @files
-      == before.files.with_item_at(file.position, changed(before.labels(file), name, value))
+    and @labels_by_record == before.labels_by_record.with_item_at(
+      file.position,
+      changed(before.labels(file), name, value),
+    )
     and @records.differs_only_in(file, before.records)
     and @pool.has_the_sizes_of(before.pool)
     and every other: File { @records.lists(other) == before.records.lists(other) }
@@ -61,32 +63,37 @@ spec fn are_the_long_values_of(firsts: [BlockNumber], list: [Placed], blocks: Po
 }
 
 proof fn one_file_changes(
-  files: [List<Label>],
+  label_lists: [List<Label>],
   position: Int,
   wanted: [Label],
   room: Room,
   contents: Contents,
 ) {
-  require 0 <= position < files.size
-  decreases files.size
+  require 0 <= position < label_lists.size
+  decreases label_lists.size
 
-  spec others = all_needs(files, room).count_of(contents)
-    - needs(placed(files[position], room)).count_of(contents)
+  spec others = all_needs(label_lists, room).count_of(contents)
+    - needs(placed(label_lists[position], room)).count_of(contents)
   claim others >= 0
-  claim all_needs(files.with_item_at(position, wanted), room).count_of(contents)
+  claim all_needs(label_lists.with_item_at(position, wanted), room).count_of(contents)
     == others + needs(placed(wanted, room)).count_of(contents)
 
-  earlier = files[..files.size - 1]
+  earlier = label_lists[..label_lists.size - 1]
   if position < earlier.size { one_file_changes(earlier, position, wanted, room, contents) }
 }
 
 // This is why one file's change can't free what another still uses.
-proof fn what_is_needed_is_there(files: [List<Label>], position: Int, blocks: Pool, room: Room) {
-  require 0 <= position < files.size, serves(blocks, all_needs(files, room))
+proof fn what_is_needed_is_there(
+  label_lists: [List<Label>],
+  position: Int,
+  blocks: Pool,
+  room: Room,
+) {
+  require 0 <= position < label_lists.size, serves(blocks, all_needs(label_lists, room))
   claim every contents: Contents {
-    needs(placed(files[position], room)).count_of(contents) <= blocks.users_of(contents)
+    needs(placed(label_lists[position], room)).count_of(contents) <= blocks.users_of(contents)
   } by {
-    one_file_changes(files, position, [], room, contents)
+    one_file_changes(label_lists, position, [], room, contents)
   }
 }
 
@@ -104,7 +111,7 @@ proof fn a_file_is_stored(volume: Volume, file: File) {
 
   claim every contents: Contents { long_count(list, contents) <= volume.pool.users_of(contents) }
 
-  what_is_needed_is_there(volume.files, file.position, volume.pool, volume.room())
+  what_is_needed_is_there(volume.labels_by_record, file.position, volume.pool, volume.room())
   unfold is_stored(
     volume.labels(file),
     volume.records.all[file.position],
@@ -251,7 +258,7 @@ proof fn a_trade_is_for(volume: Volume, file: File, wanted: [Label], deal: Trade
     deal.net_gain(blocks, contents) == volume.net_gain(file, wanted, contents)
   }
 
-  claim volume.blocks_for(volume.files.with_item_at(file.position, wanted))
+  claim volume.blocks_for(volume.labels_by_record.with_item_at(file.position, wanted))
     == blocks.disk.used + deal.exact_growth(blocks)
 
   a_file_is_stored(volume, file)
@@ -262,7 +269,7 @@ proof fn a_trade_is_for(volume: Volume, file: File, wanted: [Label], deal: Trade
   trade.growth_is_exact(
     deal,
     volume.pool,
-    all_needs(volume.files, volume.room()),
+    all_needs(volume.labels_by_record, volume.room()),
     volume.needs_with(file, wanted),
   )
 }
@@ -270,7 +277,7 @@ proof fn a_trade_is_for(volume: Volume, file: File, wanted: [Label], deal: Trade
 spec fn Volume.needs_with(self, file: File, wanted: [Label]) -> [Contents] {
   require @records.lists(file)
 
-  all_needs(@files.with_item_at(file.position, wanted), @room())
+  all_needs(@labels_by_record.with_item_at(file.position, wanted), @room())
 }
 
 proof fn needs_follow_the_change(volume: Volume, file: File, wanted: [Label]) {
@@ -279,19 +286,20 @@ proof fn needs_follow_the_change(volume: Volume, file: File, wanted: [Label]) {
     volume.needs_with(file, wanted).count_of(contents)
       == volume.pool.users_of(contents) + volume.net_gain(file, wanted, contents)
   } by {
-    one_file_changes(volume.files, file.position, wanted, volume.room(), contents)
+    one_file_changes(volume.labels_by_record, file.position, wanted, volume.room(), contents)
   }
 }
 
 proof fn the_same_needs_take_the_same_blocks(volume: Volume, file: File, wanted: [Label]) {
   require volume.records.lists(file),
     needs(placed(wanted, volume.room())) == needs(volume.places(file))
-  claim volume.blocks_for(volume.files.with_item_at(file.position, wanted)) == volume.pool.disk.used
+  claim volume.blocks_for(volume.labels_by_record.with_item_at(file.position, wanted))
+    == volume.pool.disk.used
 
   needs_follow_the_change(volume, file, wanted)
   space.parts_add_up(
     volume.needs_with(file, wanted),
-    all_needs(volume.files, volume.room()),
+    all_needs(volume.labels_by_record, volume.room()),
     [],
     volume.pool.disk.block_size,
   )
@@ -304,24 +312,24 @@ proof fn a_change_keeps_the_claims(
   table: [Record],
   blocks: Pool,
 ) {
-  require before.records.lists(file), table.size == before.files.size
+  require before.records.lists(file), table.size == before.labels_by_record.size
 
-  spec files = before.files.with_item_at(file.position, wanted)
+  spec label_lists = before.labels_by_record.with_item_at(file.position, wanted)
 
   require every i, record in table { i == file.position or record == before.records.all[i] }
   require is_ordered(wanted), is_stored(wanted, table[file.position], blocks, before.room())
   require trade.moves_no_attribute_block(before.pool, blocks),
-    blocks.disk.used == before.blocks_for(files)
+    blocks.disk.used == before.blocks_for(label_lists)
   require every contents: Contents {
     blocks.users_of(contents)
       == before.pool.users_of(contents) + before.net_gain(file, wanted, contents)
   }
 
-  claim are_stored(files, table, blocks, before.room())
-    and serves(blocks, all_needs(files, before.room()))
+  claim are_stored(label_lists, table, blocks, before.room())
+    and serves(blocks, all_needs(label_lists, before.room()))
 
   room = before.room()
-  after = before.files.with_item_at(file.position, wanted)
+  after = before.labels_by_record.with_item_at(file.position, wanted)
   needs_follow_the_change(before, file, wanted)
 
   // The counts are still exact, so every other file's block still has a user, and hasn't moved.
@@ -329,9 +337,9 @@ proof fn a_change_keeps_the_claims(
   prove every i in 0..after.size {
     if i != file.position { is_stored(after[i], table[i], blocks, room) }
   } by {
-    what_is_needed_is_there(before.files, i, before.pool, room)
+    what_is_needed_is_there(before.labels_by_record, i, before.pool, room)
     what_is_needed_is_there(after, i, blocks, room)
-    unfold is_stored(before.files[i], before.records.all[i], before.pool, room)
+    unfold is_stored(before.labels_by_record[i], before.records.all[i], before.pool, room)
     unfold is_stored(after[i], table[i], blocks, room)
   }
 }
@@ -339,20 +347,22 @@ proof fn a_change_keeps_the_claims(
 proof fn a_new_record_keeps_the_claims(
   before: Volume,
   table: [Record],
-  files: [List<Label>],
+  label_lists: [List<Label>],
   position: Int,
 ) {
   require 0 <= position < table.size, table[position] == Record { number: table[position].number }
-  require if position == before.files.size {
-    table == before.records.all + [table[position]] and files == before.files + [no_labels()]
+  require if position == before.labels_by_record.size {
+    table == before.records.all + [table[position]]
+      and label_lists == before.labels_by_record + [no_labels()]
   } else {
     before.records.all.get(position) == Record {}
       and table == before.records.all.with_item_at(position, table[position])
-      and files == before.files
+      and label_lists == before.labels_by_record
   }
 
-  claim are_stored(files, table, before.pool, before.room()) and files[position].size == 0
-  claim all_needs(files, before.room()) == all_needs(before.files, before.room())
+  claim are_stored(label_lists, table, before.pool, before.room())
+    and label_lists[position].size == 0
+  claim all_needs(label_lists, before.room()) == all_needs(before.labels_by_record, before.room())
 }
 
 internal proof fn one_file_needs_it_all(volume: Volume, one: File) {
@@ -365,27 +375,29 @@ internal proof fn one_file_needs_it_all(volume: Volume, one: File) {
 
   (all, room) = (volume.labels(one), volume.room())
   footprint.small_labels_need_no_blocks([], room)
-  prove every i in 0..volume.files.size {
-    volume.files[i] == no_labels() or volume.files[i] == all
+  prove every i in 0..volume.labels_by_record.size {
+    volume.labels_by_record[i] == no_labels() or volume.labels_by_record[i] == all
   } by {
-    unfold is_stored(volume.files[i], volume.records.all[i], volume.pool, room)
-    if volume.records.file_at(i) is some(file) { prove volume.labels(file) == volume.files[i] }
+    unfold is_stored(volume.labels_by_record[i], volume.records.all[i], volume.pool, room)
+    if volume.records.file_at(i) is some(file) {
+      prove volume.labels(file) == volume.labels_by_record[i]
+    }
   }
 
   unfold all_needs([all], room) 2
   prove all_needs([all], room) == needs(placed(all, room))
   prove if all.size == 0 { all == no_labels() }
   prove every contents: Contents {
-    all_needs(volume.files, room).has(contents) == needs(placed(all, room)).has(contents)
+    all_needs(volume.labels_by_record, room).has(contents) == needs(placed(all, room)).has(contents)
   } by {
-    copies_need_nothing_more(volume.files, all, room, contents)
+    copies_need_nothing_more(volume.labels_by_record, all, room, contents)
     if volume.records.lists(one) {
-      one_file_changes(volume.files, one.position, [], room, contents)
+      one_file_changes(volume.labels_by_record, one.position, [], room, contents)
     }
   }
 
   space.parts_add_up(
-    all_needs(volume.files, room),
+    all_needs(volume.labels_by_record, room),
     all_needs([all], room),
     [],
     volume.pool.disk.block_size,
@@ -393,17 +405,17 @@ internal proof fn one_file_needs_it_all(volume: Volume, one: File) {
 }
 
 proof fn copies_need_nothing_more(
-  files: [List<Label>],
+  label_lists: [List<Label>],
   all: [Label],
   room: Room,
   contents: Contents,
 ) {
-  require every each in files { each == no_labels() or each == all }
-  decreases files.size
-  claim if all_needs(files, room).has(contents) { needs(placed(all, room)).has(contents) }
+  require every each in label_lists { each == no_labels() or each == all }
+  decreases label_lists.size
+  claim if all_needs(label_lists, room).has(contents) { needs(placed(all, room)).has(contents) }
 
   footprint.small_labels_need_no_blocks([], room)
-  if files.size > 0 {
-    copies_need_nothing_more(files[..files.size - 1], all, room, contents)
+  if label_lists.size > 0 {
+    copies_need_nothing_more(label_lists[..label_lists.size - 1], all, room, contents)
   }
 }
