@@ -31,33 +31,6 @@ pub fn Volume.remove_from_all(edit self, name: Str) -> ignorable Size fails Prob
   count
 }
 
-// How many files have a name.
-pub spec fn Volume.count_with(self, name: Str) -> Int {
-  @records.listed().count(file => @value(file, name) is not none)
-}
-
-// Whether the files would fit on the volume if none of them had a name.
-pub spec fn Volume.has_room_without(self, name: Str) -> Bool {
-  @blocks_for(labels_without(@labels_by_record, name)) <= @pool.disk.capacity
-}
-
-// Whether no file has a name now, and every other name has the value that it had.
-pub spec fn Volume.has_lost(self, name: Str, before: Volume) -> Bool {
-  every file: File {
-    @value(file, name) is none and every other: Text {
-      other == name or @value(file, other) == before.value(file, other)
-    }
-  }
-}
-
-// Whether two volumes have the same sizes, the same last number and the same handles.
-pub spec fn Volume.has_the_files_of(self, other: Volume) -> Bool {
-  @room() == other.room()
-    and @pool.has_the_sizes_of(other.pool)
-    and @last_number() == other.last_number()
-    and every file: File { @records.lists(file) == other.records.lists(file) }
-}
-
 // Removing a name from one file at a time could run out of room halfway, even if the result would
 // fit. So this stores every file afresh, on a volume that has no vacant records.
 fn Volume.packed_without(self, name: Str, files: [File]) -> Volume fails refill.NoRoom {
