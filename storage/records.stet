@@ -10,6 +10,7 @@ part proofs/records
 import ./chunks { chunk_at, padded }
 import ./disk { BlockNumber, no_block }
 import ./entries { Entry }
+import ./position_set { PositionSet }
 
 const block_offset = 8
 const used_offset = 12
@@ -27,40 +28,37 @@ pub spec data Record { number: u64 = 0, block: BlockNumber? = none, entries: Lis
 
 pub type Records {
   pub readonly record_size: RecordSize,
+  record_count: Size = 0,
   bytes: List<u8> = [],
-  vacant: List<Size> = [],
   pub readonly last_number: u64 = 0,
 
-  // Whether each record has a file, so that a sweep needn't read the vacant ones.
-  is_taken: List<Bool> = [],
+  // An index of the records whose number is 0, so that they can be reused or skipped unread.
+  vacant: PositionSet = PositionSet(),
 
   // The files in the order of their numbers. Deleted ones stay here until the next sweep.
   by_number: List<File> = [],
   pub readonly all: ProofOnly<List<Record>> = proof_only([]),
 }
-  claim @bytes.size == @all.size * @record_size
+  claim @record_count == @all.size == @vacant.limit() and @bytes.size == @all.size * @record_size
   claim every position, record in @all {
     record.is_written_as(chunk_at(@bytes, position, @record_size))
   }
   claim every record in @all { record.number <= @last_number }
 
-  // Each record that no file has is blank, and is listed once as vacant.
-  claim every position in @vacant { @all.get(position) == Record {} }
-  claim every j in 0..@vacant.size {
-    every i in 0..j { @vacant[i] != @vacant[j] }
-  }
-  claim @all.count(record => record.number > 0) + @vacant.size == @all.size
-  claim @is_taken.size == @all.size
-  claim every position, record in @all { @is_taken[position] == (record.number > 0) }
+  // The index has just the vacant records, and they're blank.
+  claim every position, record in @all { @vacant.members.has(position) == (record.number == 0) }
+  claim every position in @vacant.members { @all.get(position) == Record {} }
+  claim @all.count(record => record.number > 0) + @vacant.members.size == @all.size
 
   // Every file is in by_number, so no two have the same number.
-  claim are_in_order(@by_number) and every file in @by_number { file.number <= @last_number }
+  claim are_in_order(@by_number)
+    and every file in @by_number { file.number <= @last_number and file.position < @all.size }
   claim every position, record in @all {
     record.number == 0 or @by_number.has(File { position, number: record.number })
   }
 
   // So a walk over by_number takes time for the files that exist, however many have gone.
-  claim @by_number.size <= 8 * (@all.size - @vacant.size + 1)
+  claim @by_number.size <= 8 * (@all.size - @vacant.members.size + 1)
 
 pub fn number_of(file: File) -> u64 { file.number }
 
@@ -77,13 +75,13 @@ pub fn Records.spare_size(self) -> Size { @record_size - header_size }
 pub fn Records.file_count(self) -> Size {
   claim result == @all.count(record => record.number > 0)
 
-  @record_count() - @vacant.size
+  @record_count - @vacant.members.size
 }
 
 pub fn Records.has(self, file: File) -> Bool {
   claim result == @lists(file)
 
-  file.position < @record_count() and @record(file.position).load_le64(0) == file.number
+  file.position < @record_count and @number_at(file.position) == file.number
 }
 
 pub spec fn Records.lists(self, file: File) -> Bool {
@@ -127,7 +125,10 @@ pub spec fn Records.listed(self) -> [File] {
 pub fn Records.files(self) -> List<File> {
   claim result == @listed()
 
-  @by_number.filter(file => @is_taken.get(file.position) == true and @has(file))
+  // The numbers alone would decide it, but reading them is slow when most records are vacant.
+  @by_number.filter(file => {
+    not @vacant.has(file.position) and @number_at(file.position) == file.number
+  })
 }
 
 pub fn Records.create(edit self) -> File {
@@ -144,20 +145,27 @@ pub fn Records.create(edit self) -> File {
       and @all == (old @all).with_item_at(result.position, Record { number: result.number })
   }
 
-  if @vacant.is_empty() { @add_vacant_record() }
-
   // At least half of what a sweep visits has been deleted, so it adds little to each call's time.
-  if @by_number.size >= 2 * @record_count() { @sweep() }
-  spec before = self
-  position = @vacant.pop() else never
+  if @by_number.size >= 2 * @record_count { @sweep() }
   @last_number = @last_number.checked_add(1) else numbers_ran_out(proof_only(@last_number))
+  var position = @record_count
+  if @vacant.members.is_empty() {
+    @bytes.grow_by(@record_size, 0)
+    @vacant.grow()
+    @record_count += 1
+    @all = proof_only(@all + [Record {}])
+  } else {
+    position = @vacant.pop()
+  }
+
+  spec before = @bytes
+  prove every i, record in @all { record.is_written_as(chunk_at(before, i, @record_size)) }
   file = File { position, number: @last_number }
   proof chunks.chunk_is_inside(position, @all.size, @record_size)
   write_number(edit @bytes.chunk(position, @record_size), file.number)
-  @is_taken[position] = true
   @by_number.push(file)
   @all = proof_only(@all.with_item_at(position, Record { number: file.number }))
-  proof chunks.other_chunks_stay(before.bytes, @bytes, @all.size, position, @record_size)
+  proof chunks.other_chunks_stay(before, @bytes, @all.size, position, @record_size)
   file
 }
 
@@ -233,8 +241,7 @@ pub fn Records.delete(edit self, file: File) {
   // Most of what this sweep visits has been deleted, so it adds little to each call's time.
   if @by_number.size > 8 * @file_count() { @sweep() }
   @bytes.chunk(file.position, @record_size).fill(0)
-  @is_taken[file.position] = false
-  @vacant.push(file.position)
+  @vacant.add(file.position)
   @all = proof_only(@all.with_item_at(file.position, Record {}))
   proof chunks.other_chunks_stay(old @bytes, @bytes, @all.size, file.position, @record_size)
 }
@@ -309,10 +316,11 @@ pub spec fn Records.differs_only_in(self, file: File, other: Records) -> Bool {
     }
 }
 
-fn Records.record_count(self) -> Size {
-  claim result == @all.size
+fn Records.number_at(self, position: Size) -> u64 {
+  proved require position < @all.size
+  claim result == @all[position].number
 
-  @is_taken.size
+  @record(position).load_le64(0)
 }
 
 fn Records.record(self, position: Size) -> [u8] {
@@ -328,15 +336,6 @@ fn Records.sweep(edit self) {
 
   proof each_file_is_listed_once(self)
   @by_number = @files()
-}
-
-fn Records.add_vacant_record(edit self) {
-  claim @all == old @all + [Record {}] and @vacant.last() == old @all.size
-
-  @vacant.push(@record_count())
-  @bytes.grow_by(@record_size, 0)
-  @is_taken.push(false)
-  @all = proof_only(@all + [Record {}])
 }
 
 // The functions from here on edit the bytes of one record.
