@@ -79,7 +79,6 @@ pub fn Disk.only_block(self, first: BlockNumber) -> [u8] {
 // Stores bytes in a new chain, and returns its first block.
 pub fn Disk.write(edit self, contents: [u8]) -> BlockNumber {
   require not contents.is_empty(), @blocks_for(contents.size) <= @free()
-  proved require not contents.is_empty(), @blocks_for(contents.size) <= @free()
   claim (old self).chain(result).size == 0 and @chain(result) == contents
   claim @differs_only_in(result, old self)
   claim @used == old @used + @blocks_for(contents.size)

@@ -136,7 +136,7 @@ pub spec fn LongValues.agrees_with(self, blocks: Pool) -> Bool {
 pub fn LongValues.look_up(self, blocks: Pool, value: [u8]) -> Gained {
   from value
   require value.size > 0
-  proved require @agrees_with(blocks), value.size > 0
+  proved require @agrees_with(blocks)
   claim result.is_current(blocks) and result.lookup.contents() == long_value(value)
 
   lookup = blocks.look_up(:long_value, value)

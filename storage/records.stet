@@ -16,6 +16,12 @@ const block_offset = 8
 const used_offset = 12
 const header_size = 14
 
+// How long the list of files may get before the deleted ones are swept from it. The first limit
+// bounds its memory, and the second the time of a walk over it. That one is loose because sweeping
+// sooner slows deleting down.
+const max_listed_per_record = 2
+const max_listed_per_file = 8
+
 pub type RecordSize = Int where 16 <= it <= 65_536
 
 // Numbers are never reused, so a deleted file can't be mistaken for the one that takes its record.
@@ -145,8 +151,6 @@ pub fn Records.create(edit self) -> File {
       and @all == (old @all).with_item_at(result.position, Record { number: result.number })
   }
 
-  // At least half of what a sweep visits has been deleted, so it adds little to each call's time.
-  if @by_number.size >= 2 * @record_count { @sweep() }
   @last_number = @last_number.checked_add(1) else numbers_ran_out(proof_only(@last_number))
   var position = @record_count
   if @vacant.members.is_empty() {
@@ -166,6 +170,7 @@ pub fn Records.create(edit self) -> File {
   @by_number.push(file)
   @all = proof_only(@all.with_item_at(position, Record { number: file.number }))
   proof chunks.other_chunks_stay(before, @bytes, @all.size, position, @record_size)
+  if @is_due_for_sweep() { @sweep() }
   file
 }
 
@@ -238,8 +243,7 @@ pub fn Records.delete(edit self, file: File) {
   claim @all == (old @all).with_item_at(file.position, Record {})
   claim @differs_only_in(file, old self)
 
-  // Most of what this sweep visits has been deleted, so it adds little to each call's time.
-  if @by_number.size > 8 * @file_count() { @sweep() }
+  if @is_due_for_sweep() { @sweep() }
   @bytes.chunk(file.position, @record_size).fill(0)
   @vacant.add(file.position)
   @all = proof_only(@all.with_item_at(file.position, Record {}))
@@ -258,7 +262,7 @@ pub fn Records.entries(self, file: File) -> [u8] {
 pub fn Records.set_entries(edit self, file: File, entries: [u8]) {
   require entries.size <= @spare_size()
   spec was = (old @all)[file.position]
-  proved require @lists(file), entries.size <= @spare_size()
+  proved require @lists(file)
   claim @all == (old @all).with_item_at(file.position, Record { ..was, entries })
   claim @differs_only_in(file, old self)
 
@@ -328,6 +332,12 @@ fn Records.record(self, position: Size) -> [u8] {
   claim result.size == @record_size and @all[position].is_written_as(result)
 
   @bytes.chunk(position, @record_size)
+}
+
+// Most of what a sweep then visits has been deleted, so it adds little to each call's time.
+fn Records.is_due_for_sweep(self) -> Bool {
+  files = @record_count - @vacant.members.size
+  @by_number.size > min(max_listed_per_record * @record_count, max_listed_per_file * files)
 }
 
 fn Records.sweep(edit self) {
