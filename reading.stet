@@ -95,10 +95,11 @@ fn block_entries(table: Records, blocks: Pool, file: File) -> [u8] {
 // Returns the first block of each of a file's long values.
 fn Volume.long_values_of(self, file: File) -> List<BlockNumber> {
   proved require @records.lists(file)
-  claim are_the_long_values_of(result, @places(file), @pool)
   claim are_copies_of(result, footprint.long_values_in(@places(file)), @pool)
 
   proof a_file_reads_back(self, file)
+
+  // Many volumes have no long value, and then deleting and saving needn't read any entries.
   if @long_values.is_empty() {
     prove every each in @places(file) { not each.is_long }
     prove footprint.long_values_in(@places(file)).size == 0
@@ -109,7 +110,6 @@ fn Volume.long_values_of(self, file: File) -> List<BlockNumber> {
   spec var done = 0
   for entry in @all_entries(file) {
     invariant _rest.remaining() == footprint.entries_of(@places(file))[done..]
-    invariant are_the_long_values_of(firsts, @places(file)[..done], @pool)
     invariant are_copies_of(firsts, footprint.long_values_in(@places(file)[..done]), @pool)
 
     prove entry == @places(file)[done].entry()

@@ -160,6 +160,7 @@ pub fn Volume.delete_file(edit self, file: File) fails Problem {
   if not @has_file(file) { fail :no_such_file }
   values = Exchange { lost: @long_values_of(file) }
   deletion = Trade { old_block: @records.block(file), new_block: none, values }
+  proof each_long_value_is_lost(deletion.values.lost, @places(file), @pool)
   proof a_trade_is_for(self, file, no_labels(), deletion)
   _ = deletion.make(edit @pool, edit @long_values)
   @records.delete(file)

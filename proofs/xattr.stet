@@ -54,12 +54,22 @@ spec fn can_read_block(record: Record, blocks: Pool) -> Bool {
     and entries.block_header_size + padded(blocks.disk.chain(block), size).load_le16(0) <= size
 }
 
-spec fn are_the_long_values_of(firsts: [BlockNumber], list: [Placed], blocks: Pool) -> Bool {
-  firsts.size <= list.size
-    and (every first in firsts { long_values.is_long_value(blocks, first) })
-    and every contents: Contents {
-      losses(firsts, blocks, contents) == long_count(list, contents)
-    }
+proof fn each_long_value_is_lost(firsts: [BlockNumber], list: [Placed], blocks: Pool) {
+  require are_copies_of(firsts, footprint.long_values_in(list), blocks)
+  decreases list.size
+  claim firsts.size <= list.size
+    and every first in firsts { long_values.is_long_value(blocks, first) }
+  claim every contents: Contents {
+    losses(firsts, blocks, contents) == long_count(list, contents)
+  }
+
+  if list.last() is some(last) {
+    each_long_value_is_lost(
+      firsts[..firsts.size - Int(last.is_long)],
+      list[..list.size - 1],
+      blocks,
+    )
+  }
 }
 
 proof fn one_file_changes(
