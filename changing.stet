@@ -110,7 +110,6 @@ fn Volume.rearrange(edit self, file: File, name: Str, value: [u8]?) fails Proble
   spec was = @places(file)
   spec wanted = changed(@labels(file), name, value)
   proof a_file_reads_back(self, file)
-  proof footprint.labels_are_few(@labels(file), @room(), name, value)
 
   in_record = @records.entries(file).size
   @old_entries.clear()
@@ -120,11 +119,7 @@ fn Volume.rearrange(edit self, file: File, name: Str, value: [u8]?) fails Proble
     and @old_entries[in_record..] == bytes_in(was, false)
 
   merged = entries.merge(@old_entries[..in_record], @old_entries[in_record..])
-  var (attributes, replaced) = layout.with_change(merged, name, value, proof_only(was))
-  spec unplaced = attributes
-  if not layout.arrange(edit attributes, room_of(@records, @pool)) { fail :too_many_attributes }
-  proof references_are_kept(old self, file, name, value, unplaced, attributes, replaced)
-
+  (attributes, replaced) = @arranged_with(file, merged, name, value) else fail :too_many_attributes
   var exchange = @draft.write(attributes, @long_values, @pool)
   if replaced is some(entry) and entry.is_reference {
     exchange.lost.push(@long_values.first_block(entry))
@@ -145,4 +140,36 @@ fn Volume.rearrange(edit self, file: File, name: Str, value: [u8]?) fails Proble
   @records.set_entries(file, @draft.record_entries())
   @labels_by_record = proof_only(@labels_by_record.with_item_at(file.position, wanted))
   proof a_change_keeps_the_claims(old self, file, wanted, @records.all, @pool)
+}
+
+// Places a file's attributes as they'd be after a change, or returns none if they wouldn't fit.
+// Also returns the entry that the name has now. They borrow from `current`, which has the file's
+// entries or a copy of them. A removal never makes a value long.
+inline fn Volume.arranged_with(
+  self,
+  file: File,
+  current: Merged,
+  name: Str,
+  value: [u8]?,
+) -> (List<Attribute>, Entry?)? {
+  from current, name, value
+  spec list = placed(changed(@labels(file), name, value), @room())
+  proved require @records.lists(file), current.remaining() == footprint.entries_of(@places(file))
+  claim (result is not none) == fits(list, @room())
+  claim if result is some((attributes, replaced)) {
+    layout.places_of(attributes) == list
+      and @has_just_the_references_in(file, attributes, replaced)
+      and every each in attributes {
+        value is not none or each.entry.is_reference or not each.is_long
+      }
+  }
+
+  proof a_file_reads_back(self, file)
+  proof footprint.labels_are_few(@labels(file), @room(), name, value)
+  var (attributes, replaced) = layout.with_change(current, name, value, proof_only(@places(file)))
+  spec unplaced = attributes
+  if not layout.arrange(edit attributes, room_of(@records, @pool)) { return none }
+  proof references_are_kept(self, file, name, value, unplaced, attributes, replaced)
+  proof long_values_were_long(@labels(file), @room(), name)
+  (attributes, replaced)
 }

@@ -52,7 +52,9 @@ fn Volume.packed_without(self, name: Str, files: [File]) -> Volume fails refill.
 
     proof the_next_file_needs(wanted, i, @room(), @pool.disk.block_size)
     spec (earlier_table, earlier_store) = (table.all, store)
-    attributes = @attributes_without(file, name)
+    proof a_file_is_stored(self, file)
+    proof layout.fewer_bytes_still_fit(@labels(file), @room(), name, none)
+    (attributes, _) = @arranged_with(file, @all_entries(file), name, none) else never
     _ = scratch.write(attributes, @long_values, @pool)
     block = store.add_file(attributes, scratch.block_bytes())
     table.append(records.number_of(file), block, scratch.record_entries())
@@ -77,27 +79,4 @@ fn Volume.packed_without(self, name: Str, files: [File]) -> Volume fails refill.
     draft: scratch,
     labels_by_record: proof_only(wanted),
   }
-}
-
-// Places a file's other attributes. They always fit, and each that's long was long already.
-fn Volume.attributes_without(self, file: File, name: Str) -> List<Attribute> {
-  from self, name
-  spec list = placed(changed(@labels(file), name, none), @room())
-  proved require @records.lists(file)
-  claim layout.places_of(result) == list and fits(list, @room())
-  claim every each in result {
-    (each.entry.is_reference or not each.is_long)
-      and (not each.entry.is_reference or @pool.users_of(long_value(each.label.value)) > 0)
-  }
-
-  proof a_file_reads_back(self, file)
-  proof footprint.labels_are_few(@labels(file), @room(), name, none)
-  proof layout.fewer_bytes_still_fit(@labels(file), @room(), name, none)
-  var (attributes, replaced) =
-    layout.with_change(@all_entries(file), name, none, proof_only(@places(file)))
-  spec unplaced = attributes
-  _ = layout.arrange(edit attributes, room_of(@records, @pool))
-  proof references_are_kept(self, file, name, none, unplaced, attributes, replaced)
-  proof long_values_were_long(@labels(file), @room(), name)
-  attributes
 }

@@ -177,7 +177,24 @@ proof fn references_can_be_followed(volume: Volume, file: File) {
   }
 }
 
-// The new attributes and the one that was replaced have just the references that the file had.
+// Whether a file's references are those of its new attributes and of the entry that was replaced.
+spec fn Volume.has_just_the_references_in(
+  self,
+  file: File,
+  attributes: [Attribute],
+  replaced: Entry?,
+) -> Bool {
+  target = if replaced is some(entry) { @long_values.target_of(entry) } else { none }
+  (if replaced?.is_reference == true {
+    target is some(first) and long_values.is_long_value(@pool, first)
+  })
+    and (every each in attributes { stands_for(each.entry, each.label, @pool) })
+    and every contents: Contents {
+      long_count(@places(file), contents) - draft.reference_count(attributes, contents)
+        == Int(target is not none and target == @pool.copy_of(contents))
+    }
+}
+
 proof fn references_are_kept(
   volume: Volume,
   file: File,
@@ -201,19 +218,7 @@ proof fn references_are_kept(
   )
   require replaced == if span.0 < span.1 { some(was[span.0].entry()) } else { none }
 
-  spec target = if replaced is some(entry) { volume.long_values.target_of(entry) } else { none }
-  claim if replaced?.is_reference == true {
-    target is some(first) and long_values.is_long_value(volume.pool, first)
-  }
-
-  claim every each in attributes {
-    if each.entry.is_reference { volume.can_follow(each.label) }
-  }
-
-  claim every contents: Contents {
-    long_count(was, contents) - draft.reference_count(attributes, contents)
-      == Int(target is not none and target == volume.pool.copy_of(contents))
-  }
+  claim volume.has_just_the_references_in(file, attributes, replaced)
 
   references_can_be_followed(volume, file)
   list = volume.places(file)
