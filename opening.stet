@@ -238,8 +238,7 @@ fn laid_out(merged: Merged, room: Room, values: LongValues, blocks: Pool) -> Lis
       and fits(placed(all, room), room)
       and layout.places_of(attributes) == placed(all, room)
       and every each in attributes {
-        each.is_long == each.entry.is_reference
-          and is_resolved(each.entry, each.label, values, blocks)
+        each.is_long == each.entry.is_reference and stands_for(each.entry, each.label, blocks)
       }
   }
 
@@ -261,7 +260,7 @@ fn attributes_of(merged: Merged, values: LongValues, blocks: Pool) -> List<Attri
   spec list = merged.remaining()
   proved require values.agrees_with(blocks)
   claim if result is some(attributes) {
-    attributes.size == list.size and are_read_from(attributes, list, values, blocks)
+    attributes.size == list.size and are_read_from(attributes, list, blocks)
   }
 
   claim every file: NumberedFile {
@@ -273,7 +272,7 @@ fn attributes_of(merged: Merged, values: LongValues, blocks: Pool) -> List<Attri
   var attributes = List<Attribute>()
   for entry in copy merged {
     invariant attributes.size <= list.size and _rest.remaining() == list[attributes.size..]
-    invariant are_read_from(attributes, list, values, blocks)
+    invariant are_read_from(attributes, list, blocks)
     invariant every file: NumberedFile {
       if all_stand_for(list, file.labels, blocks) {
         every i, each in attributes { each.label == file.labels[i] }
@@ -294,7 +293,7 @@ fn attribute_for(entry: Entry, values: LongValues, blocks: Pool) -> Attribute? {
   from entry
   proved require values.agrees_with(blocks)
   claim if result is some(each) {
-    each.entry == entry and not each.is_long and is_resolved(entry, each.label, values, blocks)
+    each.entry == entry and not each.is_long and stands_for(entry, each.label, blocks)
   }
 
   claim every label: Label {
@@ -303,7 +302,7 @@ fn attribute_for(entry: Entry, values: LongValues, blocks: Pool) -> Attribute? {
 
   prove every label: Label {
     if stands_for(entry, label, blocks) and entry.is_reference {
-      is_resolved(entry, label, values, blocks)
+      values.target_of(entry) == blocks.copy_of(long_value(label.value))
     }
   } by {
     long_values.a_reference_leads_to_its_value(values, blocks, label)
@@ -333,7 +332,7 @@ fn use_copies(edit blocks: Pool, values: LongValues, attributes: [Attribute], bl
   spec list = layout.places_of(attributes)
   proved require values.agrees_with(blocks)
   proved require every each in attributes {
-    each.is_long == each.entry.is_reference and is_resolved(each.entry, each.label, values, blocks)
+    each.is_long == each.entry.is_reference and stands_for(each.entry, each.label, blocks)
   }
 
   proved require if block_of(list) is some(contents) {

@@ -27,7 +27,7 @@ import ./storage/footprint { block_of, bytes_in, long_count, needs, place_named 
 import ./storage/image { Body, Header, SavedCopy, SavedRecord, contents_of }
 import ./storage/labels { changed, is_ordered, span_of, value_in }
 import ./storage/layout { Attribute }
-import ./storage/long_values { Exchange, LongValues, long_value, losses }
+import ./storage/long_values { Exchange, LongValues, long_value, losses, stands_for }
 import ./storage/placement { Placed, Room, fits, placed }
 import ./storage/pool { Contents, Pool }
 import ./storage/records { Record, Records }

@@ -24,25 +24,12 @@ spec fn Loader.has_the_sizes_in(self, header: Header) -> Bool {
     and @records.record_size == header.record_size
 }
 
-// Whether an entry, if it's a reference, leads to the stored copy of a label's value.
-spec fn is_resolved(entry: Entry, label: Label, values: LongValues, blocks: Pool) -> Bool {
-  not entry.is_reference
-    or (values.target_of(entry) is some(first) and blocks.copy_of(long_value(label.value)) == first)
-}
-
 // Whether some attributes stand for the first entries in a list.
-spec fn are_read_from(
-  attributes: [Attribute],
-  list: [Entry],
-  values: LongValues,
-  blocks: Pool,
-) -> Bool {
+spec fn are_read_from(attributes: [Attribute], list: [Entry], blocks: Pool) -> Bool {
   attributes.size <= list.size
     and is_ordered(layout.labels_of(attributes))
     and every i, each in attributes {
-      each.entry == list[i]
-        and not each.is_long
-        and is_resolved(each.entry, each.label, values, blocks)
+      each.entry == list[i] and not each.is_long and stands_for(each.entry, each.label, blocks)
     }
 }
 

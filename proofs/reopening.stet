@@ -6,12 +6,6 @@ spec fn is_image_body(body: Body, whole: Snapshot) -> Bool {
   whole.is_possible() and body.outline() == whole.outline()
 }
 
-// Whether an entry is one for a label, and any long value that it refers to is stored.
-spec fn stands_for(entry: Entry, label: Label, blocks: Pool) -> Bool {
-  entry == placement.entry_for(label, entry.is_reference)
-    and (not entry.is_reference or blocks.users_of(long_value(label.value)) > 0)
-}
-
 spec fn all_stand_for(list: [Entry], all: [Label], blocks: Pool) -> Bool {
   is_ordered(all)
     and list.size == all.size

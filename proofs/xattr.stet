@@ -147,12 +147,10 @@ proof fn a_file_reads_back(volume: Volume, file: File) {
 
   claim entries.interleaved(footprint.entries_in(list, true), footprint.entries_in(list, false))
     == footprint.entries_of(list)
-  claim every each in list {
-    if each.is_long { volume.can_follow(each.label) }
-  }
+  claim every each in list { stands_for(each.entry(), each.label, volume.pool) }
 
   a_file_is_stored(volume, file)
-  references_can_be_followed(volume, file)
+  each_entry_stands_for_its_label(volume, file)
   footprint.labels_read_back(volume.labels(file), volume.room())
   if block_of(volume.places(file)) is some(block) {
     entries.block_reads_back(
@@ -162,18 +160,11 @@ proof fn a_file_reads_back(volume: Volume, file: File) {
   }
 }
 
-spec fn Volume.can_follow(self, label: Label) -> Bool {
-  @pool.copy_of(long_value(label.value)) is some(first)
-    and @long_values.target_of(placement.entry_for(label, is_reference: true)) == first
-}
-
-proof fn references_can_be_followed(volume: Volume, file: File) {
+proof fn each_entry_stands_for_its_label(volume: Volume, file: File) {
   require volume.records.lists(file)
-  claim every each in volume.places(file) {
-    if each.is_long { volume.can_follow(each.label) }
-  } by {
+  claim every each in volume.places(file) { stands_for(each.entry(), each.label, volume.pool) } by {
     a_file_is_stored(volume, file)
-    prove long_count(volume.places(file), long_value(each.label.value)) > 0
+    prove not each.is_long or long_count(volume.places(file), long_value(each.label.value)) > 0
   }
 }
 
@@ -220,7 +211,7 @@ proof fn references_are_kept(
 
   claim volume.has_just_the_references_in(file, attributes, replaced)
 
-  references_can_be_followed(volume, file)
+  each_entry_stands_for_its_label(volume, file)
   list = volume.places(file)
   (start, end) = span_of(volume.labels(file), name)
   new_end = start + Int(value is not none)

@@ -5,7 +5,7 @@ import ./disk { BlockSize }
 import ./entries { Entry, block_header_size, with_block_header }
 import ./footprint { bytes_in, long_count }
 import ./layout { Attribute, places_of }
-import ./long_values { Exchange, LongValues, long_value, losses }
+import ./long_values { Exchange, LongValues, long_value, losses, stands_for }
 import ./placement { size_in }
 import ./pool { Contents, Pool }
 
@@ -52,8 +52,7 @@ pub fn Draft.write(edit self, attributes: [Attribute], values: LongValues, pool:
     <= @block_size() - block_header_size
   proved require values.agrees_with(pool)
   proved require every each in attributes {
-    (not each.is_long or each.label.value.size > 0)
-      and (not each.entry.is_reference or pool.users_of(long_value(each.label.value)) > 0)
+    (not each.is_long or each.label.value.size > 0) and stands_for(each.entry, each.label, pool)
   }
 
   claim @record_entries() == bytes_in(places, in_record: true)

@@ -24,6 +24,12 @@ pub spec fn is_long_value(blocks: Pool, first: BlockNumber) -> Bool {
   blocks.user_count(first) > 0 and blocks.contents(first).kind == :long_value
 }
 
+// Whether an entry is one for a label, and any long value that it refers to is stored.
+pub spec fn stands_for(entry: Entry, label: Label, blocks: Pool) -> Bool {
+  entry == entry_for(label, entry.is_reference)
+    and (not entry.is_reference or blocks.users_of(long_value(label.value)) > 0)
+}
+
 pub spec fn Gained.is_current(self, blocks: Pool) -> Bool {
   @lookup.kind == :long_value
     and @lookup.can_be_added()

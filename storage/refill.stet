@@ -6,7 +6,7 @@ import ./entries { Entry }
 import ./footprint { block_of, long_values_in }
 import ./labels { Label }
 import ./layout { Attribute, places_of }
-import ./long_values { Gained, LongValues, long_value }
+import ./long_values { Gained, LongValues, long_value, stands_for }
 import ./placement { entry_for }
 import ./pool { Contents, Pool }
 import ./space { blocks_for }
@@ -45,7 +45,9 @@ pub fn Refill.add_file(edit self, attributes: [Attribute], block: [u8]?) -> Bloc
   spec list = places_of(attributes)
   spec wanted = footprint.needs(list)
   proved require block == block_of(list)?.bytes, (block?.size else 0) <= @pool.disk.block_size
-  proved require every each in attributes { not each.is_long or @can_copy(each.entry, each.label) }
+  proved require every each in attributes {
+    (each.entry.is_reference or not each.is_long) and stands_for(each.entry, each.label, @old_pool)
+  }
 
   claim if succeeds { @has_added(wanted, old self) } else { (old self).has_no_room_for(wanted) }
   claim if succeeds {
@@ -92,7 +94,7 @@ fn Refill.use_block(edit self, bytes: [u8]) -> BlockNumber fails NoRoom {
 // Only a value's first user reads it, since a large one can have millions.
 fn Refill.use_value(edit self, reference: Entry, label: ProofOnly<Label>) fails NoRoom {
   spec contents = long_value(label.value)
-  proved require @can_copy(reference, label)
+  proved require reference.is_reference, stands_for(reference, label, @old_pool)
   claim if succeeds {
     @has_added([contents], old self)
   } else {
@@ -113,11 +115,6 @@ fn Refill.use_value(edit self, reference: Entry, label: ProofOnly<Label>) fails 
   @needs = proof_only(@needs + [contents])
 }
 
-// Whether an entry refers to a label's value, which the old pool has.
-pub spec fn Refill.can_copy(self, entry: Entry, label: Label) -> Bool {
-  entry == entry_for(label, is_reference: true) and @old_pool.users_of(long_value(label.value)) > 0
-}
-
 // Whether these have each gained a user, and no copy has moved.
 pub spec fn Refill.has_added(self, wanted: [Contents], before: Refill) -> Bool {
   identical(@old_pool, before.old_pool)
@@ -135,7 +132,7 @@ pub spec fn Refill.has_no_room_for(self, wanted: [Contents]) -> Bool {
 proof fn a_digest_means_the_same(store: Refill, label: Label) {
   spec reference = entry_for(label, is_reference: true)
 
-  require store.can_copy(reference, label)
+  require stands_for(reference, label, store.old_pool)
 
   claim store.values.target_of(reference) == store.pool.copy_of(long_value(label.value))
 
