@@ -39,31 +39,31 @@ fn load(body: Body) -> Volume fails ImageProblem {
     if is_image_body(body, whole) { succeeds and result.snapshot() == whole }
   }
 
-  var loader = Loader(body.header, body.copies)
+  var builder = builder_with(body.header, body.copies), scratch = Draft(body.header.block_size)
   for i, saved in body.records {
+    invariant scratch.block_size() == body.header.block_size
     invariant every whole: Snapshot {
-      if is_image_body(body, whole) { loader.has_loaded(whole.files[..i]) }
+      if is_image_body(body, whole) { builder.has_loaded(whole.files[..i]) }
     }
 
     prove every whole: Snapshot {
-      if is_image_body(body, whole) { loader.is_ready_for(saved, whole.files[i]) }
+      if is_image_body(body, whole) { builder.is_ready_for(saved, whole.files[i]) }
     } by {
-      the_next_record_is_ready(loader, body, whole, i)
+      the_next_record_is_ready(builder, body, whole, i)
     }
 
-    loader.add_file(saved, body.copies)
+    builder.load_file(saved, body.copies, edit scratch)
   }
 
-  spec wanted = all_needs(loader.labels_by_record, room_of(loader.records, loader.pool))
   prove every whole: Snapshot {
-    if is_image_body(body, whole) {
-      every each in loader.copies { wanted.has(each) }
-    }
+    if is_image_body(body, whole) { builder.uses_every_copy() }
   } by {
-    every_copy_is_used(loader, whole)
+    every_copy_is_used(builder, whole)
   }
 
-  volume = loader.finish(body.header.last_number)
+  if body.header.last_number < builder.records.last_number { fail :invalid }
+  if builder.has_an_unused_copy() { fail :invalid }
+  volume = builder.finish(body.header.last_number, scratch)
   prove every whole: Snapshot {
     if is_image_body(body, whole) { volume.numbered_files() == whole.files }
   } by {
@@ -73,91 +73,62 @@ fn load(body: Body) -> Volume fails ImageProblem {
   volume
 }
 
-// A volume that's partly loaded. Setting its labels one at a time could run out of room on the way,
-// so the copies are stored first, and each file then becomes a user of those that it needs. Until
-// the end, the loader holds each copy as one more user.
-type Loader {
-  records: Records,
-  pool: Pool,
-  long_values: LongValues,
-  draft: Draft,
-
-  // The first block of each of the image's copies.
-  held: List<BlockNumber>,
-  copies: ProofOnly<List<Contents>>,
-  labels_by_record: ProofOnly<List<List<Label>>> = proof_only([]),
-}
-  claim @draft.block_size() == @pool.disk.block_size
-  claim @records.record_size <= @pool.disk.block_size
-  claim @long_values.agrees_with(@pool)
-  claim @labels_by_record.size == @records.all.size
-    and every record in @records.all { record.number > 0 }
-  claim are_stored(@labels_by_record, @records.all, @pool, room_of(@records, @pool))
-  claim are_copies_of(@held, @copies, @pool) and space.has_no_repeats(@copies)
-  claim is_holding(@pool, @copies, all_needs(@labels_by_record, room_of(@records, @pool)))
-
-fn Loader.new(header: Header, copies: [SavedCopy]) -> Loader fails ImageProblem {
+fn builder_with(header: Header, copies: [SavedCopy]) -> Builder fails ImageProblem {
   spec list = contents_of(copies)
   proved require header.record_size <= header.block_size
   claim if succeeds {
-    result.copies == list
-      and result.labels_by_record.size == 0
-      and result.records.last_number == 0
-      and result.has_the_sizes_in(header)
+    result.copies == list and result.has_loaded([]) and result.has_the_sizes_in(header)
   }
 
   claim if snapshot.can_all_be_stored(list, header.blocks, header.block_size) { succeeds }
 
-  var blocks = Pool(Disk(header.blocks, header.block_size)), values = LongValues()
-  var held = List<BlockNumber>()
+  var builder = Builder(header.blocks, header.block_size, header.record_size)
   for i, saved in copies {
-    invariant blocks.disk.capacity == header.blocks and blocks.disk.block_size == header.block_size
-    invariant values.agrees_with(blocks) and is_holding(blocks, list[..i], [])
+    invariant builder.copies == list[..i]
+      and builder.has_loaded([])
+      and builder.has_the_sizes_in(header)
 
     proof space.a_beginning_takes_no_more(list, i + 1, header.block_size)
-    held.push(store_copy(edit blocks, edit values, saved))
+    builder.load_copy(saved)
   }
 
-  Loader {
-    records: Records(header.record_size),
-    pool: blocks,
-    long_values: values,
-    draft: Draft(header.block_size),
-    held,
-    copies: proof_only(list),
-  }
+  builder
 }
 
-fn store_copy(edit blocks: Pool, edit values: LongValues, saved: SavedCopy) -> BlockNumber
-    fails ImageProblem {
+fn Builder.load_copy(edit self, saved: SavedCopy) fails ImageProblem {
   spec contents = saved.contents()
-  proved require values.agrees_with(blocks)
-  claim if succeeds {
-    values.agrees_with(blocks) and blocks.has_added(contents, result, old blocks)
-  }
-
+  claim if succeeds { @has_stored(contents, old self) }
   claim if contents.bytes.size > 0
-      and (old blocks).users_of(contents) == 0
-      and space.blocks_of(contents, old blocks.disk.block_size) <= (old blocks).disk.free()
-      and (every other: Contents {
-        (old blocks).users_of(other) == 0 or not snapshot.collide(other, contents)
-      }) {
+      and not (old @copies).has(contents)
+      and space.blocks_of(contents, old @pool.disk.block_size) <= (old @pool).disk.free()
+      and (every other in old @copies { not snapshot.collide(other, contents) }) {
     succeeds
   }
 
-  lookup = blocks.look_up(saved.kind, saved.bytes)
-  if saved.bytes.is_empty() or lookup.found is not none { fail :invalid }
-  if blocks.disk.blocks_for(saved.bytes.size) > blocks.disk.free() { fail :invalid }
+  if saved.bytes.is_empty() or not @has_room_for(saved.bytes.size) { fail :invalid }
   match saved.kind {
-    :attribute_block => blocks.add(lookup)
-    :long_value => values.add_if_distinct(edit blocks, lookup) else fail :invalid
+    :attribute_block => {
+      lookup = @pool.look_up(:attribute_block, saved.bytes)
+      if lookup.found is not none { fail :invalid }
+      _ = @store_block(lookup)
+    }
+    :long_value => {
+      value = @long_values.look_up(@pool, saved.bytes)
+      if @long_values.has_digest(value.digest) {
+        proof long_values.a_digest_has_a_value(@long_values, @pool, value.digest)
+        fail :invalid
+      }
+
+      @store_value(value)
+    }
   }
 }
 
-fn Loader.add_file(edit self, saved: SavedRecord, copies: [SavedCopy]) fails ImageProblem {
-  proved require contents_of(copies) == @copies
-  claim @copies == old @copies and @records.record_size == old @records.record_size
-  claim @pool.has_the_sizes_of(old @pool)
+fn Builder.load_file(edit self, saved: SavedRecord, copies: [SavedCopy], edit scratch: Draft)
+    fails ImageProblem {
+  proved require contents_of(copies) == @copies, scratch.block_size() == @pool.disk.block_size
+  claim @copies == old @copies and @has_the_sizes_of(old self)
+  claim scratch.block_size() == (old scratch).block_size()
   claim if succeeds {
     @records.last_number == saved.number
       and @records.all.last()?.number == saved.number
@@ -172,7 +143,7 @@ fn Loader.add_file(edit self, saved: SavedRecord, copies: [SavedCopy]) fails Ima
     }
   }
 
-  room = room_of(@records, @pool)
+  room = @room()
   prove every file: NumberedFile {
     if @is_ready_for(saved, file) { @reads_back(saved, copies, file) }
   } by {
@@ -185,45 +156,9 @@ fn Loader.add_file(edit self, saved: SavedRecord, copies: [SavedCopy]) fails Ima
 
   // The file is laid out afresh, and has to come out with the long values and the block it names.
   attributes = laid_out(merged, room, @long_values, @pool) else fail :invalid
-  _ = @draft.write(attributes, @long_values, @pool)
-  if not is_block_for(@draft, block, @pool) { fail :invalid }
-
-  spec all = layout.labels_of(attributes)
-  proof users_are_few(self, all)
-  use_copies(edit @pool, @long_values, attributes, block)
-  @records.append(saved.number, block, @draft.record_entries())
-  @labels_by_record = proof_only(@labels_by_record + [all])
-  proof one_more_file_keeps_the_claims(old self, all, @records.all, @pool)
-}
-
-fn Loader.finish(take self, last_number: FileNumber) -> Volume fails ImageProblem {
-  spec wanted = all_needs(old @labels_by_record, room_of(old @records, old @pool))
-  claim succeeds
-    == (last_number >= old @records.last_number and every each in old @copies { wanted.has(each) })
-  claim if succeeds {
-    result.labels_by_record == old @labels_by_record
-      and result.records.all == old @records.all
-      and result.last_number() == last_number
-      and result.records.record_size == old @records.record_size
-      and result.pool.has_the_sizes_of(old @pool)
-  }
-
-  if last_number < @records.last_number { fail :invalid }
-  if @held.any(first => @pool.users(first) == 1) { fail :invalid }
-  var Loader {
-    records: table,
-    pool: blocks,
-    long_values: values,
-    draft: scratch,
-    held,
-    copies,
-    labels_by_record,
-  } = take self
-
-  table.skip_to(last_number)
-  let_go(edit blocks, held, copies, proof_only(wanted))
-  proof letting_go_leaves_a_volume(old self, blocks)
-  Volume { records: table, pool: blocks, long_values: values, draft: scratch, labels_by_record }
+  scratch.write_new_file(attributes, @long_values, @pool)
+  if not is_block_for(scratch, block, @pool) { fail :invalid }
+  @add_file(saved.number, attributes, scratch.record_entries(), block)
 }
 
 // Places the attributes that these entries describe. Returns none unless they fit, with just the
@@ -325,69 +260,4 @@ fn is_block_for(wanted: Draft, block: BlockNumber?, blocks: Pool) -> Bool {
 
   first = block else return wanted.block_bytes() is none
   wanted.block_bytes() is some(bytes) and blocks.holds(first, :attribute_block, bytes)
-}
-
-// Makes a file a user of its long values and its block.
-fn use_copies(edit blocks: Pool, values: LongValues, attributes: [Attribute], block: BlockNumber?) {
-  spec list = layout.places_of(attributes)
-  proved require values.agrees_with(blocks)
-  proved require every each in attributes {
-    each.is_long == each.entry.is_reference and stands_for(each.entry, each.label, blocks)
-  }
-
-  proved require if block_of(list) is some(contents) {
-    block is not none and block == blocks.copy_of(contents)
-  } else {
-    block is none
-  }
-
-  proved require every contents: Contents {
-    blocks.users_of(contents) + needs(list).count_of(contents) <= 1 << 56
-  }
-
-  claim never panics
-  claim has_the_same_copies(blocks, old blocks)
-  claim every contents: Contents {
-    blocks.users_of(contents) == (old blocks).users_of(contents) + needs(list).count_of(contents)
-      and ((old blocks).users_of(contents) > 0 or not needs(list).has(contents))
-  }
-
-  for i, attribute in attributes {
-    invariant has_the_same_copies(blocks, old blocks)
-    invariant every contents: Contents {
-      blocks.users_of(contents) == (old blocks).users_of(contents) + long_count(list[..i], contents)
-        and ((old blocks).users_of(contents) > 0 or long_count(list[..i], contents) == 0)
-    }
-
-    prove list[..i + 1] == list[..i] + [attribute.place()]
-    spec value = long_value(attribute.label.value)
-    prove long_count(list[..i + 1], value) <= long_count(list, value)
-    if attribute.is_long { blocks.retain(values.first_block(attribute.entry)) }
-  }
-
-  if block is some(first) { blocks.retain(first) }
-}
-
-// Takes the loader's own user from each copy. They all have others, so none is freed.
-fn let_go(
-  edit blocks: Pool,
-  held: [BlockNumber],
-  copies: ProofOnly<List<Contents>>,
-  wanted: ProofOnly<List<Contents>>,
-) {
-  proved require are_copies_of(held, copies, blocks), space.has_no_repeats(copies)
-  proved require is_holding(blocks, copies, wanted), every each in copies { wanted.has(each) }
-  claim has_the_same_copies(blocks, old blocks)
-  claim every contents: Contents { blocks.users_of(contents) == wanted.count_of(contents) }
-
-  for i, first in held {
-    invariant has_the_same_copies(blocks, old blocks)
-    invariant every contents: Contents {
-      blocks.users_of(contents) == Int(copies[i..].has(contents)) + wanted.count_of(contents)
-    }
-
-    prove blocks.copy_of(copies[i]) == first and not copies[i + 1..].has(copies[i])
-    prove copies[i..] == [copies[i]] + copies[i + 1..]
-    blocks.release(first)
-  }
 }

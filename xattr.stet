@@ -8,11 +8,12 @@ part changing
 part removing
 part saving
 part opening
+part building
 part terms
+part proofs/building
 part proofs/equivalence
 part proofs/opening
 part proofs/removing
-part proofs/reopening
 part proofs/saving
 part proofs/xattr
 
@@ -27,9 +28,9 @@ import ./storage/footprint { block_of, bytes_in, long_count, needs, place_named 
 import ./storage/image { Body, Header, SavedCopy, SavedRecord, contents_of }
 import ./storage/labels { changed, is_ordered, span_of, value_in }
 import ./storage/layout { Attribute }
-import ./storage/long_values { Exchange, LongValues, long_value, losses, stands_for }
+import ./storage/long_values { Exchange, Gained, LongValues, long_value, losses, stands_for }
 import ./storage/placement { Placed, Room, fits, placed }
-import ./storage/pool { Contents, Pool }
+import ./storage/pool { Contents, Lookup, Pool }
 import ./storage/records { Record, Records }
 import ./storage/refill { Refill }
 import ./storage/seal

@@ -1,24 +1,8 @@
-// Why whatever is loaded keeps a Volume's claims.
+// Why opening reads labels rightly from any image, and never refuses a volume's own.
 
 part of xattr
 
-// Whether a pool has just these copies, each with one user more than is wanted.
-spec fn is_holding(blocks: Pool, copies: [Contents], wanted: [Contents]) -> Bool {
-  blocks.disk.used == space.blocks_for(copies, blocks.disk.block_size)
-    and every contents: Contents {
-      blocks.users_of(contents) == Int(copies.has(contents)) + wanted.count_of(contents)
-        and (copies.has(contents) or not wanted.has(contents))
-    }
-}
-
-// Whether two pools differ only in how many users their copies have.
-spec fn has_the_same_copies(blocks: Pool, before: Pool) -> Bool {
-  blocks.has_the_sizes_of(before)
-    and blocks.disk.used == before.disk.used
-    and (every contents: Contents { blocks.copy_of(contents) == before.copy_of(contents) })
-}
-
-spec fn Loader.has_the_sizes_in(self, header: Header) -> Bool {
+spec fn Builder.has_the_sizes_in(self, header: Header) -> Bool {
   @pool.disk.capacity == header.blocks
     and @pool.disk.block_size == header.block_size
     and @records.record_size == header.record_size
@@ -42,93 +26,151 @@ proof fn entries_are_summable(attributes: [Attribute], list: [Entry]) {
   prove every i in 0..all.size { all[i].name.size <= list[i].size() <= 1 << 17 }
 }
 
-// A reference takes 44 bytes or more, so a record and a block hold under 3,000 of them.
-proof fn a_file_needs_little(all: [Label], room: Room, contents: Contents) {
-  require fits(placed(all, room), room)
-  claim needs(placed(all, room)).count_of(contents) <= 3000
-
-  list = placed(all, room)
-  prove 44 * long_count(list, contents)
-    <= placement.size_in(list, true) + placement.size_in(list, false)
+spec fn is_image_body(body: Body, whole: Snapshot) -> Bool {
+  whole.is_possible() and body.outline() == whole.outline()
 }
 
-proof fn files_need_little(label_lists: [List<Label>], room: Room, contents: Contents) {
-  require every all in label_lists { fits(placed(all, room), room) }
-  decreases label_lists.size
-  claim all_needs(label_lists, room).count_of(contents) <= 3000 * label_lists.size
+spec fn all_stand_for(list: [Entry], all: [Label], blocks: Pool) -> Bool {
+  is_ordered(all)
+    and list.size == all.size
+    and every i in 0..all.size { stands_for(list[i], all[i], blocks) }
+}
 
-  if label_lists.last() is some(last) {
-    a_file_needs_little(last, room, contents)
-    files_need_little(label_lists[..label_lists.size - 1], room, contents)
+// Whether these are a file's entries, and the long values that they refer to are stored.
+spec fn are_entries_of(list: [Entry], file: NumberedFile, room: Room, blocks: Pool) -> Bool {
+  file.is_possible(room)
+    and list == footprint.entries_of(placed(file.labels, room))
+    and all_stand_for(list, file.labels, blocks)
+}
+
+// Whether a record is the one that's saved for a file, and that file could come next.
+spec fn Builder.is_ready_for(self, saved: SavedRecord, file: NumberedFile) -> Bool {
+  opaque
+  room = @room()
+  file.is_possible(room)
+    and file.number > @records.last_number
+    and saved.row() == snapshot.row_of(file, @copies, room)
+    and every each in needs(placed(file.labels, room)) { @copies.has(each) }
+}
+
+// Whether a record passes load_file's first checks, and leads to a file's entries and its block.
+spec fn Builder.reads_back(
+  self,
+  saved: SavedRecord,
+  copies: [SavedCopy],
+  file: NumberedFile,
+) -> Bool {
+  room = @room()
+  saved.number == file.number > @records.last_number
+    and saved.block <= @held.size
+    and (if block_of(placed(file.labels, room)) is some(contents) {
+      saved.block > 0 and @pool.copy_of(contents) == @held[saved.block - 1]
+    } else {
+      saved.block == 0
+    })
+    and saved.entries_with(copies, room) is some(merged)
+    and are_entries_of(merged.remaining(), file, room, @pool)
+}
+
+spec fn has_by_position(label_lists: [List<Label>], table: [Record], list: [NumberedFile]) -> Bool {
+  label_lists.size == list.size and table.size == list.size and every i, each in list {
+    label_lists[i] == each.labels and table[i].number == each.number
   }
 }
 
-// A table of records has at most 2^44, so no image can make a count of users overflow.
-proof fn users_are_few(loader: Loader, all: [Label]) {
-  spec room = room_of(loader.records, loader.pool)
+spec fn Builder.has_loaded(self, list: [NumberedFile]) -> Bool {
+  has_by_position(@labels_by_record, @records.all, list)
+    and @records.last_number == (list.last()?.number else 0)
+}
 
-  require fits(placed(all, room), room)
+proof fn every_volume_is_possible(volume: Volume) {
+  spec whole = volume.snapshot()
+  claim whole.is_possible() and whole.outline().is_writable()
 
-  claim every contents: Contents {
-    loader.pool.users_of(contents) + needs(placed(all, room)).count_of(contents) <= 1 << 56
+  prove whole.record_size <= whole.block_size and whole.room() == volume.room()
+  prove whole.files == volume.numbered_files()
+  the_copies_are_what_is_stored(volume)
+  the_files_are_possible(volume)
+  the_numbered_files_are_the_files(volume)
+  records.each_file_is_listed_once(volume.records)
+  records.records_are_few(volume.records)
+  copies = whole.copies()
+  space.parts_add_up(needs_of(whole.files, whole.room()), copies, [], whole.block_size)
+  prove every each in copies { 0 < each.bytes.size <= 1 << 48 } by {
+    prove volume.pool.copy_of(each) is some(first) and volume.pool.contents(first) == each
+  }
+
+  prove every a in copies {
+    every b in copies { not snapshot.collide(a, b) }
   } by {
-    // That many files with 3,000 uses each have fewer than 2^56.
-    records.records_are_few(loader.records)
-    a_file_needs_little(all, room, contents)
-    files_need_little(loader.labels_by_record, room, contents)
+    prove volume.pool.copy_of(a) is not none
+    prove volume.pool.copy_of(b) is not none
   }
-}
 
-proof fn values_still_agree(values: LongValues, before: Pool, blocks: Pool) {
-  require values.agrees_with(before), has_the_same_copies(blocks, before)
-  claim values.agrees_with(blocks)
-
-  prove every first: BlockNumber {
-    (blocks.user_count(first) > 0) == (before.user_count(first) > 0)
-      and if blocks.user_count(first) > 0 { blocks.contents(first) == before.contents(first) }
+  prove space.blocks_for(copies, whole.block_size) <= whole.blocks
+  prove snapshot.can_all_be_stored(copies, whole.blocks, whole.block_size)
+  prove whole.is_possible()
+  prove every i in 0..whole.files.size {
+    whole.outline().rows[i].is_writable(whole.record_size)
   } by {
-    prove blocks.copy_of(before.contents(first)) == before.copy_of(before.contents(first))
-    prove blocks.copy_of(blocks.contents(first)) == before.copy_of(blocks.contents(first))
+    snapshot.a_file_has_its_copies(whole, i)
   }
 }
 
-proof fn one_more_file_keeps_the_claims(
-  before: Loader,
-  all: [Label],
-  table: [Record],
-  blocks: Pool,
+proof fn a_record_reads_back(
+  builder: Builder,
+  saved: SavedRecord,
+  copies: [SavedCopy],
+  file: NumberedFile,
 ) {
-  spec room = room_of(before.records, before.pool)
-  spec wanted = needs(placed(all, room))
+  spec room = builder.room()
+  spec list = placed(file.labels, room)
 
-  require table.size == before.labels_by_record.size + 1,
-    table[..before.labels_by_record.size] == before.records.all
-  require is_ordered(all), is_stored(all, table[before.labels_by_record.size], blocks, room)
-  require has_the_same_copies(blocks, before.pool)
-  require every contents: Contents {
-    blocks.users_of(contents) == before.pool.users_of(contents) + wanted.count_of(contents)
-      and (before.pool.users_of(contents) > 0 or not wanted.has(contents))
+  require contents_of(copies) == builder.copies, builder.is_ready_for(saved, file)
+
+  claim builder.reads_back(saved, copies, file)
+
+  unfold builder.is_ready_for(saved, file)
+  footprint.labels_read_back(file.labels, room)
+  if block_of(list) is some(contents) {
+    prove needs(list).has(contents)
+    prove copies[saved.block - 1].contents() == contents
   }
 
-  claim before.long_values.agrees_with(blocks)
-    and are_stored(before.labels_by_record + [all], table, blocks, room)
-  claim is_holding(blocks, before.copies, all_needs(before.labels_by_record + [all], room))
-
-  label_lists = before.labels_by_record + [all]
-  values_still_agree(before.long_values, before.pool, blocks)
-  prove label_lists[..label_lists.size - 1] == before.labels_by_record
+  prove image.block_entries(saved, copies) == bytes_in(list, false)
+  prove every i in 0..list.size { stands_for(list[i].entry(), file.labels[i], builder.pool) } by {
+    prove not list[i].is_long or long_count(list, long_value(list[i].label.value)) > 0
+    prove not list[i].is_long or needs(list).has(long_value(list[i].label.value))
+  }
 }
 
-proof fn letting_go_leaves_a_volume(before: Loader, blocks: Pool) {
-  spec room = room_of(before.records, before.pool)
-  spec wanted = all_needs(before.labels_by_record, room)
+proof fn the_next_record_is_ready(builder: Builder, body: Body, whole: Snapshot, i: Int) {
+  require is_image_body(body, whole), 0 <= i < body.records.size
+  require builder.has_the_sizes_in(body.header), builder.copies == contents_of(body.copies)
+  require builder.has_loaded(whole.files[..i])
+  claim builder.is_ready_for(body.records[i], whole.files[i])
 
-  require has_the_same_copies(blocks, before.pool), every each in before.copies { wanted.has(each) }
-  require every contents: Contents { blocks.users_of(contents) == wanted.count_of(contents) }
+  snapshot.a_file_has_its_copies(whole, i)
+}
 
-  claim before.long_values.agrees_with(blocks) and serves(blocks, wanted)
-  claim are_stored(before.labels_by_record, before.records.all, blocks, room)
+proof fn every_copy_is_used(builder: Builder, whole: Snapshot) {
+  spec room = builder.room()
 
-  values_still_agree(before.long_values, before.pool, blocks)
-  space.parts_add_up(before.copies, wanted, [], blocks.disk.block_size)
+  require room == whole.room(), builder.has_loaded(whole.files)
+
+  claim every each in whole.copies() { all_needs(builder.labels_by_record, room).has(each) } by {
+    some_file_needs_it(builder.labels_by_record, room, each)
+    snapshot.some_file_needs_it(whole.files, room, each)
+  }
+}
+
+proof fn the_positions_are_in_order(volume: Volume, list: [NumberedFile]) {
+  require has_by_position(volume.labels_by_record, volume.records.all, list),
+    snapshot.are_in_order(list)
+  require every each in list { each.number > 0 }
+  claim volume.numbered_files() == list
+
+  the_numbered_files_are_the_files(volume)
+
+  same_members_sorted(volume.numbered_files(), list, (x, y) => x.number < y.number)
 }

@@ -6,7 +6,7 @@ import ./entries { Entry, block_header_size, with_block_header }
 import ./footprint { bytes_in, long_count }
 import ./layout { Attribute, places_of }
 import ./long_values { Exchange, LongValues, long_value, losses, stands_for }
-import ./placement { size_in }
+import ./placement { Placed, size_in }
 import ./pool { Contents, Pool }
 
 pub type Draft {
@@ -43,20 +43,26 @@ pub spec fn is_exchange_for(exchange: Exchange, attributes: [Attribute], pool: P
     }
 }
 
+pub spec fn Draft.can_write(self, attributes: [Attribute], values: LongValues, pool: Pool) -> Bool {
+  places = places_of(attributes)
+  max(size_in(places, true), size_in(places, false)) <= @block_size() - block_header_size
+    and values.agrees_with(pool)
+    and every each in attributes {
+      (not each.is_long or each.label.value.size > 0) and stands_for(each.entry, each.label, pool)
+    }
+}
+
+pub spec fn Draft.has(self, places: [Placed]) -> Bool {
+  @record_entries() == bytes_in(places, in_record: true)
+    and @block_bytes() == footprint.block_of(places)?.bytes
+}
+
 // Replaces the draft with attributes that have been arranged. Returns the long values that the file
 // gains and loses as values move between entries and their own blocks.
 pub fn Draft.write(edit self, attributes: [Attribute], values: LongValues, pool: Pool) -> Exchange {
   from attributes
-  spec places = places_of(attributes)
-  proved require max(size_in(places, true), size_in(places, false))
-    <= @block_size() - block_header_size
-  proved require values.agrees_with(pool)
-  proved require every each in attributes {
-    (not each.is_long or each.label.value.size > 0) and stands_for(each.entry, each.label, pool)
-  }
-
-  claim @record_entries() == bytes_in(places, in_record: true)
-  claim @block_bytes() == footprint.block_of(places)?.bytes
+  proved require @can_write(attributes, values, pool)
+  claim @has(places_of(attributes))
   claim is_exchange_for(result, attributes, pool) and @block_size() == (old self).block_size()
 
   @record_used = 0
@@ -89,6 +95,20 @@ pub fn Draft.write(edit self, attributes: [Attribute], values: LongValues, pool:
 
   @write_block_header()
   exchange
+}
+
+// The same, for a file that's new to its volume. It has no long values there to lose, and it gains
+// all of its own and not just those that move, so the exchange doesn't apply.
+pub inline fn Draft.write_new_file(
+  edit self,
+  attributes: [Attribute],
+  values: LongValues,
+  pool: Pool,
+) {
+  proved require @can_write(attributes, values, pool)
+  claim @has(places_of(attributes)) and @block_size() == (old self).block_size()
+
+  _ = @write(attributes, values, pool)
 }
 
 pub fn Draft.record_entries(self) -> [u8] { @record[..@record_used] }

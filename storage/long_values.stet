@@ -123,6 +123,8 @@ pub fn LongValues.new() -> LongValues { LongValues { first_blocks: Map(), digest
 
 pub fn LongValues.is_empty(self) -> Bool { @first_blocks.is_empty() }
 
+pub fn LongValues.has_digest(self, digest: Digest) -> Bool { @first_blocks.has(digest) }
+
 // Whether a digest leads to a block just when that's where a long value with that digest starts.
 pub spec fn LongValues.agrees_with(self, blocks: Pool) -> Bool {
   (every digest: Digest {
@@ -255,7 +257,7 @@ fn LongValues.add_new(edit self, edit blocks: Pool, exchange: Exchange) {
     invariant has_added(blocks, old blocks, exchange.gained[..i])
 
     proof a_value_is_added_once(exchange, i, blocks.disk.block_size)
-    if value.lookup.found is none { @add(edit blocks, value) }
+    if value.lookup.found is none { @store_or_share(edit blocks, value) }
   }
 }
 
@@ -278,7 +280,8 @@ fn LongValues.release(edit self, edit blocks: Pool, first: BlockNumber) {
   blocks.release(first)
 }
 
-fn LongValues.add(edit self, edit blocks: Pool, value: Gained) {
+// The same exchange may have just stored the value, for another of the file's attributes.
+fn LongValues.store_or_share(edit self, edit blocks: Pool, value: Gained) {
   spec contents = value.lookup.contents()
   spec is_new = (old blocks).users_of(contents) == 0
   spec needed = if is_new { blocks_of(contents, old blocks.disk.block_size) } else { 0 }
@@ -289,7 +292,6 @@ fn LongValues.add(edit self, edit blocks: Pool, value: Gained) {
   claim blocks.users_of(contents) == (old blocks).users_of(contents) + 1
   claim blocks.disk.used == old blocks.disk.used + needed
 
-  // The same exchange may have just added it, for another of the file's attributes.
   if @first_blocks.get(value.digest) is some(first) {
     if not blocks.holds(first, :long_value, value.lookup.bytes) {
       digests_collide(proof_only(blocks.contents(first)), proof_only(contents))
@@ -299,30 +301,13 @@ fn LongValues.add(edit self, edit blocks: Pool, value: Gained) {
     return
   }
 
-  _ = @insert(edit blocks, value)
+  _ = @store(edit blocks, value)
 }
 
-// Stores a value that has no copy yet, for one user. Returns none if another value has its digest.
-pub fn LongValues.add_if_distinct(edit self, edit blocks: Pool, lookup: Lookup) -> BlockNumber? {
-  proved require @agrees_with(blocks), can_be_stored(lookup, blocks)
-  claim if result is some(first) {
-    @agrees_with(blocks) and blocks.has_added(lookup.contents(), first, old blocks)
-  } else {
-    any other: Contents {
-      other.kind == :long_value
-        and (old blocks).users_of(other) > 0
-        and digest_of(other.bytes) == digest_of(lookup.bytes)
-    }
-  }
-
-  digest = sha256.sha256(lookup.bytes)
-  if @first_blocks.has(digest) { return none }
-  @insert(edit blocks, Gained { digest, lookup })
-}
-
-pub fn LongValues.insert(edit self, edit blocks: Pool, value: Gained) -> BlockNumber {
+// Stores a value for one user. The caller has made sure that nothing has its digest yet.
+pub fn LongValues.store(edit self, edit blocks: Pool, value: Gained) -> BlockNumber {
   proved require @agrees_with(blocks), can_be_stored(value.lookup, blocks)
-  proved require value.digest == digest_of(value.lookup.bytes), not @first_blocks.has(value.digest)
+  proved require value.digest == digest_of(value.lookup.bytes), not @has_digest(value.digest)
   claim @agrees_with(blocks) and blocks.has_added(value.lookup.contents(), result, old blocks)
 
   first = blocks.add(value.lookup)

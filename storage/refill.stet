@@ -109,7 +109,7 @@ fn Refill.use_value(edit self, reference: Entry, label: ProofOnly<Label>) fails 
     if @pool.disk.blocks_for(reference.value_size()) > @pool.disk.free() { fail NoRoom {} }
     bytes = @old_values.read(@old_pool, reference)
     value = Gained { digest: reference.digest(), lookup: @pool.look_up(:long_value, bytes) }
-    _ = @values.insert(edit @pool, value)
+    _ = @values.store(edit @pool, value)
   }
 
   @needs = proof_only(@needs + [contents])

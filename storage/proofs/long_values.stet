@@ -192,3 +192,12 @@ pub proof fn a_reference_leads_to_its_value(values: LongValues, blocks: Pool, la
   claim values.target_of(entry_for(label, is_reference: true))
     == blocks.copy_of(long_value(label.value))
 }
+
+pub proof fn a_digest_has_a_value(values: LongValues, blocks: Pool, digest: Digest) {
+  require values.agrees_with(blocks), values.has_digest(digest)
+  claim any other: Contents {
+    other.kind == :long_value and blocks.users_of(other) > 0 and digest_of(other.bytes) == digest
+  }
+
+  prove blocks.users_of(blocks.contents(values.first_blocks[digest])) > 0
+}
