@@ -32,7 +32,6 @@ import ./storage/long_values { Exchange, Gained, LongValues, long_value, losses,
 import ./storage/placement { Placed, Room, fits, placed }
 import ./storage/pool { Contents, Lookup, Pool }
 import ./storage/records { Record, Records }
-import ./storage/refill { Refill }
 import ./storage/seal
 import ./storage/snapshot { NumberedFile, Snapshot, needs_of }
 import ./storage/space { distinct }

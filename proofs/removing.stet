@@ -29,60 +29,60 @@ spec fn Volume.has_packed(self, other: Volume) -> Bool {
     and records.have_numbers_of(@records.all, other.records.listed())
 }
 
-// Whether a new table and a new pool hold just these files, with these labels.
-spec fn is_refilled(
-  files: [File],
-  table: [Record],
-  store: Refill,
-  wanted: [List<Label>],
-  room: Room,
-) -> Bool {
-  records.have_numbers_of(table, files)
-    and are_stored(wanted, table, store.pool, room)
-    and store.needs == all_needs(wanted, room)
+spec fn Volume.can_hold(self, needed: [Contents]) -> Bool {
+  space.blocks_for(needed, @pool.disk.block_size) <= @pool.disk.capacity
 }
 
-proof fn the_next_file_needs(
-  label_lists: [List<Label>],
-  position: Int,
-  room: Room,
-  size: BlockSize,
+// Whether a builder has a volume's sizes, and has only stored what's needed. Its long values are
+// all the volume's too.
+spec fn Builder.is_copying(self, source: Volume, needed: [Contents]) -> Bool {
+  @pool.has_the_sizes_of(source.pool)
+    and @records.record_size == source.records.record_size
+    and every each in @copies {
+      needed.has(each) and (each.kind == :attribute_block or source.pool.users_of(each) > 0)
+    }
+}
+
+// No two of the source's values have one digest, so the builder can go by digests alone.
+proof fn a_digest_means_the_same(
+  builder: Builder,
+  source: Volume,
+  needed: [Contents],
+  label: Label,
 ) {
-  require 0 <= position < label_lists.size
-  decreases label_lists.size - position
+  spec reference = placement.entry_for(label, is_reference: true)
 
-  spec so_far = all_needs(label_lists[..position + 1], room)
-  claim so_far
-    == all_needs(label_lists[..position], room) + needs(placed(label_lists[position], room))
-  claim space.blocks_for(so_far, size) <= space.blocks_for(all_needs(label_lists, room), size)
+  require builder.is_copying(source, needed), stands_for(reference, label, source.pool)
 
-  if position + 1 < label_lists.size {
-    the_next_file_needs(label_lists, position + 1, room, size)
-    space.a_beginning_takes_no_more(all_needs(label_lists[..position + 2], room), so_far.size, size)
+  claim builder.long_values.has_digest(reference.digest())
+    == builder.copies.has(long_value(label.value))
+
+  if builder.long_values.target_of(reference) is some(first) {
+    prove builder.copies.has(builder.pool.contents(first))
+    prove source.pool.users_of(builder.pool.contents(first)) > 0
   }
 }
 
-proof fn one_more_is_refilled(
-  files: [File],
-  next: Int,
-  table: [Record],
-  store: Refill,
-  earlier_table: [Record],
-  earlier: Refill,
-  wanted: [List<Label>],
-  room: Room,
+// So a builder only runs out of room if the whole result wouldn't fit.
+proof fn what_is_needed_takes_no_more(
+  builder: Builder,
+  source: Volume,
+  needed: [Contents],
+  next: Contents,
 ) {
-  require 0 <= next < files.size, wanted.size == files.size, table.size == next + 1
-  require is_refilled(files[..next], earlier_table, earlier, wanted[..next], room)
-  require table[..next] == earlier_table, table[next].number == number_of(files[next])
-  require store.has_added(needs(placed(wanted[next], room)), earlier)
-  require is_ordered(wanted[next]), is_stored(wanted[next], table[next], store.pool, room)
-
-  claim is_refilled(files[..next + 1], table, store, wanted[..next + 1], room)
-
-  prove every i in 0..next { is_stored(wanted[i], table[i], store.pool, room) } by {
-    what_is_needed_is_there(wanted[..next], i, earlier.pool, room)
+  require builder.is_copying(source, needed), needed.has(next), not builder.copies.has(next)
+  claim if source.can_hold(needed) {
+    space.blocks_of(next, builder.pool.disk.block_size) <= builder.pool.disk.free()
   }
+
+  stored = builder.copies + [next]
+  prove stored[..stored.size - 1] == builder.copies
+  space.parts_add_up(
+    needed,
+    stored,
+    needed.filter(each => not stored.has(each)),
+    builder.pool.disk.block_size,
+  )
 }
 
 // Neither vacant records nor the order of the others make a difference to what's needed.
