@@ -2,34 +2,70 @@
 
 part of xattr
 
+// Whether these are labels for each record of two equivalent volumes, which give the same to files
+// of one number, and none to a record that's vacant in the first.
+spec fn match_by_number(a: Volume, of_a: [List<Label>], b: Volume, of_b: [List<Label>]) -> Bool {
+  of_a.size == a.labels_by_record.size
+    and of_b.size == b.labels_by_record.size
+    and every i in 0..a.labels_by_record.size {
+      if a.owner_of(i) is some(file) {
+        b.find_file(number_of(file)) is some(twin) and of_b[twin.position] == of_a[i]
+      } else {
+        of_a[i] == no_labels()
+      }
+    }
+}
+
 proof fn another_needs_it_too(
   a: Volume,
+  of_a: [List<Label>],
   b: Volume,
-  number: FileNumber,
-  wanted: [Label],
+  of_b: [List<Label>],
   contents: Contents,
 ) {
-  require a.is_equivalent_to(b)
-  claim if a.find_file(number) is some(in_a) and b.find_file(number) is some(in_b) {
-    if a.needs_with(in_a, wanted).has(contents) { b.needs_with(in_b, wanted).has(contents) }
+  spec room = a.room()
+
+  require match_by_number(a, of_a, b, of_b)
+
+  claim if all_needs(of_a, room).has(contents) { all_needs(of_b, room).has(contents) }
+
+  some_file_needs_it(of_a, room, contents)
+  some_file_needs_it(of_b, room, contents)
+  if of_a.find_where(all => needs(placed(all, room)).has(contents)) is some(i) {
+    prove a.owner_of(i) is some(file)
+      and b.find_file(number_of(file)) is some(twin)
+      and of_b[twin.position] == of_a[i]
+  }
+}
+
+proof fn matching_labels_take_the_same_blocks(
+  a: Volume,
+  of_a: [List<Label>],
+  b: Volume,
+  of_b: [List<Label>],
+) {
+  require a.is_equivalent_to(b),
+    match_by_number(a, of_a, b, of_b),
+    match_by_number(b, of_b, a, of_a)
+  claim a.blocks_for(of_a) == b.blocks_for(of_b)
+
+  (for_a, for_b) = (all_needs(of_a, a.room()), all_needs(of_b, b.room()))
+  prove every contents: Contents { for_a.has(contents) == for_b.has(contents) } by {
+    another_needs_it_too(a, of_a, b, of_b, contents)
+    another_needs_it_too(b, of_b, a, of_a, contents)
   }
 
-  room = a.room()
-  if a.find_file(number) is some(in_a) and b.find_file(number) is some(in_b) {
-    of_a = a.labels_by_record.with_item_at(in_a.position, wanted)
-    of_b = b.labels_by_record.with_item_at(in_b.position, wanted)
-    some_file_needs_it(of_a, room, contents)
-    some_file_needs_it(of_b, room, contents)
-    if of_a.find_where(all => needs(placed(all, room)).has(contents)) is some(i)
-        and i != in_a.position {
-      unfold is_stored(a.labels_by_record[i], a.records.all[i], a.pool, room)
-      prove a.labels_by_record[i] != no_labels()
-      prove a.records.file_at(i) is some(file)
-        and a.labels_at(number_of(file)) == of_a[i]
-        and b.labels_at(number_of(file)) == of_a[i]
-        and b.find_file(number_of(file)) is some(twin)
-        and of_b[twin.position] == of_a[i]
-    }
+  space.parts_add_up(for_a, for_b, [], a.pool.disk.block_size)
+}
+
+proof fn each_file_has_a_twin(a: Volume, b: Volume) {
+  require a.is_equivalent_to(b)
+  claim match_by_number(a, a.labels_by_record, b, b.labels_by_record)
+
+  prove every i in 0..a.labels_by_record.size {
+    if a.owner_of(i) is some(file) { b.labels_at(number_of(file)) == a.labels_by_record[i] }
+  } by {
+    if a.owner_of(i) is some(file) { prove a.labels_at(number_of(file)) == a.labels_by_record[i] }
   }
 }
 
@@ -52,18 +88,13 @@ internal proof fn refusals_are_the_same(
   prove a.find_file(number) == in_a and b.find_file(number) == in_b
   prove a.labels_at(number) == b.labels_at(number)
   wanted = changed(a.labels(in_a), name, value)
-  prove every contents: Contents {
-    a.needs_with(in_a, wanted).has(contents) == b.needs_with(in_b, wanted).has(contents)
-  } by {
-    another_needs_it_too(a, b, number, wanted, contents)
-    another_needs_it_too(b, a, number, wanted, contents)
-  }
-
-  space.parts_add_up(
-    a.needs_with(in_a, wanted),
-    b.needs_with(in_b, wanted),
-    [],
-    a.pool.disk.block_size,
+  each_file_has_a_twin(a, b)
+  each_file_has_a_twin(b, a)
+  matching_labels_take_the_same_blocks(
+    a,
+    a.labels_by_record.with_item_at(in_a.position, wanted),
+    b,
+    b.labels_by_record.with_item_at(in_b.position, wanted),
   )
 }
 
@@ -103,36 +134,14 @@ internal proof fn removals_are_the_same(a: Volume, b: Volume, name: Str) {
   prove a.records.listed().map(file => a.labels(file))
     == b.records.listed().map(file => b.labels(file))
 
-  of_a = all_needs(labels_without(a.labels_by_record, name), a.room())
-  of_b = all_needs(labels_without(b.labels_by_record, name), b.room())
-  prove every contents: Contents { of_a.has(contents) == of_b.has(contents) } by {
-    another_still_needs_it(a, b, name, contents)
-    another_still_needs_it(b, a, name, contents)
-  }
-
-  space.parts_add_up(of_a, of_b, [], a.pool.disk.block_size)
-}
-
-proof fn another_still_needs_it(a: Volume, b: Volume, name: Str, contents: Contents) {
-  spec room = a.room()
-  spec of_a = labels_without(a.labels_by_record, name)
-  spec of_b = labels_without(b.labels_by_record, name)
-
-  require a.is_equivalent_to(b)
-
-  claim if all_needs(of_a, room).has(contents) { all_needs(of_b, room).has(contents) }
-
-  some_file_needs_it(of_a, room, contents)
-  some_file_needs_it(of_b, room, contents)
-  if of_a.find_where(all => needs(placed(all, room)).has(contents)) is some(i) {
-    unfold is_stored(a.labels_by_record[i], a.records.all[i], a.pool, room)
-    prove a.labels_by_record[i] != no_labels()
-    prove a.records.file_at(i) is some(file)
-      and a.labels_at(number_of(file)) == a.labels_by_record[i]
-      and b.labels_at(number_of(file)) == a.labels_by_record[i]
-      and b.find_file(number_of(file)) is some(twin)
-      and of_b[twin.position] == of_a[i]
-  }
+  each_file_has_a_twin(a, b)
+  each_file_has_a_twin(b, a)
+  matching_labels_take_the_same_blocks(
+    a,
+    labels_without(a.labels_by_record, name),
+    b,
+    labels_without(b.labels_by_record, name),
+  )
 }
 
 internal proof fn a_removal_keeps_equivalence(

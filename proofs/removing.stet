@@ -148,12 +148,9 @@ proof fn unpacking_keeps_the_claims(before: Volume, name: Str, packed: Volume, t
   prove every i, all in wanted {
     is_ordered(all) and is_stored(all, table[i], packed.pool, room)
   } by {
-    if before.records.file_at(i) is some(file) {
-      prove files.has(file)
-    } else {
+    if before.owner_of(i) is none {
       footprint.small_labels_need_no_blocks([], room)
       unfold is_stored(before.labels_by_record[i], before.records.all[i], before.pool, room)
-      prove all == no_labels() and before.labels_by_record[i] == no_labels()
       unfold is_stored(all, table[i], packed.pool, room)
     }
   }
@@ -198,8 +195,7 @@ proof fn no_file_changes(volume: Volume, name: Str) {
   prove every i in 0..volume.labels_by_record.size {
     changed(volume.labels_by_record[i], name, none) == volume.labels_by_record[i]
   } by {
-    unfold is_stored(volume.labels_by_record[i], volume.records.all[i], volume.pool, volume.room())
-    if volume.records.file_at(i) is some(file) { prove volume.value(file, name) is none }
+    if volume.owner_of(i) is some(file) { prove volume.value(file, name) is none }
     all = volume.labels_by_record[i]
     prove every label in all { label.name != name }
     (start, end) = span_of(all, name)

@@ -71,10 +71,8 @@ proof fn the_same_files_need_it(volume: Volume, contents: Contents) {
   (numbered, room) = (volume.numbered_files(), volume.room())
   some_file_needs_it(volume.labels_by_record, room, contents)
   snapshot.some_file_needs_it(numbered, room, contents)
-  footprint.small_labels_need_no_blocks([], room)
   if volume.labels_by_record.find_where(all => needs(placed(all, room)).has(contents)) is some(i) {
-    unfold is_stored(volume.labels_by_record[i], volume.records.all[i], volume.pool, room)
-    prove volume.records.file_at(i) is some(file) and volume.records.listed().has(file)
+    prove volume.owner_of(i) is not none
   }
 }
 

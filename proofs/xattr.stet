@@ -72,6 +72,26 @@ proof fn each_long_value_is_lost(firsts: [BlockNumber], list: [Placed], blocks: 
   }
 }
 
+// Returns the file that has a record. A vacant record has no labels, and so needs nothing.
+spec fn Volume.owner_of(self, position: Size) -> File? {
+  opaque
+  spec all = @labels_by_record[position]
+
+  require position < @labels_by_record.size
+
+  claim if result is some(file) {
+    file.position == position and @records.listed().has(file) and @labels(file) == all
+  } else {
+    all == no_labels() and @records.all[position].number == 0
+  }
+
+  claim result is not none or needs(placed(all, @room())).size == 0
+
+  proof footprint.small_labels_need_no_blocks([], @room())
+  unfold is_stored(@labels_by_record[position], @records.all[position], @pool, @room())
+  @records.file_at(position)
+}
+
 proof fn one_file_changes(
   label_lists: [List<Label>],
   position: Int,
@@ -384,10 +404,7 @@ internal proof fn one_file_needs_it_all(volume: Volume, one: File) {
   prove every i in 0..volume.labels_by_record.size {
     volume.labels_by_record[i] == no_labels() or volume.labels_by_record[i] == all
   } by {
-    unfold is_stored(volume.labels_by_record[i], volume.records.all[i], volume.pool, room)
-    if volume.records.file_at(i) is some(file) {
-      prove volume.labels(file) == volume.labels_by_record[i]
-    }
+    if volume.owner_of(i) is some(file) { prove volume.labels(file) == volume.labels_by_record[i] }
   }
 
   unfold all_needs([all], room) 2
