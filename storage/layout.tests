@@ -35,3 +35,11 @@ test places {
   [45, 45], 0, 88         => "BB"
   [45, 44], 0, 87         => "no room"
 }
+
+test "a value that moves out can push a larger entry from the record" {
+  expect places([45, 50, 70, 70], record: 100, block: 135) == "rbRb"
+}
+
+test "a value that moves out can leave room in the record for another" {
+  expect places([60, 60], record: 110, block: 10) == "Rr"
+}

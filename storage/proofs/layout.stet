@@ -21,10 +21,6 @@ spec fn sizes_of(attributes: [Attribute]) -> [Int] {
   attributes.map(each => Int(each.size))
 }
 
-spec fn size_in_record(attributes: [Attribute]) -> Int {
-  attributes.sum(each => if each.in_record { each.size } else { 0 })
-}
-
 // Whether the long values are the first in the order of moving, and none was moved needlessly.
 spec fn had_to_move(all: [Label], long: [Bool], room: Room) -> Bool {
   opaque
@@ -109,34 +105,63 @@ proof fn moving_stops(all: [Label], long: [Bool], room: Room) {
   prove long == range_list(0, all.size).map(i => placement.is_long(all, i, room))
 }
 
+spec fn is_longest_first(order: [Int], all: [Label]) -> Bool {
+  (every i in order { 0 <= i < all.size })
+    and (every i in 0..all.size { order.has(i) })
+    and every j in 0..order.size {
+      every i in 0..j { moves_before(all, order[i], order[j]) }
+    }
+}
+
+// Whether a mover is up to date with these attributes, and has only moved what had to go.
+spec fn Mover.is_for(self, attributes: [Attribute], room: Room) -> Bool {
+  had_to_move(labels_of(attributes), long_of(attributes), room)
+    and @total == attributes.sum(each => each.size) <= 1 << 55
+    and if @order is some(order) {
+      is_longest_first(order, labels_of(attributes))
+        and @turn <= order.size
+        and every earlier in 0..@turn { attributes[order[earlier]].is_long }
+    } else {
+      @turn == 0
+    }
+}
+
+spec fn Move.leads_from(self, before: [Int], after: [Int]) -> Bool {
+  0 <= @index < before.size
+    and 0 < @saving
+    and before[@index] <= 1 << 55
+    and after == before.with_item_at(@index, before[@index] - @saving)
+}
+
 // Whether a cut's totals are those of these sizes.
 spec fn Cut.is_through(self, sizes: [Int]) -> Bool {
-  @size > 0
+  0 < @size <= 1 << 56
     and @below == total_below(sizes, @size)
     and @up_to == total_below(sizes, @size + 1)
     and 0 <= @below <= @up_to <= 1 << 55
 }
 
-proof fn too_much_in_all(attributes: [Attribute], all: [Label], cut: Cut, room: Room) {
-  require all == labels_of(attributes), cut.is_through(sizes_of(attributes))
+proof fn both_places_hold_the_total(attributes: [Attribute], room: Room) {
+  spec list = placed_with(labels_of(attributes), long_of(attributes), room)
+  claim list.map(each => each.size()) == sizes_of(attributes)
+  claim size_in(list, true) + size_in(list, false) == attributes.sum(each => each.size)
 
-  spec list = placed_with(all, long_of(attributes), room)
+  prove list.map(each => each.size()) == sizes_of(attributes)
+}
+
+proof fn the_cut_decides_what_fits(attributes: [Attribute], cut: Cut, room: Room) {
+  require cut.is_through(sizes_of(attributes)), cut.is_the_end_of(room.record)
+
+  spec list = placed_with(labels_of(attributes), long_of(attributes), room)
   spec total = attributes.sum(each => each.size)
-  claim if total + cut.waste(room.record) > room.record + room.block { not fits(list, room) }
+  claim fits(list, room) == (total - cut.size_in_record(room.record) <= room.block)
 
-  sizes = sizes_of(attributes)
-  prove list.map(each => each.size()) == sizes
-  prove sizes == placement.sizes_with(all, long_of(attributes))
-  prove size_in(list, true) + size_in(list, false) == total
-  if cut.is_the_end_of(room.record) {
-    prove every i, each in list {
-      each.size() == cut.size or each.in_record == (each.size() < cut.size)
-    } by {
-      only_the_next_size_is_in_doubt(sizes, cut.size - 1, room.record, i)
-    }
-
-    the_record_has_whole_entries(list, cut.size)
-  }
+  both_places_hold_the_total(attributes, room)
+  the_record_is_full(labels_of(attributes), long_of(attributes), room, cut.size)
+  the_record_has_whole_entries(list, cut.size)
+  count = list.count(each => each.in_record and each.size() == cut.size)
+  prove (room.record - cut.below) / cut.size == count
+  prove size_in(list, true) == cut.size_in_record(room.record)
 }
 
 proof fn the_record_has_whole_entries(list: [Placed], cut: Int) {
@@ -149,31 +174,10 @@ proof fn the_record_has_whole_entries(list: [Placed], cut: Int) {
   if list.size > 0 { the_record_has_whole_entries(list[..list.size - 1], cut) }
 }
 
-proof fn sizes_are_summable(attributes: [Attribute], all: [Label]) {
-  require all == labels_of(attributes), is_summable(all)
-  require every each in attributes { each.is_long or each.label.value.size <= 0xffff }
-  claim attributes.sum(each => each.size) <= 1 << 55
-
-  sum_le(attributes, each => each.size, each => each.label.name.size + 0x2_0000)
-}
-
-proof fn sizes_in_each_place(attributes: [Attribute]) {
-  spec in_record = size_in(places_of(attributes), true)
-  spec in_block = size_in(places_of(attributes), false)
-  claim in_record == size_in_record(attributes)
-  claim in_record == attributes.filter(each => each.in_record).sum(each => each.size)
-  claim in_block == attributes.filter(each => not each.in_record).sum(each => each.size)
-  claim in_record + in_block == attributes.sum(each => each.size)
-
-  prove in_record == size_in_record(attributes)
-  prove in_record + in_block == attributes.sum(each => each.size)
-  filter_sum(attributes, each => each.in_record, each => each.size)
-}
-
-proof fn only_the_next_size_is_in_doubt(sizes: [Int], low: Int, room: Int, i: Int) {
+proof fn only_the_cut_is_in_doubt(sizes: [Int], cut: Int, room: Int, i: Int) {
   require 0 <= i < sizes.size, every size in sizes { size > 0 }
-  require total_below(sizes, low + 1) <= room, low == room or total_below(sizes, low + 2) > room
-  claim sizes[i] == low + 1 or (placement.size_up_to(sizes, i) <= room) == (sizes[i] <= low)
+  require total_below(sizes, cut) <= room, cut == room + 1 or total_below(sizes, cut + 1) > room
+  claim sizes[i] == cut or (placement.size_up_to(sizes, i) <= room) == (sizes[i] < cut)
 
   own = sizes[i]
   prove own <= total_of(sizes[..i + 1], own) <= total_of(sizes, own)

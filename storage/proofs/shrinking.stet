@@ -18,13 +18,19 @@ pub proof fn fewer_bytes_still_fit(all: [Label], room: Room, name: Str, value: [
   values_move_until_the_rest_fit(fewer, fewer.map(_ => false), room)
   if not fits(after, room) {
     (old_cut, new_cut) = (cut_of(before, room.record), cut_of(after, room.record))
-    the_record_is_full(all, range_list(0, all.size).map(i => placement.is_long(all, i, room)), room)
+    the_record_is_full(
+      all,
+      range_list(0, all.size).map(i => placement.is_long(all, i, room)),
+      room,
+      old_cut,
+    )
 
     // The record is filled by the same rule afterward, though its cut may differ.
     the_record_is_full(
       fewer,
       range_list(0, fewer.size).map(i => placement.is_long(fewer, i, room)),
       room,
+      new_cut,
     )
     sizes_shrink(all, room, name, value, old_cut)
     sizes_shrink(all, room, name, value, new_cut)
@@ -67,8 +73,8 @@ proof fn one_entry_fewer_still_fits(all: [Label], long: [Bool], gone: Int, room:
   (old_cut, new_cut) = (cut_of(before, room.record), cut_of(after, room.record))
 
   // The record is filled by the same rule on both sides, so the block gets no more than it had.
-  the_record_is_full(all, long, room)
-  the_record_is_full(fewer, still_long, room)
+  the_record_is_full(all, long, room, old_cut)
+  the_record_is_full(fewer, still_long, room, new_cut)
   totals_shrink(before, after, gone, old_cut)
   totals_shrink(before, after, gone, new_cut)
   the_block_shrinks(before, after, room.record, old_cut, new_cut)
@@ -134,17 +140,20 @@ proof fn values_move_until_the_rest_fit(all: [Label], long: [Bool], room: Room) 
   }
 }
 
-proof fn the_record_is_full(all: [Label], long: [Bool], room: Room) {
-  require long.size == all.size
+proof fn the_record_is_full(all: [Label], long: [Bool], room: Room, cut: Int) {
+  require long.size == all.size, cut > 0
 
   spec list = placed_with(all, long, room)
-  claim is_cut_at(list, room.record, cut_of(list, room.record))
+  spec sizes = list.map(each => each.size())
 
-  sizes = list.map(each => each.size())
-  cut = cut_of(list, room.record)
+  require total_below(sizes, cut) <= room.record
+  require cut == room.record + 1 or total_below(sizes, cut + 1) > room.record
+
+  claim is_cut_at(list, room.record, cut)
+
   prove sizes == placement.sizes_with(all, long)
   prove every i, each in list { each.size() == cut or each.in_record == (each.size() < cut) } by {
-    only_the_next_size_is_in_doubt(sizes, cut - 1, room.record, i)
+    only_the_cut_is_in_doubt(sizes, cut, room.record, i)
   }
 
   the_record_fills(list, sizes, room.record, cut, list.size)
