@@ -124,7 +124,12 @@ fn Builder.finish(take self, last_number: FileNumber, take scratch: Draft) -> Vo
 }
 
 // Makes a file a user of its long values and its block.
-fn use_copies(edit blocks: Pool, values: LongValues, attributes: [Attribute], block: BlockNumber?) {
+inline fn use_copies(
+  edit blocks: Pool,
+  values: LongValues,
+  attributes: [Attribute],
+  block: BlockNumber?,
+) {
   spec list = layout.places_of(attributes)
   proved require values.agrees_with(blocks), can_use_copies(blocks, attributes, block)
   proved require every contents: Contents {

@@ -158,6 +158,7 @@ inline fn Volume.arranged_with(
   claim (result is not none) == fits(list, @room())
   claim if result is some((attributes, replaced)) {
     layout.places_of(attributes) == list
+      and (replaced is none) == (@value(file, name) is none)
       and @has_just_the_references_in(file, attributes, replaced)
       and every each in attributes {
         value is not none or each.entry.is_reference or not each.is_long

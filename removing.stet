@@ -13,47 +13,51 @@ pub fn Volume.remove_from_all(edit self, name: Str) -> ignorable Size fails Prob
   claim @has_the_files_of(old self)
 
   files = @records.files()
-  count = files.count(file => @find(file, name) is not none)
-  prove count == @count_with(name)
-  proof if count == 0 { no_file_changes(self, name) }
-  if count > 0 {
-    packed = @packed_without(name, files)
-
-    // Each file keeps the record that it has, so that handles still work.
-    @records.overwrite(files, packed.records)
-    proof unpacking_keeps_the_claims(old self, name, packed, @records.all)
-    @pool = take packed.pool
-    @long_values = take packed.long_values
-    @labels_by_record = proof_only(labels_without(@labels_by_record, name))
-    proof only_the_name_is_lost(self, name, old self)
+  if not files.any(file => @find(file, name) is not none) {
+    proof no_file_changes(self, name)
+    return 0
   }
 
+  (packed, count) = @packed_without(name, files)
+
+  // Each file keeps the record that it has, so that handles still work.
+  @records.overwrite(files, packed.records)
+  proof unpacking_keeps_the_claims(old self, name, packed, @records.all)
+  @pool = take packed.pool
+  @long_values = take packed.long_values
+  @labels_by_record = proof_only(labels_without(@labels_by_record, name))
+  proof only_the_name_is_lost(self, name, old self)
   count
 }
 
 // Removing a name from one file at a time could run out of room halfway, even if the result would
-// fit. So this stores every file afresh, on a volume that has no vacant records.
-fn Volume.packed_without(self, name: Str, files: [File]) -> Volume fails Problem {
+// fit. So this stores every file afresh, on a volume that has no vacant records. It also returns
+// how many files had the name.
+fn Volume.packed_without(self, name: Str, files: [File]) -> (Volume, Size) fails Problem {
   spec wanted = at_records_of(files, labels_without(@labels_by_record, name))
   proved require files == @records.listed()
   claim if @has_room_without(name) { succeeds } else { fails :no_space }
   claim if succeeds {
-    result.labels_by_record == wanted and result.has_packed(self)
+    result.0.labels_by_record == wanted
+      and result.0.has_packed(self)
+      and result.1 == @count_with(name)
   }
 
   proof packing_keeps_the_needs(self, name)
   spec needed = all_needs(wanted, @room())
   var builder = Builder(@pool.disk.capacity, @pool.disk.block_size, @records.record_size)
-  var scratch = copy @draft
+  var scratch = copy @draft, count = 0
   for i, file in files {
     invariant scratch.block_size() == @pool.disk.block_size and builder.is_copying(self, needed)
     invariant builder.records.last_number == if i > 0 { number_of(files[i - 1]) } else { 0 }
     invariant records.have_numbers_of(builder.records.all, files[..i])
     invariant builder.labels_by_record == wanted[..i]
+    invariant count == files[..i].count(each => @value(each, name) is not none)
 
     proof a_file_is_stored(self, file)
     proof layout.fewer_bytes_still_fit(@labels(file), @room(), name, none)
-    (attributes, _) = @arranged_with(file, @all_entries(file), name, none) else never
+    (attributes, removed) = @arranged_with(file, @all_entries(file), name, none) else never
+    if removed is not none { count += 1 }
     scratch.write_new_file(attributes, @long_values, @pool)
 
     prove layout.labels_of(attributes) == wanted[i]
@@ -66,12 +70,12 @@ fn Volume.packed_without(self, name: Str, files: [File]) -> Volume fails Problem
   }
 
   prove wanted[..wanted.size] == wanted and files[..files.size] == files
-  builder.finish(@records.last_number, scratch)
+  (builder.finish(@records.last_number, scratch), count)
 }
 
 // An image lists its copies first, but here they're only known as each file is placed. This stores
 // those that no earlier file needed, and returns the number of the file's attribute block.
-inline fn Builder.copy_what_is_missing(
+fn Builder.copy_what_is_missing(
   edit self,
   source: Volume,
   attributes: [Attribute],

@@ -141,7 +141,7 @@ pub spec fn LongValues.agrees_with(self, blocks: Pool) -> Bool {
 }
 
 // SHA-256 is ten times as slow as the pool's hash, so it's only run on a value that's new.
-pub fn LongValues.look_up(self, blocks: Pool, value: [u8]) -> Gained {
+pub inline fn LongValues.look_up(self, blocks: Pool, value: [u8]) -> Gained {
   from value
   require value.size > 0
   proved require @agrees_with(blocks)
