@@ -76,7 +76,7 @@ fn Volume.find(self, file: File, name: Str) -> Entry? {
     else Reader(block_entries(@records, @pool, file)).find(name)
 }
 
-fn Volume.all_entries(self, file: File) -> Merged {
+inline fn Volume.all_entries(self, file: File) -> Merged {
   proved require @records.lists(file)
   claim result.remaining() == footprint.entries_of(@places(file))
 

@@ -12,6 +12,7 @@ inline fn Cut.new(attributes: [Attribute], total: Int, room: Capacity) -> Cut {
   proved require total == attributes.sum(each => each.size) <= 1 << 55
   claim result.is_through(sizes) and result.is_the_end_of(room)
 
+  // The record often takes all the entries, or all that are no larger than it is.
   prove total_below(sizes, room + 1) <= total
   if total <= room { return Cut { size: room + 1, below: total, up_to: total } }
 
@@ -20,7 +21,8 @@ inline fn Cut.new(attributes: [Attribute], total: Int, room: Capacity) -> Cut {
     return Cut { size: room + 1, below: up_to, up_to: size_of_those_below(attributes, room + 2) }
   }
 
-  while size < high {
+  // It stops once the range has only one size, or only one entry.
+  while size < high and up_to - below >= 2 * size {
     // Those below size all fit, and those up to high don't.
     invariant 1 <= size <= high <= room and 0 <= below <= room < up_to <= total
     invariant below == total_below(sizes, size) and up_to == total_below(sizes, high + 1)
@@ -36,7 +38,8 @@ inline fn Cut.new(attributes: [Attribute], total: Int, room: Capacity) -> Cut {
     }
   }
 
-  Cut { size, below, up_to }
+  proof a_small_total_is_one_entry(sizes, size, high)
+  Cut { size: min(high, up_to - below), below, up_to }
 }
 
 // Whether the record runs out here. No entry that's larger than the record can be in it.
@@ -47,7 +50,8 @@ fn Cut.is_the_end_of(self, room: Capacity) -> Bool {
 fn Cut.size_in_record(self, room: Capacity) -> Int {
   proved require @size > 0, 0 <= @below <= room
 
-  room - (room - @below) % @size
+  // Often none of this size fit, which saves a division.
+  if room - @below < @size { @below } else { room - (room - @below) % @size }
 }
 
 // Catches up with a move. A file may need hundreds of moves that each save a byte, so a search

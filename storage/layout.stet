@@ -71,7 +71,7 @@ pub spec fn keep_their_references(
 
 // Lists a file's attributes as they'll be once a name has this value, or with none, is removed.
 // Also returns the entry that the name had.
-pub fn with_change(
+pub inline fn with_change(
   old_entries: Merged,
   name: Str,
   value: [u8]?,
@@ -126,6 +126,7 @@ pub fn arrange(edit attributes: [Attribute], room: Room) -> Bool {
   var mover = Mover(edit attributes, room)
   if not mover.skip_ahead(edit attributes, room) { return false }
 
+  // The block gets whatever the record doesn't take.
   var cut = Cut(attributes, mover.total, room.record)
   while mover.total - cut.size_in_record(room.record) > room.block {
     invariant have_the_same_entries(attributes, old attributes) and mover.is_for(attributes, room)

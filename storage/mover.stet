@@ -62,7 +62,7 @@ inline fn Mover.skip_ahead(edit self, edit attributes: [Attribute], room: Room) 
 }
 
 // Moves the next value out of attributes that don't fit. Returns none if that would save nothing.
-inline fn Mover.move_next(edit self, edit attributes: [Attribute], room: ProofOnly<Room>) -> Move? {
+fn Mover.move_next(edit self, edit attributes: [Attribute], room: ProofOnly<Room>) -> Move? {
   spec all = labels_of(old attributes)
   spec before = long_of(old attributes)
   proved require @is_for(attributes, room), not fits(placed_with(all, before, room), room)

@@ -174,6 +174,23 @@ proof fn the_record_has_whole_entries(list: [Placed], cut: Int) {
   if list.size > 0 { the_record_has_whole_entries(list[..list.size - 1], cut) }
 }
 
+proof fn a_small_total_is_one_entry(sizes: [Int], low: Int, high: Int) {
+  require 0 < low <= high
+  decreases sizes.size
+
+  spec total = total_below(sizes, high + 1) - total_below(sizes, low)
+  claim total == 0 or total >= low
+  claim if total < 2 * low {
+    total <= high and every limit in low..high + 2 {
+      total_below(sizes, limit) == total_below(sizes, low) + if total < limit { total } else { 0 }
+    }
+  }
+
+  if sizes.size > 0 {
+    a_small_total_is_one_entry(sizes[..sizes.size - 1], low, high)
+  }
+}
+
 proof fn only_the_cut_is_in_doubt(sizes: [Int], cut: Int, room: Int, i: Int) {
   require 0 <= i < sizes.size, every size in sizes { size > 0 }
   require total_below(sizes, cut) <= room, cut == room + 1 or total_below(sizes, cut + 1) > room
