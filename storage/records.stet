@@ -156,7 +156,7 @@ pub fn Records.create(edit self) -> File {
   if @vacant.members.is_empty() {
     @bytes.grow_by(@record_size, 0)
     @vacant.grow()
-    @record_count += 1
+    @record_count = Size.of(@record_count + 1) else never
     @all = proof_only(@all + [Record {}])
   } else {
     position = @vacant.pop()
