@@ -41,7 +41,6 @@ fn load(body: Body) -> Volume fails ImageProblem {
 
   var builder = builder_with(body.header, body.copies), scratch = Draft(body.header.block_size)
   for i, saved in body.records {
-    invariant scratch.block_size() == body.header.block_size
     invariant every whole: Snapshot {
       if is_image_body(body, whole) { builder.has_loaded(whole.files[..i]) }
     }
@@ -233,14 +232,6 @@ fn attribute_for(entry: Entry, values: LongValues, blocks: Pool) -> Attribute? {
 
   claim every label: Label {
     if stands_for(entry, label, blocks) { result is some(each) and each.label == label }
-  }
-
-  prove every label: Label {
-    if stands_for(entry, label, blocks) and entry.is_reference {
-      values.target_of(entry) == blocks.copy_of(long_value(label.value))
-    }
-  } by {
-    long_values.a_reference_leads_to_its_value(values, blocks, label)
   }
 
   name = try entry.name.utf8()

@@ -114,13 +114,10 @@ proof fn one_more_copy_keeps_the_claims(
   claim is_holding(blocks, copies, all_needs(before.labels_by_record, before.room()))
 
   (label_lists, room) = (before.labels_by_record, before.room())
-  prove copies[..copies.size - 1] == before.copies
   prove every i in 0..label_lists.size {
     is_stored(label_lists[i], before.records.all[i], blocks, room)
   } by {
     one_file_changes(label_lists, i, [], room, contents)
-    unfold is_stored(label_lists[i], before.records.all[i], before.pool, room)
-    unfold is_stored(label_lists[i], before.records.all[i], blocks, room)
   }
 }
 

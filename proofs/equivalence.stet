@@ -30,7 +30,6 @@ proof fn another_needs_it_too(
   claim if all_needs(of_a, room).has(contents) { all_needs(of_b, room).has(contents) }
 
   some_file_needs_it(of_a, room, contents)
-  some_file_needs_it(of_b, room, contents)
   if of_a.find_where(all => needs(placed(all, room)).has(contents)) is some(i) {
     prove a.owner_of(i) is some(file)
       and b.find_file(number_of(file)) is some(twin)
@@ -61,12 +60,6 @@ proof fn matching_labels_take_the_same_blocks(
 proof fn each_file_has_a_twin(a: Volume, b: Volume) {
   require a.is_equivalent_to(b)
   claim match_by_number(a, a.labels_by_record, b, b.labels_by_record)
-
-  prove every i in 0..a.labels_by_record.size {
-    if a.owner_of(i) is some(file) { b.labels_at(number_of(file)) == a.labels_by_record[i] }
-  } by {
-    if a.owner_of(i) is some(file) { prove a.labels_at(number_of(file)) == a.labels_by_record[i] }
-  }
 }
 
 internal proof fn refusals_are_the_same(
@@ -134,6 +127,7 @@ internal proof fn removals_are_the_same(a: Volume, b: Volume, name: Str) {
   prove a.records.listed().map(file => a.labels(file))
     == b.records.listed().map(file => b.labels(file))
 
+  // The labels match by number, and still do once each file has lost the name.
   each_file_has_a_twin(a, b)
   each_file_has_a_twin(b, a)
   matching_labels_take_the_same_blocks(

@@ -76,7 +76,6 @@ proof fn what_is_needed_takes_no_more(
   }
 
   stored = builder.copies + [next]
-  prove stored[..stored.size - 1] == builder.copies
   space.parts_add_up(
     needed,
     stored,

@@ -96,8 +96,6 @@ proof fn the_numbered_files_are_the_files(volume: Volume) {
   claim snapshot.are_in_order(volume.numbered_files())
   claim every each: NumberedFile {
     volume.numbered_files().has(each) == (volume.labels_at(each.number) == each.labels)
-  } by {
-    if volume.find_file(each.number) is some(file) { prove volume.records.listed().has(file) }
   }
 }
 

@@ -184,7 +184,6 @@ proof fn each_entry_stands_for_its_label(volume: Volume, file: File) {
   require volume.records.lists(file)
   claim every each in volume.places(file) { stands_for(each.entry(), each.label, volume.pool) } by {
     a_file_is_stored(volume, file)
-    prove not each.is_long or long_count(volume.places(file), long_value(each.label.value)) > 0
   }
 }
 

@@ -145,8 +145,6 @@ proof fn both_places_hold_the_total(attributes: [Attribute], room: Room) {
   spec list = placed_with(labels_of(attributes), long_of(attributes), room)
   claim list.map(each => each.size()) == sizes_of(attributes)
   claim size_in(list, true) + size_in(list, false) == attributes.sum(each => each.size)
-
-  prove list.map(each => each.size()) == sizes_of(attributes)
 }
 
 proof fn the_cut_decides_what_fits(attributes: [Attribute], cut: Cut, room: Room) {
@@ -159,8 +157,8 @@ proof fn the_cut_decides_what_fits(attributes: [Attribute], cut: Cut, room: Room
   both_places_hold_the_total(attributes, room)
   the_record_is_full(labels_of(attributes), long_of(attributes), room, cut.size)
   the_record_has_whole_entries(list, cut.size)
-  count = list.count(each => each.in_record and each.size() == cut.size)
-  prove (room.record - cut.below) / cut.size == count
+
+  // It has whole entries of the cut's size, and no room for another, so it wastes the remainder.
   prove size_in(list, true) == cut.size_in_record(room.record)
 }
 
